@@ -1,0 +1,115 @@
+fn visit_to(name: Str, next: [Text]) -> Visit {
+  Visit { outcome: :result(json.encode_raw("about {name}")), next: copy next }
+}
+
+fn Crawl.name(self, id: Id) -> Text { copy @routes.items[id].name }
+
+// Hands out the next item, which has to be this one.
+fn Crawl.start(edit self, name: Str) -> Id {
+  id = @start_next() else panic("{name} isn't waiting")
+  expect @name(id) == name
+  id
+}
+
+fn Crawl.visit(edit self, name: Str, next: [Text]) {
+  id = @start(name)
+  @record(id, visit_to(name, next))
+}
+
+test "a late, shorter route brings an item within the limit" {
+  var crawl = Crawl.new(["slow", "a"], 2)
+  slow = crawl.start("slow")
+  crawl.visit("a", ["b"])
+  crawl.visit("b", ["c"])
+  crawl.visit("c", ["d"])
+
+  // The queue is empty, since d is too deep, but a reply is still owed.
+  expect crawl.start_next() is none and not crawl.is_finished()
+
+  crawl.record(slow, visit_to("slow", ["c"]))
+  crawl.visit("d", ["e"])
+  expect crawl.is_finished() and crawl.outcomes.size == 5
+}
+
+test "a route that gets shorter during a visit counts for what the visit finds" {
+  var crawl = Crawl.new(["slow", "a"], 2)
+  slow = crawl.start("slow")
+  crawl.visit("a", ["b"])
+  crawl.visit("b", ["c"])
+  c = crawl.start("c")
+  crawl.record(slow, visit_to("slow", ["c"]))
+  crawl.record(c, visit_to("c", ["d"]))
+  crawl.visit("d", [])
+  expect crawl.is_finished()
+}
+
+test "a limit of 0 visits only the starting points" {
+  var crawl = Crawl.new(["a"], 0)
+  crawl.visit("a", ["b", "a"])
+  expect crawl.is_finished() and crawl.outcomes.size == 1
+}
+
+test "with nowhere to start, it's finished at once" { expect Crawl.new([], none).is_finished() }
+
+type Page = a | b | c | d | e | f | g | h
+type Limit = Int where 0 <= it <= 4
+type Workers = Int where 1 <= it <= 5
+
+// The model, from the spec's words. It lists the chains of each length in turn, and keeps the first
+// that reaches each page. It only follows references from pages within the limit.
+fn model_chains(starts: [Page], links: [(Page, Page)], limit: Limit?) -> Map<Text, List<Text>> {
+  var chains = Map<Text, List<Text>>()
+  for page in starts { chains[page.name] = [page.name] }
+  for length in 1..=8 {
+    if limit is some(most) and length - 1 > most { break }
+    for from in Page.all {
+      chain = copy (chains.get(from.name) else continue)
+      for (source, target) in links {
+        if chain.size == length and source == from and not chains.has(target.name) {
+          chains[target.name] = chain + [target.name]
+        }
+      }
+    }
+  }
+
+  chains
+}
+
+// `delays` chooses which of the busy workers replies next. `has_spine` adds a long route through
+// all the pages, which the other links then cut short.
+test "matches a simple model, in any order of replies" (
+  starts: List<Page>,
+  other_links: List<(Page, Page)>,
+  has_spine: Bool,
+  limit: Limit?,
+  workers: Workers,
+  delays: [u8; 8],
+) {
+  var links = copy other_links
+  if has_spine {
+    for at in 1..8 { links.push((Page.all[at - 1], Page.all[at])) }
+  }
+
+  few_starts = starts.first_items(3)
+  var crawl = Crawl.new(few_starts.map(page => copy page.name), limit)
+  var owed = List<Id>(), visited = List<Text>()
+  while not crawl.is_finished() {
+    while owed.size < workers and crawl.start_next() is some(id) { owed.push(id) }
+    expect not owed.is_empty() and not crawl.is_finished()
+
+    replying = owed.remove(Int(delays[visited.size]) % owed.size)
+    name = crawl.name(replying)
+    next = links.filter(link => link.0.name == name).map(link => copy link.1.name)
+    crawl.record(replying, visit_to(name, next))
+    visited.push(name)
+  }
+
+  expected = model_chains(few_starts, links, limit)
+  within = expected.filter((_, chain) => chain.size - 1 <= (limit else 8))
+  expect owed.is_empty() and visited.sorted() == within.keys().sorted()
+  expect crawl.routes.items.size == expected.size
+  for id, item in crawl.routes.items {
+    expect expected.get(item.name) == crawl.routes.chain(id).map(step => crawl.name(step))
+    expect crawl.outcomes.has(id) == within.has(item.name)
+  }
+}
