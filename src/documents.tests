@@ -1,0 +1,55 @@
+fn links_in(text: Str) -> List<Text> { parse(:markdown, text).links }
+
+expect format_of("a/B.MD") == :markdown and format_of("a.htm") == :html
+expect format_of("a.png") is none and format_of("md") is none and format_of("a.md/b") is none
+
+test "Markdown's links, pictures and definitions" {
+  expect links_in("See [a](a.md), ![b](b.png \"B\") and [![c](c.png)](d.md).")
+    == ["a.md", "b.png", "c.png", "d.md"]
+  expect links_in("[over\ntwo lines](a.md)") == ["a.md"]
+  expect links_in("[a]: a.md\r\n  [b]: <b c.md> 'B'") == ["a.md", "b c.md"]
+  expect links_in(`[a](<my notes.md>) [b](f(1).md) [c](a\_b.md) [d](é&amp;.md)`)
+    == ["my notes.md", "f(1).md", "a_b.md", "é&.md"]
+}
+
+test "code, footnotes and prose aren't links" {
+  expect links_in("`[a](a.md)` ``a ` [b](b.md)`` ` [c](c.md)") == ["c.md"]
+  expect links_in("````md\n```\n[a](a.md)\n````\n[b](b.md)\n~~~\n[c](c.md)") == ["b.md"]
+  expect links_in("```a``` [b](b.md)") == ["b.md"]
+  expect links_in("[^1]: Ibid.\n[note]: this is prose, with [a](a.md)") == ["a.md"]
+  expect links_in(`\[a\](a.md) [b](two words) [c](open`) == []
+}
+
+test "a Markdown title is the first top heading outside code" {
+  expect parse(:markdown, "```\n# comment\n```\n## Small\n# One \n# Two").title == "One"
+  expect parse(:markdown, "\u{feff}# One").title == "One"
+  expect parse(:markdown, "text").title is none
+}
+
+test "HTML's title and links" {
+  page = """
+    <title>A &amp;
+    B</title><A HREF=" a.html ">a</A><!-- <a href=no.html> --><img src=b.png><a name=c>
+    """
+  expect parse(:html, page) == Document { title: "A & B", links: ["a.html", "b.png"] }
+}
+
+table Piece | text: Str {
+  open      | "["
+  close     | "]"
+  target    | "]("
+  defines   | "]:"
+  left      | "("
+  right     | ")"
+  less      | "<"
+  greater   | ">"
+  tick      | "`"
+  backslash | "\\"
+  space     | " "
+  accent    | "é"
+}
+
+test "a damaged line doesn't hide the link on the next" (pieces: List<Piece>) {
+  damaged = pieces.map(piece => piece.text).join("")
+  if fence_of(damaged.trim()) is none { expect links_in("{damaged}\n[a](a.md)").last() == "a.md" }
+}
