@@ -1,0 +1,47 @@
+// The built-in worker, whose items are the documents in a folder.
+import io
+import json { Json }
+import ./crawl { Visit }
+import ./documents
+import ./names
+import ./protocol
+
+// The result for a document.
+data Summary is Json { title: Text? = none, bytes: Int? = none }
+
+// A link to a folder leads on to these files in it.
+const index_names: List<Text> = ["index.html", "index.md", "README.md"]
+
+// Answers requests until standard input ends. Documents choose the names that are asked for, and a
+// Folder keeps those from reaching anything outside it.
+pub fn serve(root: io.Folder) {
+  io.each_stdin_line(line => {
+    name = protocol.decode_request(line)
+    visit = visit_path(root, name) catch e { Visit { outcome: :error(e.unquoted()) } }
+    io.write_stdout(protocol.encode_reply(name, visit))
+  })
+}
+
+fn visit_path(root: io.Folder, name: Str) -> Visit {
+  if names.is_outside_root(name) { return Visit { outcome: :error("it's outside the root") } }
+  path = if name == "." { "" } else { name }
+  stat = root.stat(path) else fail root.error(path, :missing)
+  if stat.kind is :folder { return visit_folder(root, name) }
+  if stat.kind is :link { fail root.error(path, :link) }
+  if stat.kind is not :file { fail root.error(path, :not_file) }
+
+  format = documents.format_of(name) else return found(Summary { bytes: stat.size }, [])
+  contents = root.read(path)
+  document = documents.parse(format, contents.utf8_lossy())
+  next = document.links.filter_map(link => names.resolve(name, link))
+  found(Summary { title: document.title, bytes: contents.size }, next)
+}
+
+fn visit_folder(root: io.Folder, name: Str) -> Visit {
+  candidates = index_names.map(index => names.normalize("{name}/{index}"))
+  found(Summary {}, candidates.filter(path => root.exists(path)))
+}
+
+fn found(summary: Summary, next: [Text]) -> Visit {
+  Visit { outcome: :result(json.encode_raw(summary)), next: Set.of(next).keys() }
+}
