@@ -1,31 +1,97 @@
+// ripple crawl [OPTIONS] START...
 // ripple worker [--root FOLDER]
 import cli
+import exec
 import io
+import unix
+import ./crawl { Crawl }
+import ./names
+import ./pool { Pool }
+import ./report
 import ./worker
 
 // Follows references from item to item, with a pool of worker processes.
 type Ripple =
-  | worker(WorkerOptions)  // be the built-in worker, on standard input and output
+  | crawl(start: Starts, CrawlOptions)  // visit these items, and all that they lead to
+  | worker(WorkerOptions)               // be the built-in worker, on standard input and output
+
+type Starts = List<Text> where it.size > 0
+
+data CrawlOptions {
+  depth: Size?,             // follow at most N references from a starting point (default: no limit)
+  jobs: pool.WorkerCount?,  // how many workers to use (default: one for each CPU)
+  root: cli.File?,          // the folder that has the documents (default: the current one)
+}
 
 data WorkerOptions {
   root: cli.File?,  // the folder that has the documents (default: the current one)
 }
 
 Ripple is cli.Cli
+
+CrawlOptions is cli.Cli {
+  depth as "-d --depth N", jobs as "-j --jobs N", root as "--root FOLDER"
+}
+
 WorkerOptions is cli.Cli { root as "--root FOLDER" }
 
-fn open_root(root: cli.File?) -> io.Folder {
-  io.Folder.open_to_read(if root is some(folder) { folder.path() } else { "." })
+fn root_path(root: cli.File?) -> Path {
+  if root is some(folder) { folder.path() } else { "." }
+}
+
+// Feeds the workers, and feeds their discoveries back, until there's nothing left to do.
+fn visit_all(edit state: Crawl, edit workers: Pool) {
+  while not state.is_finished() {
+    while workers.has_room() and state.start_next() is some(id) {
+      workers.assign(id, state.routes.items[id].name)
+    }
+
+    workers.wait((id, take visit) => state.record(id, visit))
+  }
+}
+
+fn run_crawl(starts: [Text], command: exec.Command, options: CrawlOptions) -> u8 {
+  var state = Crawl.new(starts, options.depth)
+  var workers =
+    Pool.new(pool.Options { command, max_workers: options.jobs else Process.cpu_count() })
+  visit_all(edit state, edit workers) catch e {
+    Log.line("ripple: can't start a worker: {e.reason}")
+  }
+
+  workers.shut_down()
+  io.with_stdout(add => report.write(state, add)) catch e {
+    return io.report(3, "ripple: the output is incomplete: {e}")
+  }
+
+  Log.line("ripple: {report.summary(state)}")
+  if not state.is_finished() { 2 } else if report.count(state, :failed) > 0 { 1 } else { 0 }
+}
+
+fn crawl_documents(starts: [Text], options: CrawlOptions) -> u8 {
+  if starts.any(start => start.starts_with("/")) {
+    return cli.report(cli.invalid("ripple", "START has to be a path from the root folder"))
+  }
+
+  // Otherwise each worker would find a missing root for itself.
+  root = root_path(options.root)
+  _ = io.Folder.open_to_read(root) catch e { return io.report(2, "ripple: {e}") }
+
+  command: exec.Command = "/proc/self/exe worker --root={exec.any_argument(root)}"
+  run_crawl(starts.map(start => names.normalize(start)), command, options)
 }
 
 fn run_worker(options: WorkerOptions) -> u8 {
-  worker.serve(open_root(options.root)) catch e { return io.report(2, "ripple worker: {e}") }
+  worker.serve(io.Folder.open_to_read(root_path(options.root))) catch e {
+    return io.report(2, "ripple worker: {e}")
+  }
+
   0
 }
 
 fn main() -> u8 {
   command = cli.read<Ripple>("ripple") catch e { return cli.report(e) }
   match command {
+    :crawl(starts, options) => crawl_documents(starts, options)
     :worker(options) => run_worker(options)
   }
 }

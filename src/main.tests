@@ -8,7 +8,7 @@ fn with_documents(scene: fn()) {
     ("docs/guide/a.md", "[home](..) [logo](/logo.png) [gone](gone.md) [out](../../secret.md)"),
     ("docs/logo.png", "[not](a-link.md)"),
   ]
-  scenarios.run(main, autostart: false, files: files, scene)
+  scenarios.run(main, autostart: false, files: files, other_programs: _ => main(), scene)
 }
 
 // Returns the built-in worker's reply to one request.
@@ -40,5 +40,38 @@ test "the worker stops if it has no root, or gets something other than a request
     expect run_command("worker --root x")
       == CommandResult { exit_code: 2, stderr: "ripple worker: \"x\": no such file or folder\n" }
     expect run_command("worker", input: "README.md\n").exit_code == 2
+  })
+}
+
+test "a crawl follows the documents' references, with any number of workers" with scenarios {
+  with_documents(() => {
+    run = run_command("crawl --root docs --jobs {each(1, 2, 8)} ./README.md README.md")
+    expect run.stdout.lines() == [
+      `{"item":"README.md","status":"visited","depth":0,"chain":["README.md"],"result":{"title":"Home","bytes":69}}`,
+      `{"item":"guide/a.md","status":"visited","depth":1,"chain":["README.md","guide/a.md"],"result":{"bytes":67}}`,
+      `{"item":".","status":"visited","depth":2,"chain":["README.md","guide/a.md","."],"result":{}}`,
+      `{"item":"../secret.md","status":"failed","depth":2,"chain":["README.md","guide/a.md","../secret.md"],"error":"it's outside the root"}`,
+      `{"item":"guide/gone.md","status":"failed","depth":2,"chain":["README.md","guide/a.md","guide/gone.md"],"error":"docs/guide/gone.md: no such file or folder"}`,
+      `{"item":"logo.png","status":"visited","depth":2,"chain":["README.md","guide/a.md","logo.png"],"result":{"bytes":16}}`,
+    ]
+    expect run.stderr == "ripple: 4 visited, 2 failed, 0 too deep, 0 unfinished\n"
+    expect run.exit_code == 1
+  })
+}
+
+test "items beyond the depth limit aren't visited, and aren't a failure" with scenarios {
+  with_documents(() => {
+    run = run_command("crawl --root docs --depth 1 README.md")
+    expect run.stderr == "ripple: 2 visited, 0 failed, 4 too deep, 0 unfinished\n"
+    expect run.exit_code == 0
+  })
+}
+
+test "a wrong command line is refused before any work" with scenarios {
+  with_documents(() => {
+    run = run_command(
+      each("crawl", "crawl -j 0 a", "crawl -d -1 a", "crawl /a", "crawl --root x a")
+    )
+    expect run.exit_code == 2 and run.stdout == ""
   })
 }

@@ -1,0 +1,172 @@
+// The worker processes. One loop reads and writes all of their pipes, and never blocks on any one
+// of them. A worker is given one item at a time, so the backlog stays in this process and out of
+// the pipes, and a worker can always finish writing its reply.
+import children
+import exec
+import streams
+import system
+import ./crawl { Visit }
+import ./protocol
+import ./routes { Id }
+
+// How long a worker has to exit, once its input is closed or it's sent SIGTERM.
+pub const grace = 2s
+
+pub type WorkerCount = Int where it >= 1
+pub data Options { command: exec.Command, max_workers: WorkerCount }
+pub data CannotStart { reason: LogLine }
+
+type Job { id: Id, item: Text }
+
+type Worker {
+  lines: streams.LineReader,
+  job: Job? = none,     // what it owes a reply for
+  fault: Text? = none,  // why it's being stopped, after which nothing that it says is used
+}
+
+// A worker's key is never used again.
+pub type Pool {
+  options: Options,
+  processes: children.Children<Int>,
+  workers: Map<Int, Worker> = Map(),
+  last_key: Int = 0,
+}
+
+// Workers are started as they're needed, and then kept.
+pub fn Pool.new(options: Options) -> Pool {
+  Pool { options, processes: children.Children<Int>.new(system.no_limit) }
+}
+
+pub fn Pool.has_room(self) -> Bool {
+  @workers.size < @options.max_workers or @idle_worker() is not none
+}
+
+pub fn Pool.assign(edit self, id: Id, item: Str) {
+  require @has_room()
+
+  key = @idle_worker() else @start_worker()
+  @send(key, Job { id, item })
+}
+
+// Waits for news from any worker. Each item that was assigned is passed to `record` exactly once,
+// in some call of this, whatever its worker does.
+pub fn Pool.wait(edit self, record: fn(Id, take Visit)) {
+  @processes.wait()
+  while @processes.next() is some(event) {
+    match take event {
+      :output(key, bytes) => @read_replies(key, bytes, false, record)
+      :exited(key, result) => {
+        @read_replies(key, [], true, record)
+        @handle_exit(key, result.status, record)
+      }
+      :error(_, _) | :writable(_) => {}
+    }
+  }
+}
+
+// Asks the workers to exit by closing their input, and stops any that don't.
+pub fn Pool.shut_down(edit self) {
+  for key, _ in @workers {
+    @processes.close(key)
+    @processes.set_time_limit(key, grace)
+  }
+
+  while not @processes.is_empty() {
+    @processes.wait()
+    while @processes.next() is not none {}
+  }
+}
+
+fn Pool.idle_worker(self) -> Int? {
+  for key, worker in @workers {
+    if worker.job is none and worker.fault is none { return key }
+  }
+
+  none
+}
+
+fn Pool.start_worker(edit self) -> Int {
+  start = exec.Start {
+    input: :pipe,
+    output: :pipe,
+    error: :inherit,
+    // Whatever a worker starts ends with it, and so can't hold its pipes open.
+    group: :tree(0s),
+    input_permit: exec.any_input(),
+  }
+
+  started = exec.start(@options.command, start)
+  match started {
+    :started(_) => {}
+    :not_runnable => fail CannotStart { reason: "it isn't a program" }
+    :failed(cause) => fail CannotStart { reason: "{cause}" }
+  }
+
+  @last_key += 1
+  if not @processes.add(@last_key, started, stop: exec.StopOptions { grace }) {
+    panic("each key is new")
+  }
+
+  @workers[@last_key] = Worker { lines: streams.LineReader.new(system.no_limit) }
+  @last_key
+}
+
+fn Pool.send(edit self, key: Int, take job: Job) {
+  match @processes.send(key, protocol.encode_request(job.item)) {
+    :queued => {}
+    :closed => @dismiss(key, "closed its input")
+    :full => panic("the queue has no limit")
+  }
+
+  @workers[key].job = job
+}
+
+// A reply may come in any number of pieces. `has_ended` says that there will be no more.
+fn Pool.read_replies(
+  edit self,
+  key: Int,
+  take bytes: List<u8>,
+  has_ended: Bool,
+  record: fn(Id, take Visit),
+) {
+  while @workers[key].fault is none {
+    edit worker = @workers[key]
+    has_line = worker.lines.next_from_buffer(edit bytes, has_ended) catch _ {
+      panic("a line has no limit")
+    }
+
+    if not has_line { return }
+    job = worker.job else return @dismiss(key, "replied without being asked")
+    visit = protocol.decode_reply(job.item, worker.lines.line()) catch e {
+      return @dismiss(key, "sent a bad reply ({e.why})")
+    }
+
+    record(job.id, visit)
+    worker.job = none
+  }
+}
+
+// Begins to stop a worker that can't be trusted. Its job is dealt with once it has exited.
+fn Pool.dismiss(edit self, key: Int, take fault: Text) {
+  @workers[key].fault = fault
+  @processes.stop(key)
+}
+
+fn Pool.handle_exit(edit self, key: Int, status: exec.ExitStatus, record: fn(Id, take Visit)) {
+  worker = @workers.swap_remove(key) else panic("a worker exits once")
+  fault = worker.fault else describe(status)
+  job = worker.job else return Log.line("ripple: an idle worker {system.unquoted_line(fault)}")
+  record(job.id, Visit { outcome: :error("the worker {fault}") })
+}
+
+fn describe(status: exec.ExitStatus) -> Text {
+  match status {
+    :exited(code) => "exited with code {code}"
+    :killed(signal) => "was killed by signal {signal}"
+    :timed_out => "took too long"
+    :needs_terminal => "needed the terminal"
+    :too_large | :canceled => "was stopped"
+    :not_runnable => "couldn't be run"
+    :failed(cause) => "failed ({cause})"
+  }
+}
