@@ -21,7 +21,8 @@ data CrawlOptions {
   depth: Size?,             // follow at most N references from a starting point (default: no limit)
   jobs: pool.WorkerCount?,  // how many workers to use (default: one for each CPU)
   root: cli.File?,          // the folder that has the documents (default: the current one)
-}
+  worker: cli.Setting?,     // a program to run in place of the built-in worker
+} where root is none or worker is none, "--root is only for the built-in worker"
 
 data WorkerOptions {
   root: cli.File?,  // the folder that has the documents (default: the current one)
@@ -30,7 +31,10 @@ data WorkerOptions {
 Ripple is cli.Cli
 
 CrawlOptions is cli.Cli {
-  depth as "-d --depth N", jobs as "-j --jobs N", root as "--root FOLDER"
+  depth as "-d --depth N"
+  jobs as "-j --jobs N"
+  root as "--root FOLDER"
+  worker as "-w --worker PROGRAM"
 }
 
 WorkerOptions is cli.Cli { root as "--root FOLDER" }
@@ -91,7 +95,11 @@ fn run_worker(options: WorkerOptions) -> u8 {
 fn main() -> u8 {
   command = cli.read<Ripple>("ripple") catch e { return cli.report(e) }
   match command {
-    :crawl(starts, options) => crawl_documents(starts, options)
+    :crawl(starts, options) => if options.worker is some(program) {
+      run_crawl(starts, "{program.setting()}", options)
+    } else {
+      crawl_documents(starts, options)
+    }
     :worker(options) => run_worker(options)
   }
 }

@@ -1,4 +1,6 @@
 // These tests run the real main on a simulated machine.
+import json
+import tasks
 import server/scenarios { CommandResult, run_command }
 
 fn with_documents(scene: fn()) {
@@ -70,8 +72,59 @@ test "items beyond the depth limit aren't visited, and aren't a failure" with sc
 test "a wrong command line is refused before any work" with scenarios {
   with_documents(() => {
     run = run_command(
-      each("crawl", "crawl -j 0 a", "crawl -d -1 a", "crawl /a", "crawl --root x a")
+      each(
+        "crawl",
+        "crawl -j 0 a",
+        "crawl -d -1 a",
+        "crawl /a",
+        "crawl --root x a",
+        "crawl --root docs -w x a",
+      )
     )
     expect run.exit_code == 2 and run.stdout == ""
+  })
+}
+
+// A worker of the user's. Item n refers to 2n and 2n + 1, and takes a second. The item "slow" takes
+// a minute, and refers to 8.
+fn numbers_worker() -> u8 {
+  io.each_stdin_line(line => {
+    item = json.parse(line).at("item").text()
+    _ = tasks.sleep(if item == "slow" { 1m } else { 1s })
+    next: List<Text> = if item.to_int() is some(n) { ["{2 * n}", "{2 * n + 1}"] } else { ["8"] }
+    reply = json.object().text("item", item).int("result", item.size).texts("next", next)
+    io.write_stdout(reply.finish() + "\n")
+  }) catch _ {
+    return 1
+  }
+
+  0
+}
+
+fn with_numbers(scene: fn()) {
+  scenarios.run(main, autostart: false, other_programs: _ => numbers_worker(), scene)
+}
+
+test "the run waits for the last reply, whose shorter route brings more work" with scenarios {
+  with_numbers(() => {
+    run = run_command("crawl --worker numbers --jobs {each(1, 2, 5)} --depth 3 slow 1")
+
+    // 1 to 15 are within reach of 1. Through "slow", so are 16, 17 and 32 to 35.
+    expect run.stderr == "ripple: 22 visited, 0 failed, 22 too deep, 0 unfinished\n"
+    expect run.exit_code == 0
+    expect run.stdout.lines()
+      .has(`{"item":"35","status":"visited","depth":3,"chain":["slow","8","17","35"],"result":2}`)
+  })
+}
+
+test "a worker that can't be started ends the run" with scenarios {
+  with_numbers(() => {
+    Exec.only_scripts = true
+    expect run_command("crawl --worker nothing a") == CommandResult {
+      exit_code: 2,
+      stdout: `{"item":"a","status":"unfinished","depth":0,"chain":["a"]}` + "\n",
+      stderr: "ripple: can't start a worker: no such file or folder\n"
+        + "ripple: 0 visited, 0 failed, 0 too deep, 1 unfinished\n",
+    }
   })
 }

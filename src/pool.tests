@@ -1,0 +1,83 @@
+// These tests give the pool fake workers that play a script, in simulated time.
+import exec { FakeExec, FakeStreams, Script, ScriptStep, Scripts }
+import system { FakeLog }
+
+with Exec, Scripts = FakeExec.new(), Net = FakeStreams.new(), Log = FakeLog.new()
+
+const request: ScriptStep = :read_until("\n")
+
+fn reply(item: Str) -> ScriptStep { :stdout("\{\"item\":\"{item}\",\"result\":1}\n") }
+
+// Runs these items through a pool, and returns what was recorded for each, in order.
+fn outcomes_of(items: [Str], max_workers: WorkerCount = 1) -> List<Text> {
+  var pool = Pool.new(Options { command: "helper", max_workers })
+  var recorded = List<Text>(), assigned = 0
+  while recorded.size < items.size {
+    while assigned < items.size and pool.has_room() {
+      pool.assign(assigned, items[assigned])
+      assigned += 1
+    }
+
+    pool.wait((id, take visit) => recorded.push(match visit.outcome {
+      :result(result) => "{items[id]} = {result.text()}"
+      :error(error) => "{items[id]}: {error}"
+    }))
+  }
+
+  pool.shut_down()
+  recorded
+}
+
+test "a worker is kept for the next item, and exits when its input is closed" {
+  Exec.register("helper", Script {
+    steps: [request, reply("a"), request, reply("b"), :read_to_end],
+  })
+
+  expect outcomes_of(["a", "b"]) == ["a = 1", "b = 1"]
+  expect Exec.calls.size == 1 and not Exec.signals.has(:term)
+  expect Exec.stdin_of(0).lines() == [`{"item":"a"}`, `{"item":"b"}`]
+}
+
+test "a worker that's halfway through a reply doesn't hold up the others" {
+  slow: List<ScriptStep> = [request, :stdout(`{"item":"a",`), :sleep(1h), :stdout(`"result":2}`)]
+  Exec.register_once("helper", Script { steps: slow })
+  Exec.register("helper", Script {
+    steps: [request, reply("b"), request, reply("c"), :read_to_end],
+  })
+
+  expect outcomes_of(["a", "b", "c"], 2) == ["b = 1", "c = 1", "a = 2"]
+}
+
+test "a request and a reply may both be larger than a pipe" {
+  item = "x".repeat(200_000)
+  Exec.register("helper", Script { steps: [reply(item), :read_to_end] })
+  expect outcomes_of([item]) == ["{item} = 1"]
+}
+
+test "a worker that dies doesn't leave its item owed" {
+  Exec.register("helper", Script { steps: [request], code: 3 })
+  expect outcomes_of(["a"]) == ["a: the worker exited with code 3"]
+}
+
+test "a reply about another item isn't recorded" {
+  Exec.register("helper", Script { steps: [request, reply("b"), reply("a"), :read_to_end] })
+  expect outcomes_of(["a"]) == [`a: the worker sent a bad reply (it's about "b")`]
+}
+
+test "a worker that replies twice is replaced" {
+  twice = `{"item":"a","result":1}` + "\n" + `{"item":"a","result":2}` + "\n"
+  Exec.register_once("helper", Script { steps: [request, :stdout(twice), :read_to_end] })
+  Exec.register("helper", Script { steps: [request, reply("b"), :read_to_end] })
+  expect outcomes_of(["a", "b"]) == ["a = 1", "b = 1"]
+}
+
+test "a worker that won't exit is killed" {
+  Exec.register("helper", Script {
+    steps: [request, reply("a"), :sleep(24h)],
+    ignores_signals: true,
+  })
+
+  began = Clock.monotonic()
+  expect outcomes_of(["a"]) == ["a = 1"]
+  expect Clock.monotonic() - began < 5s
+}
