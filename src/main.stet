@@ -16,10 +16,12 @@ type Ripple =
   | worker(WorkerOptions)               // be the built-in worker, on standard input and output
 
 type Starts = List<Text> where it.size > 0
+type Timeout = Duration where it > 0s
 
 data CrawlOptions {
   depth: Size?,             // follow at most N references from a starting point (default: no limit)
   jobs: pool.WorkerCount?,  // how many workers to use (default: one for each CPU)
+  timeout: Timeout?,        // how long a worker may take over one item (default: no limit)
   root: cli.File?,          // the folder that has the documents (default: the current one)
   worker: cli.Setting?,     // a program to run in place of the built-in worker
 } where root is none or worker is none, "--root is only for the built-in worker"
@@ -33,6 +35,7 @@ Ripple is cli.Cli
 CrawlOptions is cli.Cli {
   depth as "-d --depth N"
   jobs as "-j --jobs N"
+  timeout as "-t --timeout DURATION"
   root as "--root FOLDER"
   worker as "-w --worker PROGRAM"
 }
@@ -56,8 +59,12 @@ fn visit_all(edit state: Crawl, edit workers: Pool) {
 
 fn run_crawl(starts: [Text], command: exec.Command, options: CrawlOptions) -> u8 {
   var state = Crawl.new(starts, options.depth)
-  var workers =
-    Pool.new(pool.Options { command, max_workers: options.jobs else Process.cpu_count() })
+  var workers = Pool.new(pool.Options {
+    command,
+    max_workers: options.jobs else Process.cpu_count(),
+    time_limit: options.timeout else forever,
+  })
+
   visit_all(edit state, edit workers) catch e {
     Log.line("ripple: can't start a worker: {e.reason}")
   }

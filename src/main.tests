@@ -128,3 +128,48 @@ test "a worker that can't be started ends the run" with scenarios {
     }
   })
 }
+
+test "an item that takes too long fails, and the rest are still visited" with scenarios {
+  with_numbers(() => {
+    run = run_command("crawl --worker numbers --jobs 1 --depth 3 --timeout 2s slow 1")
+    expect run.exit_code == 1
+    expect run.stderr.lines() == [
+      "ripple: trying slow again, as its worker took too long",
+      "ripple: 15 visited, 1 failed, 16 too deep, 0 unfinished",
+    ]
+  })
+}
+
+data OutputLine is json.Json { item: Text, chain: List<Text>, result: Int?, error: Text? }
+
+fn parse_output(run: CommandResult) -> List<OutputLine> {
+  run.stdout.lines().map(line => json.decode<OutputLine>(line))
+}
+
+test "killing workers changes nothing, unless one item loses two of them" with scenarios {
+  with_numbers(() => {
+    command = "crawl --worker numbers --jobs 2 --depth 2 1 3"
+    undisturbed = parse_output(run_command(command))
+    run = simulate(only: [:process_crash], () => run_command(command))
+    if run.exit_code == 137 { return }  // The crawl itself was killed, which nothing can survive.
+
+    output = parse_output(run)
+    lost = output.filter(line => line.error is not none).map(line => copy line.item)
+    for item in lost { expect run.stderr.contains("trying {item} again") }
+    expect run.exit_code == if lost.is_empty() { 0 } else { 1 }
+
+    // Each item has only one shortest chain, so what's behind a lost item is never discovered.
+    var expected = undisturbed.filter(line => {
+      not line.chain.any(step => step != line.item and lost.has(step))
+    })
+
+    for edit line in expected {
+      if lost.has(line.item) {
+        line.result = none
+        line.error = "the worker was killed by signal 9"
+      }
+    }
+
+    expect output == expected
+  })
+}

@@ -13,10 +13,10 @@ import ./routes { Id }
 pub const grace = 2s
 
 pub type WorkerCount = Int where it >= 1
-pub data Options { command: exec.Command, max_workers: WorkerCount }
+pub data Options { command: exec.Command, max_workers: WorkerCount, time_limit: Duration }
 pub data CannotStart { reason: LogLine }
 
-type Job { id: Id, item: Text }
+type Job { id: Id, item: Text, is_retry: Bool = false }
 
 type Worker {
   lines: streams.LineReader,
@@ -118,6 +118,7 @@ fn Pool.send(edit self, key: Int, take job: Job) {
     :full => panic("the queue has no limit")
   }
 
+  @processes.set_time_limit(key, @options.time_limit)
   @workers[key].job = job
 }
 
@@ -143,6 +144,7 @@ fn Pool.read_replies(
 
     record(job.id, visit)
     worker.job = none
+    @processes.set_time_limit(key, forever)
   }
 }
 
@@ -156,7 +158,14 @@ fn Pool.handle_exit(edit self, key: Int, status: exec.ExitStatus, record: fn(Id,
   worker = @workers.swap_remove(key) else panic("a worker exits once")
   fault = worker.fault else describe(status)
   job = worker.job else return Log.line("ripple: an idle worker {system.unquoted_line(fault)}")
-  record(job.id, Visit { outcome: :error("the worker {fault}") })
+  if job.is_retry {
+    return record(job.id, Visit { outcome: :error("the worker {fault}") })
+  }
+
+  // The worker may have been failing before it got this item. A new one has no such history.
+  Log.line("ripple: trying {job.item} again, as its worker {system.unquoted_line(fault)}")
+  replacement = @start_worker()
+  @send(replacement, Job { ..job, is_retry: true })
 }
 
 fn describe(status: exec.ExitStatus) -> Text {

@@ -10,7 +10,7 @@ fn reply(item: Str) -> ScriptStep { :stdout("\{\"item\":\"{item}\",\"result\":1}
 
 // Runs these items through a pool, and returns what was recorded for each, in order.
 fn outcomes_of(items: [Str], max_workers: WorkerCount = 1) -> List<Text> {
-  var pool = Pool.new(Options { command: "helper", max_workers })
+  var pool = Pool.new(Options { command: "helper", max_workers, time_limit: 2h })
   var recorded = List<Text>(), assigned = 0
   while recorded.size < items.size {
     while assigned < items.size and pool.has_room() {
@@ -54,9 +54,48 @@ test "a request and a reply may both be larger than a pipe" {
   expect outcomes_of([item]) == ["{item} = 1"]
 }
 
-test "a worker that dies doesn't leave its item owed" {
+test "an item whose worker dies is given to a new one" {
+  Exec.register_once("helper", Script { steps: [request, :stdout(`{"item":"a",`)], code: 3 })
+  Exec.register("helper", Script { steps: [request, reply("a"), :read_to_end] })
+  expect outcomes_of(["a"]) == ["a = 1"]
+}
+
+test "an item that kills two workers has failed" {
   Exec.register("helper", Script { steps: [request], code: 3 })
   expect outcomes_of(["a"]) == ["a: the worker exited with code 3"]
+  expect Exec.calls.size == 2
+}
+
+test "an error from the worker isn't tried again" {
+  Exec.register("helper", Script { steps: [request, :stdout(`{"item":"a","error":"no"}`)] })
+  expect outcomes_of(["a"]) == ["a: no"] and Exec.calls.size == 1
+}
+
+test "an item isn't blamed for a worker that was about to exit" {
+  Exec.register_once("helper", Script { steps: [request, reply("a"), :sleep(1s)] })
+  Exec.register("helper", Script { steps: [request, reply("b"), :read_to_end] })
+  expect outcomes_of(["a", "b"]) == ["a = 1", "b = 1"]
+}
+
+test "a worker that hangs is stopped" {
+  Exec.register("helper", Script {
+    steps: [request, :sleep(24h)],
+    ignores_signals: each(true, false),
+  })
+
+  expect outcomes_of(["a"]) == ["a: the worker took too long"]
+}
+
+test "the time limit is for each item, and doesn't run while a worker is idle" {
+  pause: ScriptStep = :sleep(90m)
+  Exec.register_once("helper", Script {
+    steps: [request, reply("a"), request, reply("c"), :read_to_end],
+  })
+
+  Exec.register_once("helper", Script { steps: [request, pause] })
+  Exec.register_once("helper", Script { steps: [request, pause, reply("b"), :read_to_end] })
+  expect outcomes_of(["a", "b", "c"], 2) == ["a = 1", "c = 1", "b = 1"]
+  expect not Exec.signals.has(:term)
 }
 
 test "a reply about another item isn't recorded" {
