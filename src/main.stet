@@ -3,11 +3,13 @@
 import cli
 import exec
 import io
+import sockets
 import unix
 import ./crawl { Crawl }
 import ./names
-import ./pool { Pool }
+import ./pool
 import ./report
+import ./runner
 import ./worker
 
 // Follows references from item to item, with a pool of worker processes.
@@ -46,30 +48,27 @@ fn root_path(root: cli.File?) -> Path {
   if root is some(folder) { folder.path() } else { "." }
 }
 
-// Feeds the workers, and feeds their discoveries back, until there's nothing left to do.
-fn visit_all(edit state: Crawl, edit workers: Pool) {
-  while not state.is_finished() {
-    while workers.has_room() and state.start_next() is some(id) {
-      workers.assign(id, state.routes.items[id].name)
-    }
-
-    workers.wait((id, take visit) => state.record(id, visit))
-  }
-}
-
 fn run_crawl(starts: [Text], command: exec.Command, options: CrawlOptions) -> u8 {
   var state = Crawl.new(starts, options.depth)
-  var workers = Pool.new(pool.Options {
+  pool_options = pool.Options {
     command,
     max_workers: options.jobs else Process.cpu_count(),
     time_limit: options.timeout else forever,
-  })
-
-  visit_all(edit state, edit workers) catch e {
-    Log.line("ripple: can't start a worker: {e.reason}")
   }
 
-  workers.shut_down()
+  // A signal stops the workers, and then what was found so far is still printed.
+  (_, received) = sockets.until_signal([:int, :term, :hup], pool.grace * 5, () => {
+    runner.run(edit state, pool_options) catch e {
+      Log.line("ripple: can't start a worker: {e.reason}")
+    }
+  })
+
+  exit_code = print_report(state)
+  if received is some(signal) { Signals.exit_with_signal(signal) }
+  exit_code
+}
+
+fn print_report(state: Crawl) -> u8 {
   io.with_stdout(add => report.write(state, add)) catch e {
     return io.report(3, "ripple: the output is incomplete: {e}")
   }

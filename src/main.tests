@@ -1,7 +1,7 @@
 // These tests run the real main on a simulated machine.
 import json
 import tasks
-import server/scenarios { CommandResult, run_command }
+import server/scenarios { CommandResult, run_command, start_command }
 
 fn with_documents(scene: fn()) {
   files: [(Str, [u8])] = [
@@ -171,5 +171,19 @@ test "killing workers changes nothing, unless one item loses two of them" with s
     }
 
     expect output == expected
+  })
+}
+
+test "a signal ends the run, and what was found is still printed" with scenarios {
+  with_numbers(() => {
+    process = start_command("crawl --worker numbers --jobs 2 --depth 0 slow 1")
+    scenarios.wait(10s)
+    process.signal(:term)
+    expect process.wait_for_exit(5s) == 143
+    expect process.stdout().lines().first_items(2) == [
+      `{"item":"1","status":"visited","depth":0,"chain":["1"],"result":1}`,
+      `{"item":"slow","status":"unfinished","depth":0,"chain":["slow"]}`,
+    ]
+    expect process.stderr() == "ripple: 1 visited, 0 failed, 2 too deep, 1 unfinished\n"
   })
 }

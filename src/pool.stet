@@ -5,6 +5,7 @@ import children
 import exec
 import streams
 import system
+import tasks
 import ./crawl { Visit }
 import ./protocol
 import ./routes { Id }
@@ -64,17 +65,20 @@ pub fn Pool.wait(edit self, record: fn(Id, take Visit)) {
   }
 }
 
-// Asks the workers to exit by closing their input, and stops any that don't.
-pub fn Pool.shut_down(edit self) {
+// Asks the workers to exit by closing their input, and stops any that don't. In a canceled task, it
+// stops them all without asking.
+pub fn Pool.shut_down(take self) {
   for key, _ in @workers {
     @processes.close(key)
     @processes.set_time_limit(key, grace)
   }
 
-  while not @processes.is_empty() {
+  while not @processes.is_empty() and not tasks.is_canceled() {
     @processes.wait()
     while @processes.next() is not none {}
   }
+
+  @processes.stop_all()
 }
 
 fn Pool.idle_worker(self) -> Int? {
