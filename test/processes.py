@@ -1,0 +1,184 @@
+#!/usr/bin/env python3
+"""Runs the built program, $PROGRAM, with real workers, pipes and signals, in an empty folder."""
+import json
+import os
+import random
+import signal
+import subprocess
+import sys
+import textwrap
+import time
+
+CRAWL = [os.environ["PROGRAM"], "crawl"]
+
+
+def worker(body, setup=""):
+    """Writes a worker that runs `body` for each `item`, and returns the option that names it."""
+    with open("worker", "w") as file:
+        file.write(f"#!{sys.executable}\n")
+        file.write("import json, os, random, signal, subprocess, sys, time\n")
+        file.write("def reply(result, next=[]):\n")
+        file.write("    print(json.dumps(dict(item=item, result=result, next=next)), flush=True)\n")
+        file.write(textwrap.dedent(setup) + "\n")
+        file.write("for line in sys.stdin:\n    item = json.loads(line)['item']\n")
+        file.write(textwrap.indent(textwrap.dedent(body), "    "))
+    os.chmod("worker", 0o755)
+    return "--worker=./worker"
+
+
+def parse(output):
+    lines = [json.loads(line) for line in output.splitlines()]
+    by_item = {line["item"]: line for line in lines}
+    assert len(by_item) == len(lines), "an item is listed twice"
+    return by_item
+
+
+def crawl(*arguments, code=0):
+    run = subprocess.run(CRAWL + list(arguments), capture_output=True, timeout=120)
+    assert run.returncode == code, (run.returncode, run.stderr)
+    return parse(run.stdout)
+
+
+def wait_until(condition):
+    deadline = time.monotonic() + 30
+    while not condition():
+        assert time.monotonic() < deadline, "waited too long"
+        time.sleep(0.01)
+
+
+def is_gone(pid):
+    try:
+        with open(f"/proc/{pid}/stat") as file:
+            return file.read().rpartition(")")[2].split()[0] == "Z"
+    except (FileNotFoundError, ProcessLookupError):
+        return True
+
+
+def test_racing_workers_agree_with_a_plain_search():
+    rng = random.Random(1)
+    graph = {str(n): [str(rng.randrange(2000)) for _ in range(3)] for n in range(2000)}
+    starts, limit = ["0", "1", "2"], 6
+    with open("graph", "w") as file:
+        json.dump(graph, file)
+
+    chains = {start: [start] for start in starts}
+    for length in range(1, limit + 2):
+        for item in sorted(item for item in chains if len(chains[item]) == length):
+            for target in graph[item]:
+                chains.setdefault(target, chains[item] + [target])
+
+    # The first starting point is slow, so that its short routes arrive after the long ones.
+    option = worker(
+        """
+        time.sleep(0.5 if item == "0" else random.random() / 500)
+        log.write(item + "\\n")
+        reply(os.getpid(), graph[item])
+        """,
+        setup="graph, log = json.load(open('graph')), open('visits', 'a', buffering=1)",
+    )
+    output = crawl(option, "--jobs=8", f"--depth={limit}", *starts)
+    assert {item: line["chain"] for item, line in output.items()} == chains
+    within = sorted(item for item in chains if len(chains[item]) - 1 <= limit)
+    assert sorted(open("visits").read().split()) == within
+    assert 1 < len({output[item]["result"] for item in within}) <= 8
+
+
+def test_a_huge_backlog_does_not_jam_the_pipes():
+    # Four workers at once each send megabytes, all naming the same items.
+    option = worker("reply(0, [f'{n:040}' for n in range(100_000)] if len(item) == 1 else ['a'])")
+    output = crawl(option, "--jobs=4", "a", "b", "c", "d")
+    assert len(output) == 100_004
+    assert all(line["status"] == "visited" for line in output.values())
+
+
+def test_a_small_starting_point_is_not_stuck_behind_a_large_one():
+    option = worker(
+        """
+        turn += 1
+        if item == "large":
+            reply(turn, [f"leaf{n}" for n in range(1000)])
+        else:
+            reply(turn, [item + "+"] if item.startswith("small") and len(item) < 10 else [])
+        """,
+        setup="turn = 0",
+    )
+    assert crawl(option, "--jobs=1", "large", "small")["small+++++"]["result"] == 12
+
+
+def test_a_crash_fails_only_its_own_item():
+    # The process that it leaves behind would hold its pipe open.
+    option = worker(
+        """
+        if item == "poison":
+            subprocess.Popen(["sleep", "200"])
+            os.kill(os.getpid(), signal.SIGKILL)
+        reply(0, ["poison", "b", "c"])
+        """
+    )
+    output = crawl(option, "--jobs=1", "a", code=1)
+    assert output.pop("poison")["error"] == "the worker was killed by signal 9"
+    assert [line["status"] for line in output.values()] == ["visited"] * 3
+
+
+def test_a_reply_just_after_the_time_limit_does_not_cost_the_next_item():
+    option = worker(
+        """
+        if item == "a":
+            signal.pthread_sigmask(signal.SIG_BLOCK, [signal.SIGTERM])
+            signal.sigwait([signal.SIGTERM])
+            reply("late", ["b"])
+            time.sleep(200)
+        reply("prompt")
+        """
+    )
+    output = crawl(option, "--jobs=1", "--timeout=3s", "a")
+    assert [line["result"] for line in output.values()] == ["late", "prompt"]
+
+
+def test_no_process_outlives_the_run():
+    option = worker(
+        """
+        if item == "stuck":
+            helper = subprocess.Popen(["sleep", "200"])
+            with open("pids.new", "w") as file:
+                file.write(f"{os.getpid()} {helper.pid}")
+            os.rename("pids.new", "pids")
+            helper.wait()
+        reply(0, ["stuck"])
+        """
+    )
+    for sent in [signal.SIGTERM, signal.SIGKILL]:
+        process = subprocess.Popen(CRAWL + [option, "a"], stdout=subprocess.PIPE)
+        wait_until(lambda: os.path.exists("pids"))
+        process.send_signal(sent)
+        output = parse(process.communicate(timeout=30)[0])
+        assert process.returncode == -sent
+        statuses = [line["status"] for line in output.values()]
+        assert statuses == (["visited", "unfinished"] if sent == signal.SIGTERM else [])
+        wait_until(lambda: all(is_gone(pid) for pid in open("pids").read().split()))
+        os.remove("pids")
+
+
+def test_lost_output_is_an_error():
+    with open("/dev/full", "w") as full:
+        assert subprocess.run(CRAWL + [worker("reply(0)"), "a"], stdout=full).returncode == 3
+
+
+def test_a_large_pile_of_documents():
+    count = 20_000
+    os.mkdir("pile")
+    for n in range(count):
+        with open(f"pile/{n}.md", "w") as file:
+            file.write(f"# Page {n}\n")
+            file.writelines(f"[more](./{(n * 5 + k) % count}.md#top)\n" for k in range(5))
+
+    output = crawl("--root=pile", "0.md")
+    assert all(output[f"{n}.md"]["result"]["title"] == f"Page {n}" for n in range(count))
+    assert len(output) == count
+
+
+for name, test in list(globals().items()):
+    if name.startswith("test_"):
+        began = time.monotonic()
+        test()
+        print(f"{name}: {time.monotonic() - began:.1f} s", flush=True)
