@@ -13,51 +13,203 @@ pub data Route {
 
 pub data Item { name: Text, route: Route, references: List<Id> = [] }
 
-pub type Routes { pub readonly items: List<Item>, ids: Map<Text, Id> }
+// The starting points have the first `start_count` ids.
+pub type Routes {
+  pub readonly items: List<Item>,
+  pub readonly start_count: Size,
+  ids: Map<Text, Id>,
+}
+  claim is_index(@ids, @items)
+  claim @start_count <= @items.size and are_real(@items, @start_count)
+  claim every id in 0..@items.size { has_no_shortcut(@items, id) }
 
-// The starting points get the first ids. One that's named twice counts once.
+// Each name has one id, so no item is kept twice.
+spec fn is_index(ids: Map<Text, Id>, items: [Item]) -> Bool {
+  (every id, item in items { ids.get(item.name) == some(id) })
+    and every name, id in ids { id < items.size and items[id].name == name }
+}
+
+// Every route ends with a reference from a nearer item, unless it's a starting point's.
+spec fn are_real(items: [Item], start_count: Int) -> Bool {
+  every id, item in items {
+    item.route.start < start_count
+      and (every target in item.references { target < items.size })
+      and match item.route.via {
+        none => id < start_count and item.route.depth == 0
+        some(via) => start_count <= id
+          and via < items.size
+          and items[via].references.has(id)
+          and items[via].route.depth < item.route.depth
+      }
+  }
+}
+
+// None of this item's references would make a route shorter.
+spec fn has_no_shortcut(items: [Item], id: Int) -> Bool {
+  0 <= id < items.size and every target in items[id].references {
+    target < items.size and items[target].route.depth <= items[id].route.depth + 1
+  }
+}
+
+pub spec fn extends(ids: [Id], before: [Id], added: Int) -> Bool {
+  added >= 0 and ids.size == before.size + added and ids[..before.size] == before
+}
+
+// It begins at a starting point, and each of its items refers to the next.
+pub spec fn Routes.is_chain(self, chain: [Id]) -> Bool {
+  chain.size > 0
+    and chain[0] < @start_count
+    and (every id in chain { id < @items.size })
+    and every at in 1..chain.size { @items[chain[at - 1]].references.has(chain[at]) }
+}
+
+// No chain reaches an item in fewer references than its depth.
+pub proof fn no_chain_is_shorter(routes: Routes, chain: [Id]) {
+  require routes.is_chain(chain)
+  claim routes.items[chain[chain.size - 1]].route.depth <= chain.size - 1
+
+  if chain.size > 1 { no_chain_is_shorter(routes, chain[..chain.size - 1]) }
+}
+
+// A starting point that's named twice counts once.
 pub fn Routes.new(starts: [Text]) -> Routes {
-  var routes = Routes { items: [], ids: Map() }
-  for name in starts {
-    _ = routes.find_or_add(name, Route { depth: 0, via: none, start: routes.items.size })
+  claim result.start_count == result.items.size
+  claim every item in result.items { starts.has(item.name) and item.references.is_empty() }
+  claim every name in starts {
+    any item in result.items { item.name == name }
   }
 
-  routes
+  var items = List<Item>(), ids = Map<Text, Id>()
+  for at, name in starts {
+    invariant is_index(ids, items)
+    invariant every id, item in items {
+      item.route == Route { depth: 0, via: none, start: id }
+        and starts.has(item.name)
+        and item.references.is_empty()
+    }
+
+    invariant every earlier in starts[..at] { ids.has(earlier) }
+
+    route = Route { depth: 0, via: none, start: items.size }
+    _ = find_or_add(edit items, edit ids, name, route)
+  }
+
+  Routes { start_count: items.size, items, ids }
 }
 
 // Notes that the item `from` refers to each of `names`. Returns the items that are new, or nearer
 // than they were.
 pub fn Routes.add_references(edit self, from: Id, names: [Text]) -> List<Id> {
-  known = @items.size
-  route = route_through(@items, from)
-  for name in names {
-    id = @find_or_add(name, route)
-    @items[from].references.push(id)
+  claim @start_count == old @start_count and @items.size >= old @items.size
+
+  // The references are exactly those that were there, and those that were given.
+  claim extends(@items[from].references, (old @items)[from].references, names.size)
+  claim every at, name in names {
+    @items[@items[from].references[(old @items)[from].references.size + at]].name == name
   }
 
-  var changed = shorten_routes(edit @items, from)
-  for id in known..@items.size { changed.push(id) }
+  claim every id, before in old @items {
+    @items[id].name == before.name
+      and (id == from or @items[id].references == before.references)
+      and @items[id].route.depth <= before.route.depth
+      and (@items[id].route.depth == before.route.depth or result.has(id))
+  }
+
+  claim every id in old @items.size..@items.size {
+    result.has(id) and @items[id].references.is_empty()
+  }
+
+  claim every id in result { id < @items.size }
+
+  known = @items.size
+  link(edit @items, edit @ids, from, names, proof_only(@start_count))
+  var changed = shorten_routes(edit @items, from, proof_only(@start_count))
+  spec nearer = changed
+  for id in known..@items.size {
+    invariant changed == nearer + range_list(known, id)
+
+    changed.push(id)
+  }
+
   changed
 }
 
 // Returns the items that lead from a starting point to this one, including both.
 pub fn Routes.chain(self, id: Id) -> List<Id> {
-  var chain: List<Id> = [id], at = id
-  while @items[at].route.via is some(previous) {
-    chain.push(previous)
-    at = previous
+  claim @is_chain(result) and result.last() == id
+  claim result.size - 1 == @items[id].route.depth
+
+  var chain = List.filled(@items[id].route.depth + 1, id), at = chain.size - 1
+  while @items[chain[at]].route.via is some(previous) {
+    invariant chain.size == @items[id].route.depth + 1 and chain[chain.size - 1] == id
+    invariant 0 <= at < chain.size and every step in chain { step < @items.size }
+    invariant @items[chain[at]].route.depth == at
+    invariant every k in at + 1..chain.size { @items[chain[k - 1]].references.has(chain[k]) }
+
+    at -= 1
+    chain[at] = previous
   }
 
-  chain.reverse()
   chain
 }
 
-fn Routes.find_or_add(edit self, name: Str, route: Route) -> Id {
-  if @ids.get(name) is some(known) { return known }
-  id = @items.size
-  @ids[name] = id
-  @items.push(Item { name, route })
+fn find_or_add(edit items: List<Item>, edit ids: Map<Text, Id>, name: Str, route: Route) -> Id {
+  proved require is_index(ids, items)
+  claim is_index(ids, items) and ids.get(name) == some(result)
+  claim every other, _ in old ids { ids.has(other) }
+  claim items == old items
+    or (result == old items.size and items == old items + [Item { name, route }])
+
+  if ids.get(name) is some(known) { return known }
+  id = items.size
+  ids[name] = id
+  items.push(Item { name, route })
   id
+}
+
+// Adds the references, and any items that are new. It leaves the known items' routes alone.
+fn link(
+  edit items: List<Item>,
+  edit ids: Map<Text, Id>,
+  from: Id,
+  names: [Text],
+  start_count: ProofOnly<Size>,
+) {
+  proved require is_index(ids, items) and start_count <= items.size and are_real(items, start_count)
+  claim is_index(ids, items) and are_real(items, start_count) and items.size >= old items.size
+  claim from < old items.size
+  claim extends(items[from].references, (old items)[from].references, names.size)
+  claim every at, name in names {
+    items[items[from].references[(old items)[from].references.size + at]].name == name
+  }
+
+  claim every id, before in old items {
+    items[id].name == before.name
+      and items[id].route == before.route
+      and (id == from or items[id].references == before.references)
+  }
+
+  claim every id in old items.size..items.size { items[id].references.is_empty() }
+
+  route = route_through(items, from)
+  for done, name in names {
+    invariant is_index(ids, items) and are_real(items, start_count) and items.size >= old items.size
+    invariant extends(items[from].references, (old items)[from].references, done)
+    invariant every at in 0..done {
+      items[items[from].references[(old items)[from].references.size + at]].name == names[at]
+    }
+
+    invariant every id, before in old items {
+      items[id].name == before.name
+        and items[id].route == before.route
+        and (id == from or items[id].references == before.references)
+    }
+
+    invariant every id in old items.size..items.size { items[id].references.is_empty() }
+
+    id = find_or_add(edit items, edit ids, name, route)
+    items[from].references.push(id)
+  }
 }
 
 // The route that follows one of this item's references.
@@ -66,24 +218,55 @@ fn route_through(items: [Item], via: Id) -> Route {
   Route { depth: route.depth + 1, via, start: route.start }
 }
 
+// Only routes have changed. None is longer, and each item that's nearer is listed.
+spec fn are_shortened(items: [Item], before: [Item], nearer: [Id]) -> Bool {
+  items.size == before.size
+    and (every id in nearer { id < items.size })
+    and every id, item in items {
+      item.name == before[id].name
+        and item.references == before[id].references
+        and item.route.depth <= before[id].route.depth
+        and (item.route.depth == before[id].route.depth or nearer.has(id))
+    }
+}
+
 // Searches breadth first from an item that has new references, for as long as routes get shorter.
 // Returns the items that are now nearer.
-fn shorten_routes(edit items: List<Item>, from: Id) -> List<Id> {
-  var nearer = List<Id>(), searched = 0
-  offer_routes(edit items, from, edit nearer)
+fn shorten_routes(edit items: List<Item>, from: Id, start_count: ProofOnly<Size>) -> List<Id> {
+  proved require are_real(items, start_count)
+  proved require every id in 0..items.size { id == from or has_no_shortcut(items, id) }
+  claim are_real(items, start_count) and are_shortened(items, old items, result)
+  claim every id in 0..items.size { has_no_shortcut(items, id) }
+
+  var nearer = offer_routes(edit items, from, start_count), searched = 0
   while searched < nearer.size {
-    offer_routes(edit items, nearer[searched], edit nearer)
+    invariant 0 <= searched <= nearer.size
+    invariant are_real(items, start_count) and are_shortened(items, old items, nearer)
+    invariant every id in 0..items.size { has_no_shortcut(items, id) or nearer[searched..].has(id) }
+
+    more = offer_routes(edit items, nearer[searched], start_count)
+    nearer.append(more)
     searched += 1
   }
 
   nearer
 }
 
-// Offers the route through `via` to each item that it refers to, and adds those that get nearer to
-// `nearer`.
-fn offer_routes(edit items: List<Item>, via: Id, edit nearer: List<Id>) {
+// Offers the route through `via` to each item that it refers to. Returns those that are now nearer.
+fn offer_routes(edit items: List<Item>, via: Id, start_count: ProofOnly<Size>) -> List<Id> {
+  proved require are_real(items, start_count)
+  claim are_real(items, start_count) and are_shortened(items, old items, result)
+  claim has_no_shortcut(items, via)
+
   offered = route_through(items, via)
+  var nearer = List<Id>()
   for at in 0..items[via].references.size {
+    invariant are_real(items, start_count) and are_shortened(items, old items, nearer)
+    invariant items[via].route.depth + 1 == offered.depth
+    invariant every target in items[via].references[..at] {
+      items[target].route.depth <= offered.depth
+    }
+
     id = items[via].references[at]
     route = items[id].route
     if offered.depth < route.depth {
@@ -94,4 +277,6 @@ fn offer_routes(edit items: List<Item>, via: Id, edit nearer: List<Id>) {
       if items[via].name < items[rival].name { items[id].route.via = via }
     }
   }
+
+  nearer
 }
