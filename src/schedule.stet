@@ -15,20 +15,68 @@ pub type Schedule {
   waiting: Size = 0,
   running: Size = 0,
 }
+  claim @waiting == @stages.count(stage => stage is :waiting(_))
+  claim @running == @stages.count(stage => stage is :running(_))
+
+  claim every start, share in @shares { share.running == workers_of(@stages, start) }
+
+  // No waiting item is forgotten: it's in a queue, and that queue has a turn coming.
+  claim are_queued(@stages, @shares)
+  claim have_turns(@shares, @turns.items())
+
+spec fn are_queued(stages: [Stage], shares: [Share]) -> Bool {
+  every id, stage in stages {
+    if stage is :waiting(start) { start < shares.size and shares[start].queue.items().has(id) }
+  }
+}
+
+spec fn have_turns(shares: [Share], turns: [Id]) -> Bool {
+  (every start in turns { start < shares.size })
+    and every start, share in shares { share.queue.is_empty() or turns.has(start) }
+}
+
+pub spec fn workers_of(stages: [Stage], start: Int) -> Int {
+  stages.count(stage => stage is :running(owner) and owner == start)
+}
+
+// Only this item's stage may differ.
+pub spec fn only_changes(id: Id, stages: [Stage], before: [Stage]) -> Bool {
+  stages.size == before.size
+    and every other in 0..stages.size { other == id or stages[other] == before[other] }
+}
 
 pub fn Schedule.new(start_count: Size) -> Schedule {
+  claim result.stages.is_empty()
+
   Schedule { shares: List.filled(start_count, Share {}) }
 }
 
 // Makes room for new items, which are held until they're queued.
-pub fn Schedule.grow_to(edit self, item_count: Size) { @stages.grow_to(item_count, :held) }
+pub fn Schedule.grow_to(edit self, item_count: Size) {
+  claim @stages.size == max(item_count, old @stages.size)
+  claim every id, stage in @stages {
+    stage == if id < old @stages.size { (old @stages)[id] } else { :held }
+  }
+
+  @stages.grow_to(item_count, :held)
+}
 
 // An empty queue isn't enough, since any reply that's still owed may bring more work.
-pub fn Schedule.is_finished(self) -> Bool { @waiting == 0 and @running == 0 }
+pub fn Schedule.is_finished(self) -> Bool {
+  claim result == every stage in @stages { stage is :held | :done }
+
+  @waiting == 0 and @running == 0
+}
 
 // Queues an item for this starting point, or moves it there if it's waiting for another. Does
 // nothing once the item has been handed out.
 pub fn Schedule.enqueue(edit self, id: Id, start: Id) {
+  claim only_changes(id, @stages, old @stages)
+  claim @stages[id] == match (old @stages)[id] {
+    :held | :waiting(_) => :waiting(start)
+    else => (old @stages)[id]
+  }
+
   match @stages[id] {
     :held => @waiting += 1
     :waiting(current) => if current == start { return }
@@ -42,7 +90,27 @@ pub fn Schedule.enqueue(edit self, id: Id, start: Id) {
 
 // Hands out a waiting item, if there is one. A reply for it is then owed.
 pub fn Schedule.start_next(edit self) -> Id? {
+  claim match result {
+    some(id) => (old @stages)[id] is :waiting(start)
+      and @stages[id] == :running(start)
+      and only_changes(id, @stages, old @stages)
+    none => @stages == old @stages and every stage in @stages { stage is not :waiting(_) }
+  }
+
+  // No starting point that has work waiting has fewer workers than the one that's chosen.
+  claim if result is some(id) and @stages[id] is :running(chosen) {
+    every stage in old @stages {
+      if stage is :waiting(other) {
+        workers_of(old @stages, chosen) <= workers_of(old @stages, other)
+      }
+    }
+  }
+
   while @next_turn() is some(turn) {
+    invariant every start, share in @shares { share.running == workers_of(@stages, start) }
+    invariant @stages == old @stages and @waiting == old @waiting and @running == old @running
+    invariant are_queued(@stages, @shares) and have_turns(@shares, @turns.items())
+
     start = @turns[turn]
     edit share = @shares[start]
     id = share.queue.pop_front() else panic("only a queue with entries has a turn")
@@ -64,6 +132,9 @@ pub fn Schedule.start_next(edit self) -> Id? {
 }
 
 pub fn Schedule.finish(edit self, id: Id) {
+  claim (old @stages)[id] is :running(_) and @stages[id] is :done
+  claim only_changes(id, @stages, old @stages)
+
   :running(start) = @stages[id] else panic("only an item that's running can finish")
   @stages[id] = :done
   @shares[start].running -= 1
@@ -73,9 +144,18 @@ pub fn Schedule.finish(edit self, id: Id) {
 // Returns the first position in `turns` whose starting point has the fewest workers. Taking turns
 // alone would let a starting point with slow items collect all the workers.
 fn Schedule.next_turn(self) -> Size? {
+  claim (result is none) == @turns.is_empty()
+  claim if result is some(chosen) {
+    every start in @turns.items() { @shares[@turns[chosen]].running <= @shares[start].running }
+  }
+
   if @turns.is_empty() { return none }
   var best = 0
   for turn in 0..@turns.size {
+    invariant every start in @turns.items()[..turn] {
+      @shares[@turns[best]].running <= @shares[start].running
+    }
+
     workers = @shares[@turns[turn]].running
 
     // Stopping here bounds the search by the number of workers, and not of starting points.
