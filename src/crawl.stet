@@ -2,7 +2,7 @@
 // knows nothing about processes, so its rules hold for any order of replies.
 import json
 import ./routes { Id, Routes }
-import ./schedule { Schedule }
+import ./schedule { Schedule, Stage }
 
 pub type Outcome = result(json.RawJson) | error(Text)
 
@@ -15,33 +15,139 @@ pub type Crawl {
   pub readonly schedule: Schedule,
   pub readonly outcomes: Map<Id, Outcome> = Map(),
 }
+  claim @schedule.stages.size == @routes.items.size
 
-pub fn Crawl.new(starts: [Text], max_depth: Size?) -> Crawl {
-  routes = Routes.new(starts)
-  var schedule = Schedule.new(routes.items.size)
-  schedule.grow_to(routes.items.size)
-  for id in 0..routes.items.size { schedule.enqueue(id, id) }
-  Crawl { max_depth, routes, schedule }
+  // An item is held back exactly while its shortest route is too long.
+  claim every id, item in @routes.items {
+    (@schedule.stages[id] is :held) == is_too_deep(item.route.depth, @max_depth)
+  }
+
+  claim every id, stage in @schedule.stages { @outcomes.has(id) == (stage is :done) }
+  claim every id, _ in @outcomes { id < @routes.items.size }
+
+  // References only come from visits.
+  claim every id, item in @routes.items { @outcomes.has(id) or item.references.is_empty() }
+
+spec fn is_too_deep(depth: Int, max_depth: Size?) -> Bool {
+  max_depth is some(limit) and depth > limit
 }
 
-pub fn Crawl.is_finished(self) -> Bool { @schedule.is_finished() }
+// When the run is over, whatever can be reached within the limit has been visited.
+pub proof fn nothing_is_missed(state: Crawl, chain: [Id]) {
+  require state.is_finished() and state.routes.is_chain(chain)
+  require not is_too_deep(chain.size - 1, state.max_depth)
+  claim state.outcomes.has(chain[chain.size - 1])
+
+  routes.no_chain_is_shorter(state.routes, chain)
+}
+
+pub fn Crawl.new(starts: [Text], max_depth: Size?) -> Crawl {
+  claim result.max_depth == max_depth and result.outcomes.is_empty()
+  claim result.routes.start_count == result.routes.items.size
+  claim every item in result.routes.items { starts.has(item.name) }
+  claim every name in starts {
+    any item in result.routes.items { item.name == name }
+  }
+
+  found = Routes.new(starts)
+  var queues = Schedule.new(found.start_count)
+  queues.grow_to(found.start_count)
+  for id in 0..found.start_count {
+    invariant queues.stages.size == found.start_count
+    invariant every done in 0..id { queues.stages[done] is :waiting(_) }
+    invariant every left in id..found.start_count { queues.stages[left] is :held }
+
+    queues.enqueue(id, id)
+  }
+
+  Crawl { max_depth, routes: found, schedule: queues }
+}
+
+pub fn Crawl.is_finished(self) -> Bool {
+  claim result == every id, item in @routes.items {
+    @outcomes.has(id) or is_too_deep(item.route.depth, @max_depth)
+  }
+
+  claim if result {
+    every stage in @schedule.stages { stage is not :waiting(_) | :running(_) }
+  }
+
+  @schedule.is_finished()
+}
 
 // Hands out the next item to visit. The run can't finish until its visit is recorded.
-pub fn Crawl.start_next(edit self) -> Id? { @schedule.start_next() }
+pub fn Crawl.start_next(edit self) -> Id? {
+  claim identical(self, Crawl { ..old self, schedule: @schedule })
+  claim if result is some(id) {
+    (old @schedule).stages[id] is :waiting(_)
+      and @schedule.stages[id] is :running(_)
+      and not is_too_deep(@routes.items[id].route.depth, @max_depth)
+  }
+
+  claim stay_handed_out(@schedule.stages, (old @schedule).stages)
+
+  // The run never waits for a reply that nobody owes.
+  claim result is not none
+    or @is_finished()
+    or any stage in @schedule.stages { stage is :running(_) }
+
+  @schedule.start_next()
+}
+
+// No item goes back to the queue, so none is handed out twice.
+spec fn stay_handed_out(stages: [Stage], before: [Stage]) -> Bool {
+  stages.size >= before.size and every id, stage in before {
+    stage is :held | :waiting(_) or stages[id] is :running(_) | :done
+  }
+}
 
 // Records the visit to an item that `start_next` handed out, and queues all that it brings within
 // the limit. That includes items which were found earlier, by a route that was too long.
 pub fn Crawl.record(edit self, id: Id, take visit: Visit) {
+  // A result is never replaced.
+  claim not (old @outcomes).has(id) and identical(@outcomes.get(id), some(old visit.outcome))
+  claim every other: Id {
+    other == id or identical(@outcomes.get(other), (old @outcomes).get(other))
+  }
+
+  // The item refers to just what the visit found, and no other item's references change.
+  claim @routes.items[id].references.size == old visit.next.size
+  claim every at, name in old visit.next {
+    @routes.items[@routes.items[id].references[at]].name == name
+  }
+
+  claim every other, before in (old @routes).items {
+    @routes.items[other].name == before.name
+      and (other == id or @routes.items[other].references == before.references)
+  }
+
+  claim @max_depth == old @max_depth and @routes.start_count == (old @routes).start_count
+  claim stay_handed_out(@schedule.stages, (old @schedule).stages)
+
   @schedule.finish(id)
   changed = @routes.add_references(id, visit.next)
   @outcomes[id] = take visit.outcome
   @schedule.grow_to(@routes.items.size)
-  for each in changed {
+  spec stages = @schedule.stages
+  for at, each in changed {
+    invariant @schedule.stages.size == stages.size
+    invariant every other, stage in stages {
+      if stage is :running(_) | :done {
+        @schedule.stages[other] == stage
+      } else if stage is :waiting(_)
+          or (changed[..at].has(other)
+            and not is_too_deep(@routes.items[other].route.depth, @max_depth)) {
+        @schedule.stages[other] is :waiting(_)
+      } else {
+        @schedule.stages[other] is :held
+      }
+    }
+
     route = @routes.items[each].route
     if is_within(route.depth, @max_depth) { @schedule.enqueue(each, route.start) }
   }
 }
 
-pub fn is_within(depth: Size, max_depth: Size?) -> Bool {
+fn is_within(depth: Size, max_depth: Size?) -> Bool {
   if max_depth is some(limit) { depth <= limit } else { true }
 }
