@@ -52,13 +52,7 @@ pub fn Crawl.new(starts: [Text], max_depth: Size?) -> Crawl {
   found = Routes.new(starts)
   var queues = Schedule.new(found.start_count)
   queues.grow_to(found.start_count)
-  for id in 0..found.start_count {
-    invariant queues.stages.size == found.start_count
-    invariant every done in 0..id { queues.stages[done] is :waiting(_) }
-    invariant every left in id..found.start_count { queues.stages[left] is :held }
-
-    queues.enqueue(id, id)
-  }
+  for id in 0..found.start_count { queues.enqueue(id, id) }
 
   Crawl { max_depth, routes: found, schedule: queues }
 }

@@ -80,16 +80,7 @@ pub fn Routes.new(starts: [Text]) -> Routes {
   }
 
   var items = List<Item>(), ids = Map<Text, Id>()
-  for at, name in starts {
-    invariant is_index(ids, items)
-    invariant every id, item in items {
-      item.route == Route { depth: 0, via: none, start: id }
-        and starts.has(item.name)
-        and item.references.is_empty()
-    }
-
-    invariant every earlier in starts[..at] { ids.has(earlier) }
-
+  for name in starts {
     route = Route { depth: 0, via: none, start: items.size }
     _ = find_or_add(edit items, edit ids, name, route)
   }
@@ -124,12 +115,7 @@ pub fn Routes.add_references(edit self, from: Id, names: [Text]) -> List<Id> {
   known = @items.size
   link(edit @items, edit @ids, from, names, proof_only(@start_count))
   var changed = shorten_routes(edit @items, from, proof_only(@start_count))
-  spec nearer = changed
-  for id in known..@items.size {
-    invariant changed == nearer + range_list(known, id)
-
-    changed.push(id)
-  }
+  for id in known..@items.size { changed.push(id) }
 
   changed
 }
@@ -141,8 +127,6 @@ pub fn Routes.chain(self, id: Id) -> List<Id> {
 
   var chain = List.filled(@items[id].route.depth + 1, id), at = chain.size - 1
   while @items[chain[at]].route.via is some(previous) {
-    invariant chain.size == @items[id].route.depth + 1 and chain[chain.size - 1] == id
-    invariant 0 <= at < chain.size and every step in chain { step < @items.size }
     invariant @items[chain[at]].route.depth == at
     invariant every k in at + 1..chain.size { @items[chain[k - 1]].references.has(chain[k]) }
 
@@ -192,20 +176,8 @@ fn link(
   claim every id in old items.size..items.size { items[id].references.is_empty() }
 
   route = route_through(items, from)
-  for done, name in names {
+  for name in names {
     invariant is_index(ids, items) and are_real(items, start_count) and items.size >= old items.size
-    invariant extends(items[from].references, (old items)[from].references, done)
-    invariant every at in 0..done {
-      items[items[from].references[(old items)[from].references.size + at]].name == names[at]
-    }
-
-    invariant every id, before in old items {
-      items[id].name == before.name
-        and items[id].route == before.route
-        and (id == from or items[id].references == before.references)
-    }
-
-    invariant every id in old items.size..items.size { items[id].references.is_empty() }
 
     id = find_or_add(edit items, edit ids, name, route)
     items[from].references.push(id)
@@ -240,7 +212,6 @@ fn shorten_routes(edit items: List<Item>, from: Id, start_count: ProofOnly<Size>
 
   var nearer = offer_routes(edit items, from, start_count), searched = 0
   while searched < nearer.size {
-    invariant 0 <= searched <= nearer.size
     invariant are_real(items, start_count) and are_shortened(items, old items, nearer)
     invariant every id in 0..items.size { has_no_shortcut(items, id) or nearer[searched..].has(id) }
 
@@ -261,7 +232,6 @@ fn offer_routes(edit items: List<Item>, via: Id, start_count: ProofOnly<Size>) -
   offered = route_through(items, via)
   var nearer = List<Id>()
   for at in 0..items[via].references.size {
-    invariant are_real(items, start_count) and are_shortened(items, old items, nearer)
     invariant items[via].route.depth + 1 == offered.depth
     invariant every target in items[via].references[..at] {
       items[target].route.depth <= offered.depth

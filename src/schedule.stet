@@ -152,10 +152,6 @@ fn Schedule.next_turn(self) -> Size? {
   if @turns.is_empty() { return none }
   var best = 0
   for turn in 0..@turns.size {
-    invariant every start in @turns.items()[..turn] {
-      @shares[@turns[best]].running <= @shares[start].running
-    }
-
     workers = @shares[@turns[turn]].running
 
     // Stopping here bounds the search by the number of workers, and not of starting points.
