@@ -75,8 +75,41 @@ fn model_chains(starts: [Page], links: [(Page, Page)], limit: Limit?) -> Map<Tex
   chains
 }
 
-// `delays` chooses which of the busy workers replies next. `has_spine` adds a long route through
-// all the pages, which the other links then cut short.
+// Runs a crawl to its end, and compares it with the model. `choose` is given the number of replies
+// so far and the items that are owed, oldest first, and says which of those replies next.
+fn check_against_model(
+  starts: [Page],
+  links: [(Page, Page)],
+  limit: Limit?,
+  workers: Workers,
+  choose: fn(Size, [Id]) -> Int,
+) {
+  var crawl = Crawl.new(starts.map(page => copy page.name), limit)
+  var owed = List<Id>(), visited = List<Text>()
+  while not crawl.is_finished() {
+    while owed.size < workers and crawl.start_next() is some(id) { owed.push(id) }
+    expect not owed.is_empty() and not crawl.is_finished()
+
+    replying = owed.remove(choose(visited.size, owed))
+    name = crawl.name(replying)
+    next = links.filter(link => link.0.name == name).map(link => copy link.1.name)
+    crawl.record(replying, visit_to(name, next))
+    visited.push(name)
+  }
+
+  expected = model_chains(starts, links, limit)
+  within = expected.filter((_, chain) => chain.size - 1 <= (limit else 8))
+  expect owed.is_empty() and visited.sorted() == within.keys().sorted()
+  expect crawl.routes.items.size == expected.size
+  for id, item in crawl.routes.items {
+    expect expected.get(item.name) == crawl.routes.chain(id).map(step => crawl.name(step))
+    expect crawl.outcomes.has(id) == within.has(item.name)
+  }
+}
+
+// One long route through all the pages, for other links to cut short.
+fn spine() -> List<(Page, Page)> { List.filled_by(7, at => (Page.all[at], Page.all[at + 1])) }
+
 test "matches a simple model, in any order of replies" (
   starts: List<Page>,
   other_links: List<(Page, Page)>,
@@ -85,31 +118,20 @@ test "matches a simple model, in any order of replies" (
   workers: Workers,
   delays: [u8; 8],
 ) {
-  var links = copy other_links
-  if has_spine {
-    for at in 1..8 { links.push((Page.all[at - 1], Page.all[at])) }
-  }
+  links = if has_spine { other_links + spine() } else { other_links }
+  check_against_model(starts.first_items(3), links, limit, workers, (replies, owed) => {
+    Int(delays[replies]) % owed.size
+  })
+}
 
-  few_starts = starts.first_items(3)
-  var crawl = Crawl.new(few_starts.map(page => copy page.name), limit)
-  var owed = List<Id>(), visited = List<Text>()
-  while not crawl.is_finished() {
-    while owed.size < workers and crawl.start_next() is some(id) { owed.push(id) }
-    expect not owed.is_empty() and not crawl.is_finished()
+// Generated inputs seldom have a shortcut that arrives late, so this tries every one.
+test "matches the model, wherever a shortcut leads and whenever it arrives" {
+  shortcut = (Page.h, each(Page.all))
+  limit: Limit? = each(none, 1, 2, 3, 4)
+  arrival = each(0..8)
 
-    replying = owed.remove(Int(delays[visited.size]) % owed.size)
-    name = crawl.name(replying)
-    next = links.filter(link => link.0.name == name).map(link => copy link.1.name)
-    crawl.record(replying, visit_to(name, next))
-    visited.push(name)
-  }
-
-  expected = model_chains(few_starts, links, limit)
-  within = expected.filter((_, chain) => chain.size - 1 <= (limit else 8))
-  expect owed.is_empty() and visited.sorted() == within.keys().sorted()
-  expect crawl.routes.items.size == expected.size
-  for id, item in crawl.routes.items {
-    expect expected.get(item.name) == crawl.routes.chain(id).map(step => crawl.name(step))
-    expect crawl.outcomes.has(id) == within.has(item.name)
-  }
+  // h is handed out first, and its reply is held back behind `arrival` others.
+  check_against_model([:h, :a], spine() + [shortcut], limit, 2, (replies, owed) => {
+    if replies < arrival { owed.size - 1 } else { 0 }
+  })
 }
