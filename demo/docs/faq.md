@@ -1,0 +1,3 @@
+# Questions
+
+Most answers are in [Setting up](guide/setup.md).

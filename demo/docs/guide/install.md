@@ -1,0 +1,3 @@
+# Installing
+
+Next, [set it up](setup.md), or go [home](../index.md).

@@ -1,0 +1,3 @@
+# Setting up
+
+Then see [tuning](tuning.md).

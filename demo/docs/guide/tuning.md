@@ -1,0 +1,3 @@
+# Tuning
+
+That is all. If you are stuck, read the [FAQ](../faq.md).

@@ -1,0 +1,3 @@
+# Home
+
+Start with [installing](guide/install.md).

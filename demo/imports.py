@@ -1,0 +1,27 @@
+#!/usr/bin/env python3
+"""A worker whose items are top-level Python modules, which refer to the modules that they import."""
+import ast
+import importlib.util
+import json
+import sys
+
+
+def visit(module):
+    spec = importlib.util.find_spec(module)
+    if spec is None:
+        return {"error": "no such module"}
+
+    source = spec.loader and spec.loader.get_source(module) or ""
+    imported = []
+    for node in ast.parse(source).body:
+        if isinstance(node, ast.Import):
+            imported += [alias.name for alias in node.names]
+        elif isinstance(node, ast.ImportFrom) and node.level == 0:
+            imported.append(node.module)
+
+    return {"result": {"lines": source.count("\n")}, "next": [m.split(".")[0] for m in imported]}
+
+
+for line in sys.stdin:
+    item = json.loads(line)["item"]
+    print(json.dumps({"item": item, **visit(item)}), flush=True)
