@@ -15,3 +15,16 @@ SPEC.md is a brief, so these were decided here.
 5. A starting point with a lot of work, or slow work, doesn't keep the others waiting.
 6. However long the queue or a reply gets, the pipes don't jam.
 7. A worker that fails never makes an item disappear, or gives it another item's result.
+
+## Other rules
+- Of two chains that are equally short, the one whose last reference comes from the first name in byte order is shown. Items at one depth are printed in that order too. So the output doesn't depend on which worker was quicker.
+- An item counts against the starting point that's nearest to it, or the first of several to reach it. If it's still waiting when a nearer one finds it, it moves to that one's queue.
+- A worker has one item at a time. Workers are started as they're needed, and if one can't be started, the run ends as unfinished.
+- A reply's `error` counts for more than its `result`, and isn't tried again. Its `next` is followed either way, and may be left out. A field of any other name makes it a bad reply.
+- A worker that writes a line when it owes nothing is stopped. A reply that arrives while a worker is being stopped for taking too long still counts.
+- At the end, a worker has 2 seconds to exit before SIGTERM, and 2 more before SIGKILL. Its exit code is then ignored. The processes that it started end with it.
+- A worker's standard error is this program's.
+- SIGTERM and SIGHUP act as Ctrl-C does, and the program then ends by that signal.
+- For the built-in worker, a starting point can't be an absolute path, and a link that begins with / starts from the root. A link's query and fragment are ignored.
+- A file is read as Markdown if its name ends in .md or .markdown, and as HTML for .html or .htm, in either case. Any other file has only a size.
+- Markdown is scanned by lines, and isn't fully parsed. Links in fenced blocks and in one-line spans of code are skipped, but those in indented code and comments are followed. HTML tags in Markdown are ignored. The title is the first `# ` heading.
