@@ -78,7 +78,10 @@ pub fn Crawl.start_next(edit self) -> Id? {
       and not is_too_deep(@routes.items[id].route.depth, @max_depth)
   }
 
-  claim stay_handed_out(@schedule.stages, (old @schedule).stages)
+  claim match result {
+    some(id) => schedule.only_changes(id, @schedule.stages, (old @schedule).stages)
+    none => @schedule.stages == (old @schedule).stages
+  }
 
   // The run never waits for a reply that nobody owes.
   claim result is not none
@@ -88,12 +91,7 @@ pub fn Crawl.start_next(edit self) -> Id? {
   @schedule.start_next()
 }
 
-// No item goes back to the queue, so none is handed out twice.
-spec fn stay_handed_out(stages: [Stage], before: [Stage]) -> Bool {
-  stages.size >= before.size and every id, stage in before {
-    stage is :held | :waiting(_) or stages[id] is :running(_) | :done
-  }
-}
+spec fn is_owed(stages: [Stage], id: Id) -> Bool { stages.get(id) is some(:running(_)) }
 
 // Records the visit to an item that `start_next` handed out, and queues all that it brings within
 // the limit. That includes items which were found earlier, by a route that was too long.
@@ -116,7 +114,12 @@ pub fn Crawl.record(edit self, id: Id, take visit: Visit) {
   }
 
   claim @max_depth == old @max_depth and @routes.start_count == (old @routes).start_count
-  claim stay_handed_out(@schedule.stages, (old @schedule).stages)
+
+  // The same replies are owed as before, apart from this one. So no item goes back to the queue,
+  // and none is waited for without having been handed out.
+  claim every other: Id {
+    is_owed(@schedule.stages, other) == (other != id and is_owed((old @schedule).stages, other))
+  }
 
   @schedule.finish(id)
   changed = @routes.add_references(id, visit.next)
