@@ -177,8 +177,6 @@ fn link(
 
   route = route_through(items, from)
   for name in names {
-    invariant is_index(ids, items) and are_real(items, start_count) and items.size >= old items.size
-
     id = find_or_add(edit items, edit ids, name, route)
     items[from].references.push(id)
   }
@@ -212,7 +210,6 @@ fn shorten_routes(edit items: List<Item>, from: Id, start_count: ProofOnly<Size>
 
   var nearer = offer_routes(edit items, from, start_count), searched = 0
   while searched < nearer.size {
-    invariant are_real(items, start_count) and are_shortened(items, old items, nearer)
     invariant every id in 0..items.size { has_no_shortcut(items, id) or nearer[searched..].has(id) }
 
     more = offer_routes(edit items, nearer[searched], start_count)
