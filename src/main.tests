@@ -176,10 +176,11 @@ test "killing workers changes nothing, unless one item loses two of them" with s
 
 test "a signal ends the run, and what was found is still printed" with scenarios {
   with_numbers(() => {
+    (signal, exit_code): (unix.SignalKind, Int) = each((:hup, 129), (:int, 130), (:term, 143))
     process = start_command("crawl --worker numbers --jobs 2 --depth 0 slow 1")
     scenarios.wait(10s)
-    process.signal(:term)
-    expect process.wait_for_exit(5s) == 143
+    process.signal(signal)
+    expect process.wait_for_exit(5s) == exit_code
     expect process.stdout().lines().first_items(2) == [
       `{"item":"1","status":"visited","depth":0,"chain":["1"],"result":1}`,
       `{"item":"slow","status":"unfinished","depth":0,"chain":["slow"]}`,

@@ -10,6 +10,7 @@ import textwrap
 import time
 
 CRAWL = [os.environ["PROGRAM"], "crawl"]
+STOP_SIGNALS = [signal.SIGINT, signal.SIGTERM, signal.SIGHUP]
 
 
 def worker(body, setup=""):
@@ -37,6 +38,16 @@ def crawl(*arguments, code=0):
     run = subprocess.run(CRAWL + list(arguments), capture_output=True, timeout=120)
     assert run.returncode == code, (run.returncode, run.stderr)
     return parse(run.stdout)
+
+
+def start_crawl(*arguments):
+    # Under nohup, or in a shell's background job, it would inherit signals that are ignored.
+    def reset_signals():
+        for each in STOP_SIGNALS:
+            signal.signal(each, signal.SIG_DFL)
+
+    command = CRAWL + list(arguments)
+    return subprocess.Popen(command, stdout=subprocess.PIPE, preexec_fn=reset_signals)
 
 
 def wait_until(condition):
@@ -147,16 +158,35 @@ def test_no_process_outlives_the_run():
         reply(0, ["stuck"])
         """
     )
-    for sent in [signal.SIGTERM, signal.SIGKILL]:
-        process = subprocess.Popen(CRAWL + [option, "a"], stdout=subprocess.PIPE)
+    for sent in STOP_SIGNALS + [signal.SIGKILL]:
+        process = start_crawl(option, "a")
         wait_until(lambda: os.path.exists("pids"))
         process.send_signal(sent)
         output = parse(process.communicate(timeout=30)[0])
         assert process.returncode == -sent
         statuses = [line["status"] for line in output.values()]
-        assert statuses == (["visited", "unfinished"] if sent == signal.SIGTERM else [])
+        assert statuses == ([] if sent == signal.SIGKILL else ["visited", "unfinished"])
         wait_until(lambda: all(is_gone(pid) for pid in open("pids").read().split()))
         os.remove("pids")
+
+
+def test_workers_that_ignore_a_signal_do_not_cost_the_output():
+    # If each had its 2 seconds in turn, the program's own time to clean up would run out.
+    option = worker(
+        """
+        open(f"stubborn/{os.getpid()}", "w").close()
+        time.sleep(200)
+        """,
+        setup="signal.signal(signal.SIGTERM, signal.SIG_IGN)",
+    )
+    os.mkdir("stubborn")
+    process = start_crawl(option, "--jobs=8", *"abcdefgh")
+    wait_until(lambda: len(os.listdir("stubborn")) == 8)
+    process.send_signal(signal.SIGINT)
+    output = parse(process.communicate(timeout=30)[0])
+    assert process.returncode == -signal.SIGINT
+    assert [line["status"] for line in output.values()] == ["unfinished"] * 8
+    assert all(is_gone(pid) for pid in os.listdir("stubborn"))
 
 
 def test_lost_output_is_an_error():
