@@ -22,6 +22,11 @@ pub type Crawl {
     (@schedule.stages[id] is :held) == is_too_deep(item.route.depth, @max_depth)
   }
 
+  // It waits in the queue of a nearest starting point (see routes.start_is_nearest).
+  claim every id, stage in @schedule.stages {
+    if stage is :waiting(start) { start == @routes.items[id].route.start }
+  }
+
   claim every id, stage in @schedule.stages { @outcomes.has(id) == (stage is :done) }
   claim every id, _ in @outcomes { id < @routes.items.size }
 
@@ -74,13 +79,24 @@ pub fn Crawl.start_next(edit self) -> Id? {
   claim identical(self, Crawl { ..old self, schedule: @schedule })
   claim if result is some(id) {
     (old @schedule).stages[id] is :waiting(_)
-      and @schedule.stages[id] is :running(_)
+      and @schedule.stages[id] == :running(@routes.items[id].route.start)
       and not is_too_deep(@routes.items[id].route.depth, @max_depth)
   }
 
   claim match result {
     some(id) => schedule.only_changes(id, @schedule.stages, (old @schedule).stages)
     none => @schedule.stages == (old @schedule).stages
+  }
+
+  // No waiting item's nearest starting point has fewer workers than this one's.
+  claim if result is some(id) {
+    before = (old @schedule).stages
+    every other, stage in before {
+      if stage is :waiting(_) {
+        schedule.workers_of(before, @routes.items[id].route.start)
+          <= schedule.workers_of(before, @routes.items[other].route.start)
+      }
+    }
   }
 
   // The run never waits for a reply that nobody owes.
@@ -121,6 +137,11 @@ pub fn Crawl.record(edit self, id: Id, take visit: Visit) {
     is_owed(@schedule.stages, other) == (other != id and is_owed((old @schedule).stages, other))
   }
 
+  // An item that's running goes on counting against the starting point that it was handed out for.
+  claim every other, stage in (old @schedule).stages {
+    if other != id and stage is :running(_) { @schedule.stages[other] == stage }
+  }
+
   @schedule.finish(id)
   changed = @routes.add_references(id, visit.next)
   @outcomes[id] = take visit.outcome
@@ -137,6 +158,12 @@ pub fn Crawl.record(edit self, id: Id, take visit: Visit) {
         @schedule.stages[other] is :waiting(_)
       } else {
         @schedule.stages[other] is :held
+      }
+    }
+
+    invariant every other, stage in @schedule.stages {
+      if stage is :waiting(start) {
+        start == @routes.items[other].route.start or changed[at..].has(other)
       }
     }
 

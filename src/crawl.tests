@@ -43,6 +43,16 @@ test "a route that gets shorter during a visit counts for what the visit finds" 
   expect crawl.is_finished()
 }
 
+test "a waiting item leaves a long queue when a nearer starting point finds it" {
+  var crawl = Crawl.new(["slow", "a"], none)
+  slow = crawl.start("slow")
+  crawl.visit("a", ["b"])
+  crawl.visit("b", ["c", "d", "e", "f"])
+  crawl.record(slow, visit_to("slow", ["f"]))
+  for name in ["c", "f", "d", "e"] { crawl.visit(name, []) }
+  expect crawl.is_finished()
+}
+
 test "a limit of 0 visits only the starting points" {
   var crawl = Crawl.new(["a"], 0)
   crawl.visit("a", ["b", "a"])

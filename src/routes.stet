@@ -9,6 +9,9 @@ pub data Route {
   depth: Size,  // how many references lead from the starting point to the item
   via: Id?,     // the item before it, or none if it's a starting point
   start: Id,    // a starting point at that distance, whose share of the workers it uses
+
+  // The item that passed `start` on to this one. It differs from `via` once a tie has changed that.
+  first_via: ProofOnly<Id>,
 }
 
 pub data Item { name: Text, route: Route, references: List<Id> = [] }
@@ -22,6 +25,7 @@ pub type Routes {
   claim is_index(@ids, @items)
   claim @start_count <= @items.size and are_real(@items, @start_count)
   claim every id in 0..@items.size { has_no_shortcut(@items, id) }
+  claim have_real_starts(@items, @start_count)
 
 // Each name has one id, so no item is kept twice.
 spec fn is_index(ids: Map<Text, Id>, items: [Item]) -> Bool {
@@ -44,11 +48,33 @@ spec fn are_real(items: [Item], start_count: Int) -> Bool {
   }
 }
 
+// A starting point counts against itself. Any other item has the start of a nearer one that refers
+// to it, unless that one has just got nearer still, and is about to pass on its new route.
+spec fn have_real_starts(items: [Item], start_count: Int) -> Bool {
+  every id, item in items {
+    if id < start_count {
+      item.route.start == id
+    } else {
+      source = item.route.first_via
+      source < items.size
+        and items[source].references.has(id)
+        and items[source].route.depth < item.route.depth
+        and (items[source].route.start == item.route.start
+          or items[source].route.depth + 1 < item.route.depth)
+    }
+  }
+}
+
 // None of this item's references would make a route shorter.
 spec fn has_no_shortcut(items: [Item], id: Int) -> Bool {
   0 <= id < items.size and every target in items[id].references {
     target < items.size and items[target].route.depth <= items[id].route.depth + 1
   }
+}
+
+// The two routes are equally long, and count against the same starting point.
+pub spec fn has_same_origin(route: Route, other: Route) -> Bool {
+  route.depth == other.depth and route.start == other.start
 }
 
 pub spec fn extends(ids: [Id], before: [Id], added: Int) -> Bool {
@@ -71,6 +97,27 @@ pub proof fn no_chain_is_shorter(routes: Routes, chain: [Id]) {
   if chain.size > 1 { no_chain_is_shorter(routes, chain[..chain.size - 1]) }
 }
 
+// The starting point that an item counts against reaches it, and no other is nearer to it.
+pub proof fn start_is_nearest(routes: Routes, id: Id, other: [Id]) {
+  require id < routes.items.size and routes.is_chain(other) and other.last() == id
+
+  spec own = routes.first_chain(id)
+  claim routes.is_chain(own) and own[0] == routes.items[id].route.start and own.last() == id
+  claim own.size <= other.size
+
+  no_chain_is_shorter(routes, other)
+}
+
+// The chain along which an item's starting point was passed on to it.
+pub spec fn Routes.first_chain(self, id: Id) -> [Id] {
+  require id < @items.size
+  claim @is_chain(result) and result[0] == @items[id].route.start and result.last() == id
+  claim result.size - 1 == @items[id].route.depth
+  decreases @items[id].route.depth
+
+  if id < @start_count { [id] } else { @first_chain(@items[id].route.first_via) + [id] }
+}
+
 // A starting point that's named twice counts once.
 pub fn Routes.new(starts: [Text]) -> Routes {
   claim result.start_count == result.items.size
@@ -81,7 +128,7 @@ pub fn Routes.new(starts: [Text]) -> Routes {
 
   var items = List<Item>(), ids = Map<Text, Id>()
   for name in starts {
-    route = Route { depth: 0, via: none, start: items.size }
+    route = Route { depth: 0, via: none, start: items.size, first_via: proof_only(0) }
     _ = find_or_add(edit items, edit ids, name, route)
   }
 
@@ -103,7 +150,7 @@ pub fn Routes.add_references(edit self, from: Id, names: [Text]) -> List<Id> {
     @items[id].name == before.name
       and (id == from or @items[id].references == before.references)
       and @items[id].route.depth <= before.route.depth
-      and (@items[id].route.depth == before.route.depth or result.has(id))
+      and (has_same_origin(@items[id].route, before.route) or result.has(id))
   }
 
   claim every id in old @items.size..@items.size {
@@ -160,7 +207,9 @@ fn link(
   start_count: ProofOnly<Size>,
 ) {
   proved require is_index(ids, items) and start_count <= items.size and are_real(items, start_count)
+  proved require have_real_starts(items, start_count)
   claim is_index(ids, items) and are_real(items, start_count) and items.size >= old items.size
+  claim have_real_starts(items, start_count)
   claim from < old items.size
   claim extends(items[from].references, (old items)[from].references, names.size)
   claim every at, name in names {
@@ -185,7 +234,7 @@ fn link(
 // The route that follows one of this item's references.
 fn route_through(items: [Item], via: Id) -> Route {
   route = items[via].route
-  Route { depth: route.depth + 1, via, start: route.start }
+  Route { depth: route.depth + 1, via, start: route.start, first_via: proof_only(via) }
 }
 
 // Only routes have changed. None is longer, and each item that's nearer is listed.
@@ -196,16 +245,17 @@ spec fn are_shortened(items: [Item], before: [Item], nearer: [Id]) -> Bool {
       item.name == before[id].name
         and item.references == before[id].references
         and item.route.depth <= before[id].route.depth
-        and (item.route.depth == before[id].route.depth or nearer.has(id))
+        and (has_same_origin(item.route, before[id].route) or nearer.has(id))
     }
 }
 
 // Searches breadth first from an item that has new references, for as long as routes get shorter.
 // Returns the items that are now nearer.
 fn shorten_routes(edit items: List<Item>, from: Id, start_count: ProofOnly<Size>) -> List<Id> {
-  proved require are_real(items, start_count)
+  proved require are_real(items, start_count) and have_real_starts(items, start_count)
   proved require every id in 0..items.size { id == from or has_no_shortcut(items, id) }
-  claim are_real(items, start_count) and are_shortened(items, old items, result)
+  claim are_real(items, start_count) and have_real_starts(items, start_count)
+  claim are_shortened(items, old items, result)
   claim every id in 0..items.size { has_no_shortcut(items, id) }
 
   var nearer = offer_routes(edit items, from, start_count), searched = 0
@@ -222,14 +272,17 @@ fn shorten_routes(edit items: List<Item>, from: Id, start_count: ProofOnly<Size>
 
 // Offers the route through `via` to each item that it refers to. Returns those that are now nearer.
 fn offer_routes(edit items: List<Item>, via: Id, start_count: ProofOnly<Size>) -> List<Id> {
-  proved require are_real(items, start_count)
-  claim are_real(items, start_count) and are_shortened(items, old items, result)
+  proved require are_real(items, start_count) and have_real_starts(items, start_count)
+  claim are_real(items, start_count) and have_real_starts(items, start_count)
+  claim are_shortened(items, old items, result)
   claim has_no_shortcut(items, via)
 
   offered = route_through(items, via)
   var nearer = List<Id>()
   for at in 0..items[via].references.size {
+    invariant are_real(items, start_count) and have_real_starts(items, start_count)
     invariant items[via].route.depth + 1 == offered.depth
+      and items[via].route.start == offered.start
     invariant every target in items[via].references[..at] {
       items[target].route.depth <= offered.depth
     }

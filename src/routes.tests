@@ -28,8 +28,8 @@ test "a shorter route is passed on to everything behind it" {
 
   expect routes.refer("z", ["c"]) == ["c", "d", "e"]
   expect routes.shown("e") == "z c d e" and routes.shown("b") == "a b"
-  expect routes.items[routes.id("e")].route
-    == Route { depth: 3, via: routes.id("d"), start: routes.id("z") }
+  route = routes.items[routes.id("e")].route
+  expect route.depth == 3 and route.via == routes.id("d") and route.start == routes.id("z")
 }
 
 test "a tie goes the same way, whichever reply comes first" {
@@ -37,4 +37,11 @@ test "a tie goes the same way, whichever reply comes first" {
   order: List<Text> = each(["a", "b"], ["b", "a"])
   for name in order { _ = routes.refer(name, ["c"]) }
   expect routes.shown("c") == "a c"
+}
+
+test "in a tie, an item counts against the first starting point to reach it" {
+  var routes = Routes.new(["b", "a"])
+  order: List<Text> = each(["a", "b"], ["b", "a"])
+  for name in order { _ = routes.refer(name, ["c"]) }
+  expect routes.items[routes.id("c")].route.start == routes.id(order[0])
 }
