@@ -13,9 +13,14 @@ import ./routes { Id }
 // How long a worker has to exit, once its input is closed or it's sent SIGTERM.
 pub const grace = 2s
 
+const unasked = "replied without being asked"
+
 pub type WorkerCount = Int where it >= 1
 pub data Options { command: exec.Command, max_workers: WorkerCount, time_limit: Duration }
 pub data CannotStart { reason: LogLine }
+
+// An item that was assigned, and what came of it.
+pub data Answer { id: Id, item: Text, visit: Visit }
 
 type Job { id: Id, item: Text, is_retry: Bool = false }
 
@@ -49,20 +54,27 @@ pub fn Pool.assign(edit self, id: Id, item: Str) {
   @send(key, Job { id, item })
 }
 
-// Waits for news from any worker. Each item that was assigned is passed to `record` exactly once,
-// in some call of this, whatever its worker does.
-pub fn Pool.wait(edit self, record: fn(Id, take Visit)) {
-  @processes.wait()
+// Waits for news from any worker.
+pub fn Pool.wait(edit self) { @processes.wait() }
+
+// Deals with the news until an item is answered, or returns none if the news runs out first. Each
+// item that was assigned is returned exactly once, whatever its worker does.
+pub fn Pool.next_answer(edit self) -> Answer? {
   while @processes.next() is some(event) {
-    match take event {
-      :output(key, bytes) => @read_replies(key, bytes, false, record)
-      :exited(key, result) => {
-        @read_replies(key, [], true, record)
-        @handle_exit(key, result.status, record)
+    answer = match take event {
+      :output(key, bytes) => @read_reply(key, bytes, false)
+      :exited(key, ended) => {
+        last_reply = @read_reply(key, [], true)
+        failure = @handle_exit(key, ended.status)
+        last_reply else failure
       }
-      :error(_, _) | :writable(_) => {}
+      :error(_, _) | :writable(_) => none
     }
+
+    if answer is not none { return answer }
   }
+
+  none
 }
 
 // Asks the workers to exit by closing their input, and stops any that don't. In a canceled task, it
@@ -127,29 +139,38 @@ fn Pool.send(edit self, key: Int, take job: Job) {
 }
 
 // A reply may come in any number of pieces. `has_ended` says that there will be no more.
-fn Pool.read_replies(
-  edit self,
-  key: Int,
-  take bytes: List<u8>,
-  has_ended: Bool,
-  record: fn(Id, take Visit),
-) {
-  while @workers[key].fault is none {
-    edit worker = @workers[key]
-    has_line = worker.lines.next_from_buffer(edit bytes, has_ended) catch _ {
-      panic("a line has no limit")
-    }
+fn Pool.read_reply(edit self, key: Int, take bytes: List<u8>, has_ended: Bool) -> Answer? {
+  if not @read_line(key, edit bytes, has_ended) { return none }
+  answer = @accept_line(key)
 
-    if not has_line { return }
-    job = worker.job else return @dismiss(key, "replied without being asked")
-    visit = protocol.decode_reply(job.item, worker.lines.line()) catch e {
-      return @dismiss(key, "sent a bad reply ({e.why})")
-    }
+  // The worker owes nothing now, so one more line is enough to have it dismissed.
+  if @read_line(key, edit bytes, has_ended) { @dismiss(key, unasked) }
+  answer
+}
 
-    record(job.id, visit)
-    worker.job = none
-    @processes.set_time_limit(key, forever)
+// Takes the next whole line out of `bytes`, if there is one and the worker is still trusted.
+fn Pool.read_line(edit self, key: Int, edit bytes: List<u8>, has_ended: Bool) -> Bool {
+  edit worker = @workers[key]
+  if worker.fault is not none { return false }
+  worker.lines.next_from_buffer(edit bytes, has_ended) catch _ { panic("a line has no limit") }
+}
+
+// Takes the line that was just read as the worker's reply, or else dismisses the worker.
+fn Pool.accept_line(edit self, key: Int) -> Answer? {
+  edit worker = @workers[key]
+  job = worker.job else {
+    @dismiss(key, unasked)
+    return none
   }
+
+  visit = protocol.decode_reply(job.item, worker.lines.line()) catch e {
+    @dismiss(key, "sent a bad reply ({e.why})")
+    return none
+  }
+
+  worker.job = none
+  @processes.set_time_limit(key, forever)
+  Answer { id: job.id, item: job.item, visit }
 }
 
 // Begins to stop a worker that can't be trusted. Its job is dealt with once it has exited.
@@ -158,18 +179,28 @@ fn Pool.dismiss(edit self, key: Int, take fault: Text) {
   @processes.stop(key)
 }
 
-fn Pool.handle_exit(edit self, key: Int, status: exec.ExitStatus, record: fn(Id, take Visit)) {
+// Returns a failure for the worker's item, if that has now had both of its tries.
+fn Pool.handle_exit(edit self, key: Int, status: exec.ExitStatus) -> Answer? {
   worker = @workers.swap_remove(key) else panic("a worker exits once")
   fault = worker.fault else describe(status)
-  job = worker.job else return Log.line("ripple: an idle worker {system.unquoted_line(fault)}")
+  job = worker.job else {
+    Log.line("ripple: an idle worker {system.unquoted_line(fault)}")
+    return none
+  }
+
   if job.is_retry {
-    return record(job.id, Visit { outcome: :error("the worker {fault}") })
+    return Answer {
+      id: job.id,
+      item: job.item,
+      visit: Visit { outcome: :error("the worker {fault}") },
+    }
   }
 
   // The worker may have been failing before it got this item. A new one has no such history.
   Log.line("ripple: trying {job.item} again, as its worker {system.unquoted_line(fault)}")
   replacement = @start_worker()
   @send(replacement, Job { ..job, is_retry: true })
+  none
 }
 
 fn describe(status: exec.ExitStatus) -> Text {

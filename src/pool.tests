@@ -18,10 +18,14 @@ fn outcomes_of(items: [Str], max_workers: WorkerCount = 1) -> List<Text> {
       assigned += 1
     }
 
-    pool.wait((id, take visit) => recorded.push(match visit.outcome {
-      :result(result) => "{items[id]} = {result.text()}"
-      :error(error) => "{items[id]}: {error}"
-    }))
+    pool.wait()
+    while pool.next_answer() is some(answer) {
+      expect answer.item == items[answer.id]
+      recorded.push(match answer.visit.outcome {
+        :result(result) => "{answer.item} = {result.text()}"
+        :error(error) => "{answer.item}: {error}"
+      })
+    }
   }
 
   pool.shut_down()

@@ -24,6 +24,7 @@ fn visit_all(edit state: Crawl, edit workers: Pool) {
       workers.assign(id, state.routes.items[id].name)
     }
 
-    workers.wait((id, take visit) => state.record(id, visit))
+    workers.wait()
+    while workers.next_answer() is some(answer) { state.record(answer.id, answer.visit) }
   }
 }
