@@ -48,6 +48,7 @@ pub proof fn nothing_is_missed(state: Crawl, chain: [Id]) {
 
 pub fn Crawl.new(starts: [Text], max_depth: Size?) -> Crawl {
   claim result.max_depth == max_depth and result.outcomes.is_empty()
+  claim every id: Id { not is_owed(result.schedule.stages, id) }
   claim result.routes.start_count == result.routes.items.size
   claim every item in result.routes.items { starts.has(item.name) }
   claim every name in starts {
@@ -107,11 +108,14 @@ pub fn Crawl.start_next(edit self) -> Id? {
   @schedule.start_next()
 }
 
-spec fn is_owed(stages: [Stage], id: Id) -> Bool { stages.get(id) is some(:running(_)) }
+// The item has been handed out, and its visit hasn't been recorded yet.
+pub spec fn is_owed(stages: [Stage], id: Id) -> Bool { stages.get(id) is some(:running(_)) }
 
 // Records the visit to an item that `start_next` handed out, and queues all that it brings within
 // the limit. That includes items which were found earlier, by a route that was too long.
 pub fn Crawl.record(edit self, id: Id, take visit: Visit) {
+  proved require is_owed(@schedule.stages, id)
+
   // A result is never replaced.
   claim not (old @outcomes).has(id) and identical(@outcomes.get(id), some(old visit.outcome))
   claim every other: Id {

@@ -37,9 +37,48 @@ pub type Pool {
   workers: Map<Int, Worker> = Map(),
   last_key: Int = 0,
 }
+  claim every key, _ in @workers { key <= @last_key }
+  claim @workers.size <= @options.max_workers
+
+// How many workers owe a reply for this item, under this name. One that's being stopped counts.
+pub spec fn Pool.holders(self, id: Id, item: Str) -> Int {
+  opaque
+
+  claim result >= 0
+
+  @workers.count((_, worker) => is_for(worker.job, id, item))
+}
+
+spec fn is_for(job: Job?, id: Id, item: Str) -> Bool {
+  job is some(held) and held.id == id and held.item == item
+}
+
+// The workers hold just what they did before, and this item too.
+pub spec fn Pool.has_taken(self, before: Pool, new_id: Id, new_item: Str) -> Bool {
+  every id: Id {
+    every item: Text {
+      @holders(id, item)
+        == before.holders(id, item) + if id == new_id and item == new_item { 1 } else { 0 }
+    }
+  }
+}
+
+// The workers hold just what they did before, apart from the item that was answered, if any.
+pub spec fn Pool.has_given_up(self, before: Pool, answer: Answer?) -> Bool {
+  every id: Id {
+    every item: Text {
+      is_answered = answer is some(given) and given.id == id and given.item == item
+      @holders(id, item) == before.holders(id, item) - if is_answered { 1 } else { 0 }
+    }
+  }
+}
 
 // Workers are started as they're needed, and then kept.
 pub fn Pool.new(options: Options) -> Pool {
+  claim every id: Id {
+    every item: Text { result.holders(id, item) == 0 }
+  }
+
   Pool { options, processes: children.Children<Int>.new(system.no_limit) }
 }
 
@@ -48,7 +87,8 @@ pub fn Pool.has_room(self) -> Bool {
 }
 
 pub fn Pool.assign(edit self, id: Id, item: Str) {
-  require @has_room()
+  proved require @has_room()
+  claim if succeeds { @has_taken(old self, id, item) }
 
   key = @idle_worker() else @start_worker()
   @send(key, Job { id, item })
@@ -60,7 +100,12 @@ pub fn Pool.wait(edit self) { @processes.wait() }
 // Deals with the news until an item is answered, or returns none if the news runs out first. Each
 // item that was assigned is returned exactly once, whatever its worker does.
 pub fn Pool.next_answer(edit self) -> Answer? {
+  claim if succeeds { @has_given_up(old self, result) }
+  claim if succeeds and result is some(answer) { (old self).holders(answer.id, answer.item) > 0 }
+
   while @processes.next() is some(event) {
+    invariant @has_given_up(old self, none)
+
     answer = match take event {
       :output(key, bytes) => @read_reply(key, bytes, false)
       :exited(key, ended) => {
@@ -94,6 +139,14 @@ pub fn Pool.shut_down(take self) {
 }
 
 fn Pool.idle_worker(self) -> Int? {
+  claim if result is some(key) {
+    @workers.get(key) is some(worker) and worker.job is none and worker.fault is none
+  }
+
+  claim if result is none {
+    every _, worker in @workers { worker.job is not none or worker.fault is not none }
+  }
+
   for key, worker in @workers {
     if worker.job is none and worker.fault is none { return key }
   }
@@ -102,6 +155,10 @@ fn Pool.idle_worker(self) -> Int? {
 }
 
 fn Pool.start_worker(edit self) -> Int {
+  proved require @workers.size < @options.max_workers
+  claim @has_given_up(old self, none)
+  claim if succeeds { @workers.get(result) is some(worker) and worker.job is none }
+
   start = exec.Start {
     input: :pipe,
     output: :pipe,
@@ -128,6 +185,10 @@ fn Pool.start_worker(edit self) -> Int {
 }
 
 fn Pool.send(edit self, key: Int, take job: Job) {
+  // A worker is never sent an item while it owes a reply.
+  proved require @workers.get(key) is some(worker) and worker.job is none
+  claim @has_taken(old self, old job.id, old job.item)
+
   match @processes.send(key, protocol.encode_request(job.item)) {
     :queued => {}
     :closed => @dismiss(key, "closed its input")
@@ -140,6 +201,9 @@ fn Pool.send(edit self, key: Int, take job: Job) {
 
 // A reply may come in any number of pieces. `has_ended` says that there will be no more.
 fn Pool.read_reply(edit self, key: Int, take bytes: List<u8>, has_ended: Bool) -> Answer? {
+  claim @has_given_up(old self, result)
+  claim result is none or @workers.get(key) is some(worker) and worker.job is none
+
   if not @read_line(key, edit bytes, has_ended) { return none }
   answer = @accept_line(key)
 
@@ -181,6 +245,11 @@ fn Pool.dismiss(edit self, key: Int, take fault: Text) {
 
 // Returns a failure for the worker's item, if that has now had both of its tries.
 fn Pool.handle_exit(edit self, key: Int, status: exec.ExitStatus) -> Answer? {
+  claim if succeeds { @has_given_up(old self, result) }
+  claim if (old @workers).get(key) is some(worker) and worker.job is none {
+    succeeds and result is none
+  }
+
   worker = @workers.swap_remove(key) else panic("a worker exits once")
   fault = worker.fault else describe(status)
   job = worker.job else {

@@ -1,11 +1,25 @@
 // The loop that feeds the workers, and feeds their discoveries back.
 import tasks
-import ./crawl { Crawl }
+import ./crawl { Crawl, is_owed }
 import ./pool { Pool }
+import ./routes { Id }
+
+// Each item that the state counts as owed is held by exactly one worker, under its own name, and
+// the workers hold nothing else.
+spec fn are_in_step(state: Crawl, workers: Pool) -> Bool {
+  every id: Id {
+    every item: Text {
+      is_due = is_owed(state.schedule.stages, id) and state.routes.items[id].name == item
+      workers.holders(id, item) == if is_due { 1 } else { 0 }
+    }
+  }
+}
 
 // Runs until the crawl is finished or the task is canceled. Fails if a worker can't be started.
 // However it ends, no worker is left running.
 pub fn run(edit state: Crawl, options: pool.Options) {
+  proved require every id: Id { not is_owed(state.schedule.stages, id) }
+
   var workers = Pool.new(options)
   visit_all(edit state, edit workers) catch e {
     workers.shut_down()
@@ -19,12 +33,53 @@ pub fn run(edit state: Crawl, options: pool.Options) {
 }
 
 fn visit_all(edit state: Crawl, edit workers: Pool) {
+  proved require are_in_step(state, workers)
+  claim if succeeds { are_in_step(state, workers) }
+
   while not state.is_finished() and not tasks.is_canceled() {
-    while workers.has_room() and state.start_next() is some(id) {
-      workers.assign(id, state.routes.items[id].name)
+    invariant are_in_step(state, workers)
+
+    hand_out(edit state, edit workers)
+    workers.wait()
+    record_answers(edit state, edit workers)
+  }
+}
+
+fn hand_out(edit state: Crawl, edit workers: Pool) {
+  proved require are_in_step(state, workers)
+  claim if succeeds { are_in_step(state, workers) }
+
+  while workers.has_room() and state.start_next() is some(id) {
+    invariant are_in_step(state, workers)
+
+    workers.assign(id, state.routes.items[id].name)
+  }
+}
+
+fn record_answers(edit state: Crawl, edit workers: Pool) {
+  proved require are_in_step(state, workers)
+  claim if succeeds { are_in_step(state, workers) }
+
+  while workers.next_answer() is some(answer) {
+    invariant are_in_step(state, workers)
+
+    spec before = state
+    prove is_owed(state.schedule.stages, answer.id)
+      and state.routes.items[answer.id].name == answer.item
+    prove every id: Id {
+      every item: Text {
+        is_due = id != answer.id
+          and is_owed(state.schedule.stages, id)
+          and state.routes.items[id].name == item
+        workers.holders(id, item) == if is_due { 1 } else { 0 }
+      }
     }
 
-    workers.wait()
-    while workers.next_answer() is some(answer) { state.record(answer.id, answer.visit) }
+    state.record(answer.id, answer.visit)
+    prove every id: Id {
+      if is_owed(before.schedule.stages, id) {
+        state.routes.items[id].name == before.routes.items[id].name
+      }
+    }
   }
 }
