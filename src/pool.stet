@@ -53,6 +53,21 @@ spec fn is_for(job: Job?, id: Id, item: Str) -> Bool {
   job is some(held) and held.id == id and held.item == item
 }
 
+pub spec fn Pool.holds_nothing(self) -> Bool {
+  every id: Id {
+    every item: Text { @holders(id, item) == 0 }
+  }
+}
+
+// Some worker owes a reply or is being stopped, so there's news to wait for.
+pub spec fn Pool.expects_news(self) -> Bool {
+  any _, worker in @workers { worker.job is not none or worker.fault is not none }
+}
+
+pub proof fn a_holder_owes_news(pool: Pool, id: Id, item: Str) {
+  claim if pool.holders(id, item) > 0 { pool.expects_news() }
+}
+
 // The workers hold just what they did before, and this item too.
 pub spec fn Pool.has_taken(self, before: Pool, new_id: Id, new_item: Str) -> Bool {
   every id: Id {
@@ -75,14 +90,17 @@ pub spec fn Pool.has_given_up(self, before: Pool, answer: Answer?) -> Bool {
 
 // Workers are started as they're needed, and then kept.
 pub fn Pool.new(options: Options) -> Pool {
-  claim every id: Id {
-    every item: Text { result.holders(id, item) == 0 }
-  }
+  claim result.holds_nothing()
 
   Pool { options, processes: children.Children<Int>.new(system.no_limit) }
 }
 
 pub fn Pool.has_room(self) -> Bool {
+  claim result or @expects_news()
+  claim result
+    == (@workers.size < @options.max_workers
+      or any _, worker in @workers { worker.job is none and worker.fault is none })
+
   @workers.size < @options.max_workers or @idle_worker() is not none
 }
 
@@ -95,13 +113,20 @@ pub fn Pool.assign(edit self, id: Id, item: Str) {
 }
 
 // Waits for news from any worker.
-pub fn Pool.wait(edit self) { @processes.wait() }
+pub fn Pool.wait(edit self) {
+  proved require @expects_news()
+
+  @processes.wait()
+}
 
 // Deals with the news until an item is answered, or returns none if the news runs out first. Each
 // item that was assigned is returned exactly once, whatever its worker does.
 pub fn Pool.next_answer(edit self) -> Answer? {
   claim if succeeds { @has_given_up(old self, result) }
   claim if succeeds and result is some(answer) { (old self).holders(answer.id, answer.item) > 0 }
+
+  // It only fails when it can't start a worker for a second try.
+  claim if (old self).holds_nothing() { succeeds }
 
   while @processes.next() is some(event) {
     invariant @has_given_up(old self, none)
@@ -245,6 +270,7 @@ fn Pool.dismiss(edit self, key: Int, take fault: Text) {
 
 // Returns a failure for the worker's item, if that has now had both of its tries.
 fn Pool.handle_exit(edit self, key: Int, status: exec.ExitStatus) -> Answer? {
+  claim if (old self).holds_nothing() { succeeds }
   claim if succeeds { @has_given_up(old self, result) }
   claim if (old @workers).get(key) is some(worker) and worker.job is none {
     succeeds and result is none
@@ -257,6 +283,7 @@ fn Pool.handle_exit(edit self, key: Int, status: exec.ExitStatus) -> Answer? {
     return none
   }
 
+  prove (old self).holders(job.id, job.item) > 0
   if job.is_retry {
     return Answer {
       id: job.id,

@@ -19,13 +19,18 @@ spec fn are_in_step(state: Crawl, workers: Pool) -> Bool {
 // However it ends, no worker is left running.
 pub fn run(edit state: Crawl, options: pool.Options) {
   proved require every id: Id { not is_owed(state.schedule.stages, id) }
+  claim if succeeds {
+    state.is_finished() or is_canceled returned true
+  } else {
+    not state.is_finished()
+  }
 
   var workers = Pool.new(options)
   visit_all(edit state, edit workers) catch e {
     workers.shut_down()
 
     // Canceling the task also makes a start fail, which isn't worth reporting.
-    if tasks.is_canceled() { return }
+    if is_canceled() { return }
     fail e
   }
 
@@ -34,9 +39,16 @@ pub fn run(edit state: Crawl, options: pool.Options) {
 
 fn visit_all(edit state: Crawl, edit workers: Pool) {
   proved require are_in_step(state, workers)
-  claim if succeeds { are_in_step(state, workers) }
+  claim if succeeds {
+    state.is_finished() or is_canceled returned true
+  } else {
+    not state.is_finished()
+  }
 
-  while not state.is_finished() and not tasks.is_canceled() {
+  // When it's finished, no worker owes a reply.
+  claim if state.is_finished() { workers.holds_nothing() }
+
+  while not state.is_finished() and not is_canceled() {
     invariant are_in_step(state, workers)
 
     hand_out(edit state, edit workers)
@@ -47,18 +59,31 @@ fn visit_all(edit state: Crawl, edit workers: Pool) {
 
 fn hand_out(edit state: Crawl, edit workers: Pool) {
   proved require are_in_step(state, workers)
-  claim if succeeds { are_in_step(state, workers) }
+  proved require not state.is_finished()
+  claim not state.is_finished()
+  claim if succeeds { are_in_step(state, workers) and workers.expects_news() }
+
+  // No item is left waiting while there's a worker for it.
+  claim if succeeds and workers.has_room() {
+    every stage in state.schedule.stages { stage is not :waiting(_) }
+  }
 
   while workers.has_room() and state.start_next() is some(id) {
-    invariant are_in_step(state, workers)
+    invariant are_in_step(state, workers) and not state.is_finished()
 
     workers.assign(id, state.routes.items[id].name)
+  }
+
+  prove every id, stage in state.schedule.stages {
+    if stage is :running(_) { workers.expects_news() }
+  } by {
+    pool.a_holder_owes_news(workers, id, state.routes.items[id].name)
   }
 }
 
 fn record_answers(edit state: Crawl, edit workers: Pool) {
   proved require are_in_step(state, workers)
-  claim if succeeds { are_in_step(state, workers) }
+  claim if succeeds { are_in_step(state, workers) } else { not state.is_finished() }
 
   while workers.next_answer() is some(answer) {
     invariant are_in_step(state, workers)
@@ -83,3 +108,6 @@ fn record_answers(edit state: Crawl, edit workers: Pool) {
     }
   }
 }
+
+// This has a name of its own because a claim can't ask about the calls of tasks.is_canceled.
+fn is_canceled() -> Bool { tasks.is_canceled() }
