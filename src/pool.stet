@@ -59,6 +59,17 @@ pub spec fn Pool.holds_nothing(self) -> Bool {
   }
 }
 
+// It's a failure, or else what was read from a reply about that same item.
+spec fn is_genuine(answer: Answer) -> Bool {
+  is_worker_failure(answer.visit) or any protocol.decode_reply(item, _) returned visit {
+    item == answer.item and identical(visit, answer.visit)
+  }
+}
+
+spec fn is_worker_failure(visit: Visit) -> Bool {
+  visit.outcome is :error(_) and visit.next.is_empty()
+}
+
 // Some worker owes a reply or is being stopped, so there's news to wait for.
 pub spec fn Pool.expects_news(self) -> Bool {
   any _, worker in @workers { worker.job is not none or worker.fault is not none }
@@ -124,6 +135,7 @@ pub fn Pool.wait(edit self) {
 pub fn Pool.next_answer(edit self) -> Answer? {
   claim if succeeds { @has_given_up(old self, result) }
   claim if succeeds and result is some(answer) { (old self).holders(answer.id, answer.item) > 0 }
+  claim if succeeds and result is some(answer) { is_genuine(answer) }
 
   // It only fails when it can't start a worker for a second try.
   claim if (old self).holds_nothing() { succeeds }
@@ -227,6 +239,7 @@ fn Pool.send(edit self, key: Int, take job: Job) {
 // A reply may come in any number of pieces. `has_ended` says that there will be no more.
 fn Pool.read_reply(edit self, key: Int, take bytes: List<u8>, has_ended: Bool) -> Answer? {
   claim @has_given_up(old self, result)
+  claim if result is some(answer) { is_genuine(answer) }
   claim result is none or @workers.get(key) is some(worker) and worker.job is none
 
   if not @read_line(key, edit bytes, has_ended) { return none }
@@ -239,6 +252,8 @@ fn Pool.read_reply(edit self, key: Int, take bytes: List<u8>, has_ended: Bool) -
 
 // Takes the next whole line out of `bytes`, if there is one and the worker is still trusted.
 fn Pool.read_line(edit self, key: Int, edit bytes: List<u8>, has_ended: Bool) -> Bool {
+  claim @has_given_up(old self, none)
+
   edit worker = @workers[key]
   if worker.fault is not none { return false }
   worker.lines.next_from_buffer(edit bytes, has_ended) catch _ { panic("a line has no limit") }
@@ -246,6 +261,11 @@ fn Pool.read_line(edit self, key: Int, edit bytes: List<u8>, has_ended: Bool) ->
 
 // Takes the line that was just read as the worker's reply, or else dismisses the worker.
 fn Pool.accept_line(edit self, key: Int) -> Answer? {
+  claim @has_given_up(old self, result)
+  claim if result is some(answer) {
+    is_genuine(answer) and @workers.get(key) is some(worker) and worker.job is none
+  }
+
   edit worker = @workers[key]
   job = worker.job else {
     @dismiss(key, unasked)
@@ -264,6 +284,8 @@ fn Pool.accept_line(edit self, key: Int) -> Answer? {
 
 // Begins to stop a worker that can't be trusted. Its job is dealt with once it has exited.
 fn Pool.dismiss(edit self, key: Int, take fault: Text) {
+  claim @has_given_up(old self, none)
+
   @workers[key].fault = fault
   @processes.stop(key)
 }
@@ -271,6 +293,7 @@ fn Pool.dismiss(edit self, key: Int, take fault: Text) {
 // Returns a failure for the worker's item, if that has now had both of its tries.
 fn Pool.handle_exit(edit self, key: Int, status: exec.ExitStatus) -> Answer? {
   claim if (old self).holds_nothing() { succeeds }
+  claim if succeeds and result is some(answer) { is_worker_failure(answer.visit) }
   claim if succeeds { @has_given_up(old self, result) }
   claim if (old @workers).get(key) is some(worker) and worker.job is none {
     succeeds and result is none

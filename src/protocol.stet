@@ -29,6 +29,20 @@ pub fn encode_reply(item: Str, visit: Visit) -> Text {
 // Reads the reply to a request for `item`. An unknown field is refused, since a misspelled "next"
 // would otherwise lose work without a word.
 pub fn decode_reply(item: Str, line: [u8]) -> Visit {
+  // It accepts just the replies that are about this item and say what came of it.
+  claim succeeds
+    == (json.decode_strict<Reply>(line) returns sent
+      and sent.item == item
+      and (sent.error is not none or sent.result is not none))
+  claim if succeeds {
+    json.decode_strict<Reply>(line) returns sent
+      and result.next == sent.next
+      and match result.outcome {
+        :result(value) => sent.error is none and identical(sent.result, some(value))
+        :error(message) => sent.error == some(message)
+      }
+  }
+
   reply = json.decode_strict<Reply>(line) catch e { fail BadReply { why: "{e}" } }
   Reply { item: subject, result, error, next } = take reply
   if subject != item { fail BadReply { why: "it's about {json.quote(subject)}" } }

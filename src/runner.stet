@@ -84,6 +84,11 @@ fn hand_out(edit state: Crawl, edit workers: Pool) {
 fn record_answers(edit state: Crawl, edit workers: Pool) {
   proved require are_in_step(state, workers)
   claim if succeeds { are_in_step(state, workers) } else { not state.is_finished() }
+  claim before Crawl.record(_, id, visit) {
+    last Pool.next_answer returned some(answer)
+      and answer.id == id
+      and identical(answer.visit, visit)
+  }
 
   while workers.next_answer() is some(answer) {
     invariant are_in_step(state, workers)
