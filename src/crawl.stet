@@ -33,7 +33,7 @@ pub type Crawl {
   // References only come from visits.
   claim every id, item in @routes.items { @outcomes.has(id) or item.references.is_empty() }
 
-spec fn is_too_deep(depth: Int, max_depth: Size?) -> Bool {
+pub spec fn is_too_deep(depth: Int, max_depth: Size?) -> Bool {
   max_depth is some(limit) and depth > limit
 }
 

@@ -70,6 +70,7 @@ fn run_crawl(starts: [Text], command: exec.Command, options: CrawlOptions) -> u8
 
 fn print_report(state: Crawl) -> u8 {
   claim if result is 0 | 1 { state.is_finished() }
+  claim if result != 3 { io.printed() == report.listing(state) }
 
   io.with_stdout(add => report.write(state, add)) catch e {
     return io.report(3, "ripple: the output is incomplete: {e}")

@@ -16,7 +16,20 @@ data Line is Json {
   error: Text? = none,
 }
 
+spec fn is_status(status: Status, state: Crawl, id: Id) -> Bool {
+  outcome = state.outcomes.get(id)
+  is_beyond = crawl.is_too_deep(state.routes.items[id].route.depth, state.max_depth)
+  match status {
+    :visited => outcome is some(:result(_))
+    :failed => outcome is some(:error(_))
+    :too_deep => outcome is none and is_beyond
+    :unfinished => outcome is none and not is_beyond
+  }
+}
+
 pub fn status_of(state: Crawl, id: Id) -> Status {
+  claim id < state.routes.items.size and is_status(result, state, id)
+
   match state.outcomes.get(id) {
     some(:result(_)) => :visited
     some(:error(_)) => :failed
@@ -33,12 +46,36 @@ pub fn count(state: Crawl, status: Status) -> Int {
   total
 }
 
-// Writes the nearest items first, and those at one depth by name.
+// All of the output, which is each item's line in turn.
+pub spec fn listing(state: Crawl) -> [u8] {
+  in_order(state).flat_map(id => encode_line(state, id).bytes)
+}
+
 pub fn write<E>(state: Crawl, add: fn([u8]) fails E) {
+  for id in in_order(state) { add(encode_line(state, id)) }
+}
+
+// Lists every item once: the nearest first, and those at one depth by name.
+fn in_order(state: Crawl) -> List<Id> {
+  claim result.size == state.routes.items.size
+  claim every id in 0..state.routes.items.size { result.count_of(id) == 1 }
+  claim every at in 1..result.size {
+    earlier = state.routes.items[result[at - 1]]
+    later = state.routes.items[result[at]]
+    earlier.route.depth < later.route.depth
+      or (earlier.route.depth == later.route.depth and earlier.name <= later.name)
+  }
+
   items = state.routes.items
   var order: List<Id> = List.filled_by(items.size, id => id)
   order.sort_by(id => (items[id].route.depth, items[id].name[..]))
-  for id in order { add(json.encode(line_for(state, id)) + "\n") }
+  order
+}
+
+fn encode_line(state: Crawl, id: Id) -> Text {
+  claim result == json.encode(line_for(state, id)) + "\n"
+
+  json.encode(line_for(state, id)) + "\n"
 }
 
 pub fn summary(state: Crawl) -> LogLine {
@@ -50,6 +87,19 @@ pub fn summary(state: Crawl) -> LogLine {
 }
 
 fn line_for(state: Crawl, id: Id) -> Line {
+  claim result.item == state.routes.items[id].name and is_status(result.status, state, id)
+  claim match state.outcomes.get(id) {
+    some(:result(value)) => identical(result.result, some(value)) and result.error is none
+    some(:error(message)) => result.result is none and result.error == some(message)
+    none => result.result is none and result.error is none
+  }
+
+  // The chain that's shown is the one that's proved to be real and shortest.
+  claim result.depth == state.routes.items[id].route.depth and result.chain.size == result.depth + 1
+  claim every at, step in state.routes.chain(id) {
+    result.chain[at] == state.routes.items[step].name
+  }
+
   items = state.routes.items
   var line = Line {
     item: items[id].name,

@@ -22,3 +22,42 @@ test "each item has a line, by depth and then by name" {
   ]
   expect "{summary(state)}" == "2 visited, 1 failed, 1 too deep, 1 unfinished"
 }
+
+data Reply { error: Text?, result: json.Sample, next: List<Text> }
+
+// No proof says how JSON is written, so this reads the output back with a general parser.
+test "any names, results and errors fit on their lines, and read back" (replies: List<Reply>) {
+  var state = Crawl.new(["start"], none), given = Map<Text, Reply>()
+  for reply in replies {
+    id = state.start_next() else break
+    given[state.routes.items[id].name] = reply
+
+    // A worker may lay its result out over several lines, if it ends them with a bare CR.
+    spaced = json.pretty(json.encode(reply.result.tree())).replace("\n", "\r")
+    result = json.RawJson.read_json(spaced) else panic("it's JSON")
+    outcome: Outcome = if reply.error is some(error) { :error(error) } else { :result(result) }
+    state.record(id, Visit { outcome, next: reply.next })
+  }
+
+  var output = List<u8>(), names = List<Text>()
+  write(state, bytes => output.extend(bytes))
+  expect not output.has('\r') and output.last() == '\n'
+  for text in output.utf8_lossy().lines() {
+    line = json.parse(text)
+    name = line.at("item").text()
+    names.push(name)
+    reply = given.get(name) else {
+      expect line.at("status").text() == "unfinished"
+      continue
+    }
+
+    if reply.error is some(error) {
+      expect line.at("status").text() == "failed" and line.at("error").text() == error
+    } else {
+      expect line.at("status").text() == "visited"
+      expect line.at("result").decode<json.Tree>() == reply.result.tree()
+    }
+  }
+
+  expect names.sorted() == state.routes.items.map(item => copy item.name).sorted()
+}
