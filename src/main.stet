@@ -49,6 +49,10 @@ fn root_path(root: cli.File?) -> Path {
 }
 
 fn run_crawl(starts: [Text], command: exec.Command, options: CrawlOptions) -> u8 {
+  // The report is printed once, nothing else is, and the exit code is the report's.
+  claim print_report.calls.size == 1 and print_report returned result
+  claim never uses Stdout except [print_report]
+
   var state = Crawl.new(starts, options.depth)
   pool_options = pool.Options {
     command,
@@ -70,14 +74,13 @@ fn run_crawl(starts: [Text], command: exec.Command, options: CrawlOptions) -> u8
 
 fn print_report(state: Crawl) -> u8 {
   claim if result is 0 | 1 { state.is_finished() }
+  claim result == if report.print failed _ { 3 } else { report.exit_code(state) }
   claim if result != 3 { io.printed() == report.listing(state) }
 
-  io.with_stdout(add => report.write(state, add)) catch e {
-    return io.report(3, "ripple: the output is incomplete: {e}")
-  }
+  report.print(state) catch e { return io.report(3, "ripple: the output is incomplete: {e}") }
 
   Log.line("ripple: {report.summary(state)}")
-  if not state.is_finished() { 2 } else if report.count(state, :failed) > 0 { 1 } else { 0 }
+  report.exit_code(state)
 }
 
 fn crawl_documents(starts: [Text], options: CrawlOptions) -> u8 {
@@ -102,6 +105,11 @@ fn run_worker(options: WorkerOptions) -> u8 {
 }
 
 fn main() -> u8 {
+  // Apart from --help and the worker, only a crawl's report can make the exit code 0.
+  claim if result == 0 {
+    print_report returned 0 or run_worker called or cli.report returned 0
+  }
+
   command = cli.read<Ripple>("ripple") catch e { return cli.report(e) }
   match command {
     :crawl(starts, options) => if options.worker is some(program) {

@@ -1,5 +1,6 @@
 // The output, which has a line of JSON for each item that was discovered. It's written at the end,
 // because until the last reply any chain may still get shorter.
+import io
 import json { Json }
 import ./crawl { Crawl }
 import ./routes { Id }
@@ -38,6 +39,8 @@ pub fn status_of(state: Crawl, id: Id) -> Status {
 }
 
 pub fn count(state: Crawl, status: Status) -> Int {
+  claim result == range_list(0, state.routes.items.size).count(id => is_status(status, state, id))
+
   var total = 0
   for id in 0..state.routes.items.size {
     if status_of(state, id) == status { total += 1 }
@@ -51,7 +54,13 @@ pub spec fn listing(state: Crawl) -> [u8] {
   in_order(state).flat_map(id => encode_line(state, id).bytes)
 }
 
-pub fn write<E>(state: Crawl, add: fn([u8]) fails E) {
+pub fn print(state: Crawl) fails io.Error {
+  claim if succeeds { io.printed() == listing(state) }
+
+  io.with_stdout(add => write(state, add))
+}
+
+fn write<E>(state: Crawl, add: fn([u8]) fails E) {
   for id in in_order(state) { add(encode_line(state, id)) }
 }
 
@@ -76,6 +85,31 @@ fn encode_line(state: Crawl, id: Id) -> Text {
   claim result == json.encode(line_for(state, id)) + "\n"
 
   json.encode(line_for(state, id)) + "\n"
+}
+
+pub spec fn has_failures(state: Crawl) -> Bool {
+  any _, outcome in state.outcomes { outcome is :error(_) }
+}
+
+// The exit code, once the output has been written.
+pub fn exit_code(state: Crawl) -> u8 {
+  claim result == if not state.is_finished() { 2 } else if has_failures(state) { 1 } else { 0 }
+
+  // A script that sees 0 can rely on a result for everything within the limit.
+  claim if result == 0 {
+    every id, item in state.routes.items {
+      state.outcomes.get(id) is some(:result(_))
+        or crawl.is_too_deep(item.route.depth, state.max_depth)
+    }
+  }
+
+  prove every id, outcome in state.outcomes {
+    if outcome is :error(_) {
+      range_list(0, state.routes.items.size)[id] == id and is_status(:failed, state, id)
+    }
+  }
+
+  if not state.is_finished() { 2 } else if count(state, :failed) > 0 { 1 } else { 0 }
 }
 
 pub fn summary(state: Crawl) -> LogLine {
