@@ -16,6 +16,7 @@ pub type Crawl {
   pub readonly outcomes: Map<Id, Outcome> = Map(),
 }
   claim @schedule.stages.size == @routes.items.size
+  claim @schedule.start_count() == @routes.start_count
 
   // An item is held back exactly while its shortest route is too long.
   claim every id, item in @routes.items {
@@ -47,6 +48,8 @@ pub proof fn nothing_is_missed(state: Crawl, chain: [Id]) {
 }
 
 pub fn Crawl.new(starts: [Text], max_depth: Size?) -> Crawl {
+  claim terminates
+  claim never panics
   claim result.max_depth == max_depth and result.outcomes.is_empty()
   claim every id: Id { not is_owed(result.schedule.stages, id) }
   claim result.routes.start_count == result.routes.items.size
@@ -77,6 +80,8 @@ pub fn Crawl.is_finished(self) -> Bool {
 
 // Hands out the next item to visit. The run can't finish until its visit is recorded.
 pub fn Crawl.start_next(edit self) -> Id? {
+  claim terminates
+  claim never panics
   claim identical(self, Crawl { ..old self, schedule: @schedule })
   claim if result is some(id) {
     (old @schedule).stages[id] is :waiting(_)
@@ -115,6 +120,8 @@ pub spec fn is_owed(stages: [Stage], id: Id) -> Bool { stages.get(id) is some(:r
 // the limit. That includes items which were found earlier, by a route that was too long.
 pub fn Crawl.record(edit self, id: Id, take visit: Visit) {
   proved require is_owed(@schedule.stages, id)
+  claim terminates
+  claim never panics
 
   // A result is never replaced.
   claim not (old @outcomes).has(id) and identical(@outcomes.get(id), some(old visit.outcome))

@@ -37,6 +37,7 @@ spec fn is_index(ids: Map<Text, Id>, items: [Item]) -> Bool {
 spec fn are_real(items: [Item], start_count: Int) -> Bool {
   every id, item in items {
     item.route.start < start_count
+      and item.route.depth <= id
       and (every target in item.references { target < items.size })
       and match item.route.via {
         none => id < start_count and item.route.depth == 0
@@ -138,6 +139,9 @@ pub fn Routes.new(starts: [Text]) -> Routes {
 // Notes that the item `from` refers to each of `names`. Returns the items that are new, or nearer
 // than they were.
 pub fn Routes.add_references(edit self, from: Id, names: [Text]) -> List<Id> {
+  proved require from < @items.size
+  claim terminates
+  claim never panics
   claim @start_count == old @start_count and @items.size >= old @items.size
 
   // The references are exactly those that were there, and those that were given.
@@ -169,6 +173,9 @@ pub fn Routes.add_references(edit self, from: Id, names: [Text]) -> List<Id> {
 
 // Returns the items that lead from a starting point to this one, including both.
 pub fn Routes.chain(self, id: Id) -> List<Id> {
+  proved require id < @items.size
+  claim terminates
+  claim never panics
   claim @is_chain(result) and result.last() == id
   claim result.size - 1 == @items[id].route.depth
 
@@ -249,6 +256,9 @@ spec fn are_shortened(items: [Item], before: [Item], nearer: [Id]) -> Bool {
     }
 }
 
+// Each item that's listed as nearer lowers this, so the search can't go on for ever.
+spec fn total_depth(items: [Item]) -> Int { items.sum(item => item.route.depth) }
+
 // Searches breadth first from an item that has new references, for as long as routes get shorter.
 // Returns the items that are now nearer.
 fn shorten_routes(edit items: List<Item>, from: Id, start_count: ProofOnly<Size>) -> List<Id> {
@@ -261,6 +271,7 @@ fn shorten_routes(edit items: List<Item>, from: Id, start_count: ProofOnly<Size>
   var nearer = offer_routes(edit items, from, start_count), searched = 0
   while searched < nearer.size {
     invariant every id in 0..items.size { has_no_shortcut(items, id) or nearer[searched..].has(id) }
+    decreases total_depth(items) + nearer.size - searched
 
     more = offer_routes(edit items, nearer[searched], start_count)
     nearer.append(more)
@@ -276,6 +287,7 @@ fn offer_routes(edit items: List<Item>, via: Id, start_count: ProofOnly<Size>) -
   claim are_real(items, start_count) and have_real_starts(items, start_count)
   claim are_shortened(items, old items, result)
   claim has_no_shortcut(items, via)
+  claim total_depth(items) + result.size <= total_depth(old items)
 
   offered = route_through(items, via)
   var nearer = List<Id>()
@@ -283,6 +295,7 @@ fn offer_routes(edit items: List<Item>, via: Id, start_count: ProofOnly<Size>) -
     invariant are_real(items, start_count) and have_real_starts(items, start_count)
     invariant items[via].route.depth + 1 == offered.depth
       and items[via].route.start == offered.start
+    invariant total_depth(items) + nearer.size <= total_depth(old items)
     invariant every target in items[via].references[..at] {
       items[target].route.depth <= offered.depth
     }

@@ -24,6 +24,23 @@ pub type Schedule {
   claim are_queued(@stages, @shares)
   claim have_turns(@shares, @turns.items())
 
+  // Queues hold only known items, and a starting point has one turn coming at most.
+  claim are_known(@stages, @shares)
+  claim every start, share in @shares {
+    @turns.items().count_of(start) == if share.queue.is_empty() { 0 } else { 1 }
+  }
+
+pub spec fn Schedule.start_count(self) -> Int { @shares.size }
+
+spec fn are_known(stages: [Stage], shares: [Share]) -> Bool {
+  (every share in shares {
+    every id in share.queue.items() { id < stages.size }
+  })
+    and every stage in stages {
+      if stage is :running(start) { start < shares.size }
+    }
+}
+
 spec fn are_queued(stages: [Stage], shares: [Share]) -> Bool {
   every id, stage in stages {
     if stage is :waiting(start) { start < shares.size and shares[start].queue.items().has(id) }
@@ -46,13 +63,14 @@ pub spec fn only_changes(id: Id, stages: [Stage], before: [Stage]) -> Bool {
 }
 
 pub fn Schedule.new(start_count: Size) -> Schedule {
-  claim result.stages.is_empty()
+  claim result.stages.is_empty() and result.start_count() == start_count
 
   Schedule { shares: List.filled(start_count, Share {}) }
 }
 
 // Makes room for new items, which are held until they're queued.
 pub fn Schedule.grow_to(edit self, item_count: Size) {
+  claim @start_count() == old @start_count()
   claim @stages.size == max(item_count, old @stages.size)
   claim every id, stage in @stages {
     stage == if id < old @stages.size { (old @stages)[id] } else { :held }
@@ -71,6 +89,9 @@ pub fn Schedule.is_finished(self) -> Bool {
 // Queues an item for this starting point, or moves it there if it's waiting for another. Does
 // nothing once the item has been handed out.
 pub fn Schedule.enqueue(edit self, id: Id, start: Id) {
+  proved require id < @stages.size and start < @start_count()
+  claim never panics
+  claim @start_count() == old @start_count()
   claim only_changes(id, @stages, old @stages)
   claim @stages[id] == match (old @stages)[id] {
     :held | :waiting(_) => :waiting(start)
@@ -90,6 +111,9 @@ pub fn Schedule.enqueue(edit self, id: Id, start: Id) {
 
 // Hands out a waiting item, if there is one. A reply for it is then owed.
 pub fn Schedule.start_next(edit self) -> Id? {
+  claim terminates
+  claim never panics
+  claim @start_count() == old @start_count()
   claim match result {
     some(id) => (old @stages)[id] is :waiting(start)
       and @stages[id] == :running(start)
@@ -110,6 +134,12 @@ pub fn Schedule.start_next(edit self) -> Id? {
     invariant every start, share in @shares { share.running == workers_of(@stages, start) }
     invariant @stages == old @stages and @waiting == old @waiting and @running == old @running
     invariant are_queued(@stages, @shares) and have_turns(@shares, @turns.items())
+    invariant are_known(@stages, @shares) and @shares.size == old @shares.size
+    invariant every start, share in @shares {
+      @turns.items().count_of(start) == if share.queue.is_empty() { 0 } else { 1 }
+    }
+
+    decreases @shares.sum(share => share.queue.size)
 
     start = @turns[turn]
     edit share = @shares[start]
@@ -132,6 +162,9 @@ pub fn Schedule.start_next(edit self) -> Id? {
 }
 
 pub fn Schedule.finish(edit self, id: Id) {
+  proved require @stages.get(id) is some(:running(_))
+  claim never panics
+  claim @start_count() == old @start_count()
   claim (old @stages)[id] is :running(_) and @stages[id] is :done
   claim only_changes(id, @stages, old @stages)
 
