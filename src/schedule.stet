@@ -32,6 +32,27 @@ pub type Schedule {
 
 pub spec fn Schedule.start_count(self) -> Int { @shares.size }
 
+// How many other starting points have their turns before this one's.
+pub spec fn Schedule.turns_ahead(self, start: Id) -> Int { place_of(@turns.items(), start) }
+
+spec fn place_of(turns: [Id], start: Id) -> Int {
+  claim 0 <= result <= turns.size and (result == turns.size or turns[result] == start)
+  claim every at in 0..result { turns[at] != start }
+
+  turns.find_where(each => each == start) else turns.size
+}
+
+proof fn place_after_removal(turns: [Id], turn: Int, start: Id) {
+  require 0 <= turn < turns.size and turns[turn] != start and turns.has(start)
+  claim place_of(turns.without(turn), start)
+    == place_of(turns, start) - if turn < place_of(turns, start) { 1 } else { 0 }
+}
+
+proof fn place_after_push(turns: [Id], last: Id, start: Id) {
+  require turns.has(start)
+  claim place_of(turns + [last], start) == place_of(turns, start)
+}
+
 spec fn are_known(stages: [Stage], shares: [Share]) -> Bool {
   (every share in shares {
     every id in share.queue.items() { id < stages.size }
@@ -71,6 +92,7 @@ pub fn Schedule.new(start_count: Size) -> Schedule {
 // Makes room for new items, which are held until they're queued.
 pub fn Schedule.grow_to(edit self, item_count: Size) {
   claim @start_count() == old @start_count()
+  claim every start: Id { @turns_ahead(start) == (old self).turns_ahead(start) }
   claim @stages.size == max(item_count, old @stages.size)
   claim every id, stage in @stages {
     stage == if id < old @stages.size { (old @stages)[id] } else { :held }
@@ -96,6 +118,11 @@ pub fn Schedule.enqueue(edit self, id: Id, start: Id) {
   claim @stages[id] == match (old @stages)[id] {
     :held | :waiting(_) => :waiting(start)
     else => (old @stages)[id]
+  }
+
+  // New work never jumps ahead of a starting point that's already waiting.
+  claim every stage in old @stages {
+    if stage is :waiting(other) { @turns_ahead(other) == (old self).turns_ahead(other) }
   }
 
   match @stages[id] {
@@ -130,6 +157,18 @@ pub fn Schedule.start_next(edit self) -> Id? {
     }
   }
 
+  // One that's passed over doesn't lose its place, and if it had as few workers, it moves up. So
+  // one that has no worker can't be passed over for ever, even when there's a single worker to
+  // share.
+  claim if result is some(id) and @stages[id] is :running(chosen) {
+    every stage in old @stages {
+      if stage is :waiting(other) and other != chosen {
+        is_tied = workers_of(old @stages, other) == workers_of(old @stages, chosen)
+        @turns_ahead(other) <= (old self).turns_ahead(other) - if is_tied { 1 } else { 0 }
+      }
+    }
+  }
+
   while @next_turn() is some(turn) {
     invariant every start, share in @shares { share.running == workers_of(@stages, start) }
     invariant @stages == old @stages and @waiting == old @waiting and @running == old @running
@@ -139,9 +178,33 @@ pub fn Schedule.start_next(edit self) -> Id? {
       @turns.items().count_of(start) == if share.queue.is_empty() { 0 } else { 1 }
     }
 
+    invariant every stage in @stages {
+      if stage is :waiting(other) {
+        place_of(@turns.items(), other) <= (old self).turns_ahead(other)
+      }
+    }
+
     decreases @shares.sum(share => share.queue.size)
 
     start = @turns[turn]
+    spec turns = @turns.items()
+    prove every stage in @stages {
+      if stage is :waiting(other) and other != start {
+        turns.has(other)
+          and turns.without(turn).has(other)
+          and place_of(turns.without(turn), other)
+            == place_of(turns, other) - (if turn < place_of(turns, other) { 1 } else { 0 })
+          and place_of(turns.without(turn) + [start], other) == place_of(turns.without(turn), other)
+          and (turn < place_of(turns, other)
+            or workers_of(@stages, start) < workers_of(@stages, other))
+      }
+    } by {
+      if stage is :waiting(other) and other != start {
+        place_after_removal(turns, turn, other)
+        place_after_push(turns.without(turn), start, other)
+      }
+    }
+
     edit share = @shares[start]
     id = share.queue.pop_front() else panic("only a queue with entries has a turn")
     is_current = @stages[id] == :waiting(start)
@@ -165,6 +228,7 @@ pub fn Schedule.finish(edit self, id: Id) {
   proved require @stages.get(id) is some(:running(_))
   claim never panics
   claim @start_count() == old @start_count()
+  claim every start: Id { @turns_ahead(start) == (old self).turns_ahead(start) }
   claim (old @stages)[id] is :running(_) and @stages[id] is :done
   claim only_changes(id, @stages, old @stages)
 
@@ -180,6 +244,12 @@ fn Schedule.next_turn(self) -> Size? {
   claim (result is none) == @turns.is_empty()
   claim if result is some(chosen) {
     every start in @turns.items() { @shares[@turns[chosen]].running <= @shares[start].running }
+  }
+
+  claim if result is some(chosen) {
+    every start in @turns.items()[..chosen] {
+      @shares[@turns[chosen]].running < @shares[start].running
+    }
   }
 
   if @turns.is_empty() { return none }
