@@ -5,6 +5,7 @@ SPEC.md is a brief, so these were decided here.
 - **What is a worker?** A child process that answers one line of JSON with another. The program has one built in, which reads Markdown and HTML, and the user may name any other.
 - **What is an equal share of effort?** An equal number of workers. A free worker goes to the starting point that has the fewest, and those with equally few take turns. Time already spent isn't counted.
 - **What if a worker dies or hangs while it owes a reply?** The item gets one more try on a new worker, and then it's recorded as failed. So a worker may be asked about an item twice, though only one result is recorded.
+- **When has a worker hung?** Only when `--timeout` runs out, and there's no default. Without one, a worker that stays alive and never replies holds up the run until Ctrl-C, even if it has closed its input or its output.
 - **Is an item beyond the depth limit part of the output?** Yes, with its chain and no result, so that the user can see where the run was cut off.
 
 ## Rules that must always hold

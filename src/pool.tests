@@ -124,3 +124,56 @@ test "a worker that won't exit is killed" {
   expect outcomes_of(["a"]) == ["a = 1"]
   expect Clock.monotonic() - began < 5s
 }
+
+test "a worker has 2 seconds to exit before SIGTERM, and 2 more before SIGKILL" {
+  (delay, ignores_signals, took) =
+    each((1900ms, false, 1900ms), (24h, false, 2s), (3s, true, 3s), (24h, true, 4s))
+  Exec.register("helper", Script {
+    steps: [request, reply("a"), :read_to_end, :sleep(delay)],
+    ignores_signals,
+    code: 3,
+  })
+
+  began = Clock.monotonic()
+  expect outcomes_of(["a"]) == ["a = 1"]
+  expect took <= Clock.monotonic() - began < took + 50ms
+  expect Exec.signals.has(:term) == (delay > 2s)
+}
+
+test "a worker that writes a line when it owes nothing is stopped" {
+  // The extra line comes with the reply, or later.
+  extra = `{"item":"a","result":2}` + "\n"
+  chatter: List<ScriptStep> = each(
+    [:stdout(`{"item":"a","result":1}` + "\n" + extra)],
+    [reply("a"), :sleep(1s), :stdout(extra)],
+  )
+  Exec.register_once("helper", Script { steps: [request] + chatter + [:read_to_end] })
+  Exec.register("helper", Script { steps: [request, :sleep(1m), reply("b"), :read_to_end] })
+  expect outcomes_of(["a", "b"], 2) == ["a = 1", "b = 1"]
+  expect Log.lines == ["ripple: an idle worker replied without being asked"]
+}
+
+test "a worker isn't started while another is idle" {
+  Exec.register("helper", Script {
+    steps: [request, reply("a"), request, reply("b"), :read_to_end],
+  })
+
+  var pool = Pool.new(Options { command: "helper", max_workers: 8, time_limit: 2h })
+  for id, item in ["a", "b"] {
+    pool.assign(id, item)
+    pool.wait()
+    expect pool.next_answer()?.id == id
+  }
+
+  pool.shut_down()
+  expect Exec.calls.size == 1
+}
+
+test "a worker that can't be started is reported, for a first try or a second" {
+  if each(false, true) {
+    Exec.register_once("helper", Script { steps: [request], code: 3 })
+  }
+
+  Exec.register("helper", Script { runnable: false })
+  expect outcomes_of(["a"]) fails CannotStart { .. }
+}

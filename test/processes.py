@@ -146,6 +146,26 @@ def test_a_reply_just_after_the_time_limit_does_not_cost_the_next_item():
     assert [line["result"] for line in output.values()] == ["late", "prompt"]
 
 
+def test_a_worker_that_closes_its_input_and_lingers_is_treated_as_hung():
+    option = worker(
+        """
+        if item == "a":
+            os.close(0)
+            reply(0, ["b"])
+            time.sleep(200)
+        reply(1)
+        """
+    )
+    output = crawl(option, "--jobs=1", "--timeout=3s", "a")
+    assert [line["result"] for line in output.values()] == [0, 1]
+
+
+def test_a_workers_standard_error_is_passed_on():
+    option = worker("print('a warning', file=sys.stderr, flush=True)\nreply(0)")
+    run = subprocess.run(CRAWL + [option, "a"], capture_output=True, timeout=120)
+    assert run.stderr == b"a warning\nripple: 1 visited, 0 failed, 0 too deep, 0 unfinished\n"
+
+
 def test_no_process_outlives_the_run():
     option = worker(
         """
@@ -168,6 +188,23 @@ def test_no_process_outlives_the_run():
         assert statuses == ([] if sent == signal.SIGKILL else ["visited", "unfinished"])
         wait_until(lambda: all(is_gone(pid) for pid in open("pids").read().split()))
         os.remove("pids")
+
+
+def test_a_worker_may_clean_up_after_a_signal():
+    option = worker(
+        """
+        open("busy", "w").close()
+        signal.sigwait([signal.SIGTERM])
+        open("cleaned", "w").close()
+        sys.exit()
+        """,
+        setup="signal.pthread_sigmask(signal.SIG_BLOCK, [signal.SIGTERM])",
+    )
+    process = start_crawl(option, "a")
+    wait_until(lambda: os.path.exists("busy"))
+    process.send_signal(signal.SIGINT)
+    process.communicate(timeout=30)
+    assert os.path.exists("cleaned")
 
 
 def test_workers_that_ignore_a_signal_do_not_cost_the_output():
