@@ -1,6 +1,7 @@
 fn links_in(text: Str) -> List<Text> { parse(:markdown, text).links }
 
 expect format_of("a/B.MD") == :markdown and format_of("a.htm") == :html
+expect format_of("a.markdown") == :markdown and format_of("a.HTML") == :html
 expect format_of("a.png") is none and format_of("md") is none and format_of("a.md/b") is none
 
 test "Markdown's links, pictures and definitions" {

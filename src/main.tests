@@ -1,7 +1,7 @@
 // These tests run the real main on a simulated machine.
 import json
 import tasks
-import server/scenarios { CommandResult, run_command, start_command }
+import server/scenarios { CommandResult, run_command, start_command, write_file }
 
 fn with_documents(scene: fn()) {
   files: [(Str, [u8])] = [
@@ -27,6 +27,17 @@ test "the worker replies with a summary, and each local reference once" with sce
     expect reply_to("logo.png") == `{"item":"logo.png","result":{"bytes":16},"next":[]}`
     expect reply_to(".") == `{"item":".","result":{},"next":["README.md"]}`
     expect reply_to("guide") == `{"item":"guide","result":{},"next":[]}`
+  })
+}
+
+test "a link to a folder leads on to each of its index files" with scenarios {
+  with_documents(() => {
+    for name in ["README.md", "index.html", "index.md", "other.md"] {
+      write_file("docs/all/{name}", "")
+    }
+
+    expect reply_to("all")
+      == `{"item":"all","result":{},"next":["all/index.html","all/index.md","all/README.md"]}`
   })
 }
 
@@ -76,6 +87,7 @@ test "a wrong command line is refused before any work" with scenarios {
         "crawl",
         "crawl -j 0 a",
         "crawl -d -1 a",
+        "crawl -t 0s a",
         "crawl /a",
         "crawl --root x a",
         "crawl --root docs -w x a",
@@ -115,6 +127,31 @@ test "the run waits for the last reply, whose shorter route brings more work" wi
     expect run.stdout.lines()
       .has(`{"item":"35","status":"visited","depth":3,"chain":["slow","8","17","35"],"result":2}`)
   })
+}
+
+test "by default there's a worker for each CPU, and no time limit" with scenarios {
+  scenarios.run(main, autostart: false, other_programs: _ => patient_worker(), () => {
+    began = Clock.monotonic()
+    run = run_command("crawl --worker patient a b c d e f g h i j k l")
+    expect run.stderr == "ripple: 12 visited, 0 failed, 0 too deep, 0 unfinished\n"
+
+    // The simulated machine has four CPUs, so that's three rounds.
+    expect Exec.calls.count(call => call.has("patient")) == 4
+    expect 21h <= Clock.monotonic() - began < 22h
+  })
+}
+
+// Takes seven hours over each item.
+fn patient_worker() -> u8 {
+  io.each_stdin_line(line => {
+    _ = tasks.sleep(7h)
+    reply = json.object().text("item", json.parse(line).at("item").text()).int("result", 0)
+    io.write_stdout(reply.finish() + "\n")
+  }) catch _ {
+    return 1
+  }
+
+  0
 }
 
 test "a worker that can't be started ends the run" with scenarios {
