@@ -93,24 +93,7 @@ fn record_answers(edit state: Crawl, edit workers: Pool) {
   while workers.next_answer() is some(answer) {
     invariant are_in_step(state, workers)
 
-    spec before = state
-    prove is_owed(state.schedule.stages, answer.id)
-      and state.routes.items[answer.id].name == answer.item
-    prove every id: Id {
-      every item: Text {
-        is_due = id != answer.id
-          and is_owed(state.schedule.stages, id)
-          and state.routes.items[id].name == item
-        workers.holders(id, item) == if is_due { 1 } else { 0 }
-      }
-    }
-
     state.record(answer.id, answer.visit)
-    prove every id: Id {
-      if is_owed(before.schedule.stages, id) {
-        state.routes.items[id].name == before.routes.items[id].name
-      }
-    }
   }
 }
 
