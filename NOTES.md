@@ -16,6 +16,7 @@ SPEC.md is a brief, so these were decided here.
 5. A starting point with a lot of work, or slow work, doesn't keep the others waiting.
 6. However long the queue or a reply gets, the pipes don't jam.
 7. A worker that fails never makes an item disappear, or gives it another item's result.
+8. Each item gets exactly one line of output, and the exit code is 0 only if every item within the limit has a result.
 
 ## Other rules
 - Of two chains that are equally short, the one whose last reference comes from the first name in byte order is shown. Items at one depth are printed in that order too. So the output doesn't depend on which worker was quicker.

@@ -158,8 +158,7 @@ pub fn Schedule.start_next(edit self) -> Id? {
   }
 
   // One that's passed over doesn't lose its place, and if it had as few workers, it moves up. So
-  // one that has no worker can't be passed over for ever, even when there's a single worker to
-  // share.
+  // one that has no worker can't be passed over for ever, even in a pool of one.
   claim if result is some(id) and @stages[id] is :running(chosen) {
     every stage in old @stages {
       if stage is :waiting(other) and other != chosen {
