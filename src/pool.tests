@@ -177,3 +177,14 @@ test "a worker that can't be started is reported, for a first try or a second" {
   Exec.register("helper", Script { runnable: false })
   expect outcomes_of(["a"]) fails CannotStart { .. }
 }
+
+test "a worker that replies late doesn't cost the next item a try" {
+  Exec.register_once("helper", Script {
+    steps: [request, :sleep(2h + 1s), reply("a"), :read_to_end],
+    ignores_signals: true,
+  })
+
+  Exec.register_once("helper", Script { steps: [request], code: 3 })
+  Exec.register("helper", Script { steps: [request, reply("b"), :read_to_end] })
+  expect outcomes_of(["a", "b"]) == ["a = 1", "b = 1"]
+}
