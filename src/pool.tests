@@ -188,3 +188,49 @@ test "a worker that replies late doesn't cost the next item a try" {
   Exec.register("helper", Script { steps: [request, reply("b"), :read_to_end] })
   expect outcomes_of(["a", "b"]) == ["a = 1", "b = 1"]
 }
+
+// What a worker does with a request, and the error if that was the item's last try. It's only asked
+// again after a reply in time.
+table Conduct | error: Str? {
+  prompt      | none
+  slow        | none
+  late        | none
+  hangs       | "took too long"
+  crashes     | "exited with code 3"
+  babbles     | `sent a bad reply (it's about "other")`
+}
+
+fn steps_for(conduct: Conduct, item: Str) -> List<ScriptStep> {
+  match conduct {
+    :prompt => [request, reply(item)]
+    :slow => [request, :sleep(2h - 1s), reply(item)]
+    :late => [request, :sleep(2h + 1s), reply(item), :read_to_end]
+    :hangs => [request, :sleep(24h)]
+    :crashes => [request]
+    :babbles => [request, reply("other"), :read_to_end]
+  }
+}
+
+test "each item has two tries of its own, whatever came before it" (plans: List<[Conduct; 2]>) {
+  var items = List<Text>(), expected = List<Text>(), steps = List<ScriptStep>()
+  for number, tries in plans {
+    item = "item{number}"
+    var outcome = ""
+    for conduct in tries {
+      steps.append(steps_for(conduct, item))
+      if conduct is not :prompt | :slow {
+        script = Script { steps: replace(edit steps, []), code: 3, ignores_signals: true }
+        Exec.register_once("helper", script)
+      }
+
+      outcome = if conduct.error is some(why) { "{item}: the worker {why}" } else { "{item} = 1" }
+      if conduct.error is none { break }
+    }
+
+    items.push(item)
+    expected.push(outcome)
+  }
+
+  Exec.register("helper", Script { steps: steps + [:read_to_end] })
+  expect outcomes_of(items.map(item => item[..])) == expected
+}
