@@ -13,7 +13,7 @@ import ./routes { Id }
 // How long a worker has to exit, once its input is closed or it's sent SIGTERM.
 pub const grace = 2s
 
-const unasked = "replied without being asked"
+const unasked: Fault = :misbehaved("replied without being asked")
 
 pub type WorkerCount = Int where it >= 1
 pub data Options { command: exec.Command, max_workers: WorkerCount, time_limit: Duration }
@@ -24,10 +24,14 @@ pub data Answer { id: Id, item: Text, visit: Visit }
 
 type Job { id: Id, item: Text, is_retry: Bool = false }
 
+// A late worker's reply still counts. Nothing is used that a worker says after it has misbehaved.
+type Fault = late | misbehaved(Text)
+
 type Worker {
   lines: streams.LineReader,
-  job: Job? = none,     // what it owes a reply for
-  fault: Text? = none,  // why it's being stopped, after which nothing that it says is used
+  job: Job? = none,      // what it owes a reply for
+  sent: MonotonicTime,   // when it was given that
+  fault: Fault? = none,  // why it's being stopped
 }
 
 // A worker's key is never used again.
@@ -123,11 +127,23 @@ pub fn Pool.assign(edit self, id: Id, item: Str) {
   @send(key, Job { id, item })
 }
 
-// Waits for news from any worker.
+// Begins to stop the workers that are out of time. Then waits for news from any worker, or until
+// the next is out of time.
 pub fn Pool.wait(edit self) {
   proved require @expects_news()
+  claim @has_given_up(old self, none)
 
-  @processes.wait()
+  now = Clock.monotonic()
+  var patience = forever, late = List<Int>()
+  for key, worker in @workers {
+    if worker.job is none or worker.fault is not none { continue }
+    left = @options.time_limit - (now - worker.sent)
+    if left > 0s { patience = min(patience, left) } else { late.push(key) }
+  }
+
+  for key in late { @dismiss(key, :late) }
+
+  tasks.limit_waits(patience, () => @processes.wait())
 }
 
 // Deals with the news until an item is answered, or returns none if the news runs out first. Each
@@ -217,7 +233,8 @@ fn Pool.start_worker(edit self) -> Int {
     panic("each key is new")
   }
 
-  @workers[@last_key] = Worker { lines: streams.LineReader.new(system.no_limit) }
+  lines = streams.LineReader.new(system.no_limit)
+  @workers[@last_key] = Worker { lines, sent: Clock.monotonic() }
   @last_key
 }
 
@@ -228,11 +245,11 @@ fn Pool.send(edit self, key: Int, take job: Job) {
 
   match @processes.send(key, protocol.encode_request(job.item)) {
     :queued => {}
-    :closed => @dismiss(key, "closed its input")
+    :closed => @dismiss(key, :misbehaved("closed its input"))
     :full => panic("the queue has no limit")
   }
 
-  @processes.set_time_limit(key, @options.time_limit)
+  @workers[key].sent = Clock.monotonic()
   @workers[key].job = job
 }
 
@@ -255,7 +272,7 @@ fn Pool.read_line(edit self, key: Int, edit bytes: List<u8>, has_ended: Bool) ->
   claim @has_given_up(old self, none)
 
   edit worker = @workers[key]
-  if worker.fault is not none { return false }
+  if worker.fault is some(:misbehaved(_)) { return false }
   worker.lines.next_from_buffer(edit bytes, has_ended) catch _ { panic("a line has no limit") }
 }
 
@@ -273,17 +290,16 @@ fn Pool.accept_line(edit self, key: Int) -> Answer? {
   }
 
   visit = protocol.decode_reply(job.item, worker.lines.line()) catch e {
-    @dismiss(key, "sent a bad reply ({e.why})")
+    @dismiss(key, :misbehaved("sent a bad reply ({e.why})"))
     return none
   }
 
   worker.job = none
-  @processes.set_time_limit(key, forever)
   Answer { id: job.id, item: job.item, visit }
 }
 
-// Begins to stop a worker that can't be trusted. Its job is dealt with once it has exited.
-fn Pool.dismiss(edit self, key: Int, take fault: Text) {
+// Begins to stop a worker, which gets no more items. Its job is dealt with once it has exited.
+fn Pool.dismiss(edit self, key: Int, take fault: Fault) {
   claim @has_given_up(old self, none)
 
   @workers[key].fault = fault
@@ -300,7 +316,12 @@ fn Pool.handle_exit(edit self, key: Int, status: exec.ExitStatus) -> Answer? {
   }
 
   worker = @workers.swap_remove(key) else panic("a worker exits once")
-  fault = worker.fault else describe(status)
+  fault: Text = match worker.fault {
+    some(:late) => "took too long"
+    some(:misbehaved(how)) => how
+    none => describe(status)
+  }
+
   job = worker.job else {
     Log.line("ripple: an idle worker {system.unquoted_line(fault)}")
     return none
@@ -326,9 +347,8 @@ fn describe(status: exec.ExitStatus) -> Text {
   match status {
     :exited(code) => "exited with code {code}"
     :killed(signal) => "was killed by signal {signal}"
-    :timed_out => "took too long"
     :needs_terminal => "needed the terminal"
-    :too_large | :canceled => "was stopped"
+    :timed_out | :too_large | :canceled => "was stopped"
     :not_runnable => "couldn't be run"
     :failed(cause) => "failed ({cause})"
   }
