@@ -8,16 +8,19 @@ const request: ScriptStep = :read_until("\n")
 
 fn reply(item: Str) -> ScriptStep { :stdout("\{\"item\":\"{item}\",\"result\":1}\n") }
 
-// Runs these items through a pool, and returns what was recorded for each, in order.
-fn outcomes_of(items: [Str], max_workers: WorkerCount = 1) -> List<Text> {
+// Runs these items through a pool, and returns what was recorded for each, in order. Before each of
+// its first waits, the caller is busy for as long as `pauses` says.
+fn outcomes_of(items: [Str], max_workers: WorkerCount = 1, pauses: [Duration] = []) -> List<Text> {
   var pool = Pool.new(Options { command: "helper", max_workers, time_limit: 2h })
-  var recorded = List<Text>(), assigned = 0
+  var recorded = List<Text>(), assigned = 0, waits = 0
   while recorded.size < items.size {
     while assigned < items.size and pool.has_room() {
       pool.assign(assigned, items[assigned])
       assigned += 1
     }
 
+    if pauses.get(waits) is some(pause) { _ = tasks.sleep(pause) }
+    waits += 1
     pool.wait()
     while pool.next_answer() is some(answer) {
       expect answer.item == items[answer.id]
@@ -233,4 +236,11 @@ test "each item has two tries of its own, whatever came before it" (plans: List<
 
   Exec.register("helper", Script { steps: steps + [:read_to_end] })
   expect outcomes_of(items.map(item => item[..])) == expected
+}
+
+test "a worker isn't out of time because the pool was too busy to read its reply" {
+  item = "x".repeat(200_000)
+  Exec.register("helper", Script { steps: [request, reply(item), :read_to_end] })
+  expect outcomes_of([item], pauses: List.filled(20, 1h)).map(outcome => outcome.last_bytes(13))
+    == ["xxxxxxxxx = 1"]
 }
