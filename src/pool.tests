@@ -244,3 +244,22 @@ test "a worker isn't out of time because the pool was too busy to read its reply
   expect outcomes_of([item], pauses: List.filled(20, 1h)).map(outcome => outcome.last_bytes(13))
     == ["xxxxxxxxx = 1"]
 }
+
+type Pipefuls = Int where 0 <= it <= 3
+type Minutes = Int where 0 <= it < 120
+
+test "no worker that's within its time is stopped, however busy the pool is" (
+  pipefuls: Pipefuls,
+  think_times: [Minutes; 3],
+  pause_minutes: List<u8>,
+) {
+  item = "a" + "x".repeat(pipefuls << 16)
+  for minutes in think_times {
+    steps: List<ScriptStep> = [request, :sleep(minutes * 1m), reply(item), :read_to_end]
+    Exec.register_once("helper", Script { steps })
+  }
+
+  pauses = pause_minutes.map(minutes => Int(minutes) * 1m)
+  expect outcomes_of([item, item, item], 3, pauses).count(outcome => outcome == "{item} = 1") == 3
+  expect Exec.calls.size == 3 and not Exec.signals.has(:term)
+}
