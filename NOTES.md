@@ -23,7 +23,8 @@ SPEC.md is a brief, so these were decided here.
 - An item counts against the starting point that's nearest to it, or the first of several to reach it. If it's still waiting when a nearer one finds it, it moves to that one's queue.
 - A worker has one item at a time. Workers are started as they're needed, and if one can't be started, the run ends as unfinished.
 - A reply's `error` counts for more than its `result`, and isn't tried again. Its `next` is followed either way, and may be left out. A field of any other name makes it a bad reply.
-- A worker that writes a line when it owes nothing is stopped. A reply that arrives while a worker is being stopped for taking too long still counts.
+- `--timeout` counts only the time that this program spends waiting for workers. While it's starting one or recording a reply it serves no pipe, so that time isn't held against them, and in a busy run a hung worker is stopped later than the clock would say.
+- A worker that writes a line when it owes nothing is stopped. A reply that arrives while a worker is being stopped for taking too long still counts, but that worker gets no more items.
 - At the end, a worker has 2 seconds to exit before SIGTERM, and 2 more before SIGKILL. Its exit code is then ignored. The processes that it started end with it.
 - A worker's standard error is this program's.
 - SIGTERM and SIGHUP act as Ctrl-C does, and the program then ends by that signal.

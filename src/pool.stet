@@ -29,9 +29,9 @@ type Fault = late | misbehaved(Text)
 
 type Worker {
   lines: streams.LineReader,
-  job: Job? = none,      // what it owes a reply for
-  sent: MonotonicTime,   // when it was given that
-  fault: Fault? = none,  // why it's being stopped
+  job: Job? = none,       // what it owes a reply for
+  waited: Duration = 0s,  // how long the pool has waited for that reply
+  fault: Fault? = none,   // why it's being stopped
 }
 
 // A worker's key is never used again.
@@ -128,22 +128,25 @@ pub fn Pool.assign(edit self, id: Id, item: Str) {
 }
 
 // Begins to stop the workers that are out of time. Then waits for news from any worker, or until
-// the next is out of time.
+// the next is out of time. Only this wait counts against a worker, since no pipe is read or written
+// between waits, and so it may be the one that's kept waiting.
 pub fn Pool.wait(edit self) {
   proved require @expects_news()
   claim @has_given_up(old self, none)
 
-  now = Clock.monotonic()
   var patience = forever, late = List<Int>()
   for key, worker in @workers {
     if worker.job is none or worker.fault is not none { continue }
-    left = @options.time_limit - (now - worker.sent)
+    left = @options.time_limit - worker.waited
     if left > 0s { patience = min(patience, left) } else { late.push(key) }
   }
 
   for key in late { @dismiss(key, :late) }
 
+  began = Clock.monotonic()
   tasks.limit_waits(patience, () => @processes.wait())
+  took = Clock.monotonic() - began
+  for _, edit worker in @workers { worker.waited += took }
 }
 
 // Deals with the news until an item is answered, or returns none if the news runs out first. Each
@@ -233,8 +236,7 @@ fn Pool.start_worker(edit self) -> Int {
     panic("each key is new")
   }
 
-  lines = streams.LineReader.new(system.no_limit)
-  @workers[@last_key] = Worker { lines, sent: Clock.monotonic() }
+  @workers[@last_key] = Worker { lines: streams.LineReader.new(system.no_limit) }
   @last_key
 }
 
@@ -249,7 +251,7 @@ fn Pool.send(edit self, key: Int, take job: Job) {
     :full => panic("the queue has no limit")
   }
 
-  @workers[key].sent = Clock.monotonic()
+  @workers[key].waited = 0s
   @workers[key].job = job
 }
 
