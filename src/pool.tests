@@ -263,3 +263,8 @@ test "no worker that's within its time is stopped, however busy the pool is" (
   expect outcomes_of([item, item, item], 3, pauses).count(outcome => outcome == "{item} = 1") == 3
   expect Exec.calls.size == 3 and not Exec.signals.has(:term)
 }
+
+test "a worker that dies halfway through a reply is reported as having died" {
+  Exec.register("helper", Script { steps: [request, :stdout(`{"item":"a",`)], code: 3 })
+  expect outcomes_of(["a"]) == ["a: the worker exited with code 3"]
+}
