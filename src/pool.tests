@@ -201,9 +201,16 @@ table Conduct | error: Str? {
   hangs       | "took too long"
   crashes     | "exited with code 3"
   babbles     | `sent a bad reply (it's about "other")`
+  stalls      | "took too long"
+  breaks_off  | "exited with code 3"
+  quits       | none
 }
 
-fn steps_for(conduct: Conduct, item: Str) -> List<ScriptStep> {
+// How much of its reply a worker writes before it stalls or breaks off.
+type Cut = Int where 1 <= it <= 26
+
+fn steps_for(conduct: Conduct, item: Str, cut: Cut) -> List<ScriptStep> {
+  unended = "\{\"item\":\"{item}\",\"result\":1}"
   match conduct {
     :prompt => [request, reply(item)]
     :slow => [request, :sleep(2h - 1s), reply(item)]
@@ -211,16 +218,22 @@ fn steps_for(conduct: Conduct, item: Str) -> List<ScriptStep> {
     :hangs => [request, :sleep(24h)]
     :crashes => [request]
     :babbles => [request, reply("other"), :read_to_end]
+    :stalls => [request, :stdout(unended[..cut]), :sleep(24h)]
+    :breaks_off => [request, :stdout(unended[..cut])]
+    :quits => [request, :stdout(unended)]
   }
 }
 
-test "each item has two tries of its own, whatever came before it" (plans: List<[Conduct; 2]>) {
+test "each item has two tries of its own, whatever came before it" (
+  plans: List<[Conduct; 2]>,
+  cut: Cut,
+) {
   var items = List<Text>(), expected = List<Text>(), steps = List<ScriptStep>()
   for number, tries in plans {
     item = "item{number}"
     var outcome = ""
     for conduct in tries {
-      steps.append(steps_for(conduct, item))
+      steps.append(steps_for(conduct, item, cut))
       if conduct is not :prompt | :slow {
         script = Script { steps: replace(edit steps, []), code: 3, ignores_signals: true }
         Exec.register_once("helper", script)
