@@ -262,7 +262,7 @@ fn Pool.read_reply(edit self, key: Int, take bytes: List<u8>, has_ended: Bool) -
   claim result is none or @workers.get(key) is some(worker) and worker.job is none
 
   if not @read_line(key, edit bytes, has_ended) { return none }
-  answer = @accept_line(key)
+  answer = @accept_line(key, has_ended)
 
   // The worker owes nothing now, so one more line is enough to have it dismissed.
   if @read_line(key, edit bytes, has_ended) { @dismiss(key, unasked) }
@@ -278,8 +278,9 @@ fn Pool.read_line(edit self, key: Int, edit bytes: List<u8>, has_ended: Bool) ->
   worker.lines.next_from_buffer(edit bytes, has_ended) catch _ { panic("a line has no limit") }
 }
 
-// Takes the line that was just read as the worker's reply, or else dismisses the worker.
-fn Pool.accept_line(edit self, key: Int) -> Answer? {
+// Takes the line that was just read as the worker's reply, or else dismisses the worker. A line
+// that its exit may have cut off isn't held against it, since how it exited says more.
+fn Pool.accept_line(edit self, key: Int, has_ended: Bool) -> Answer? {
   claim @has_given_up(old self, result)
   claim if result is some(answer) {
     is_genuine(answer) and @workers.get(key) is some(worker) and worker.job is none
@@ -292,7 +293,7 @@ fn Pool.accept_line(edit self, key: Int) -> Answer? {
   }
 
   visit = protocol.decode_reply(job.item, worker.lines.line()) catch e {
-    @dismiss(key, :misbehaved("sent a bad reply ({e.why})"))
+    if not has_ended { @dismiss(key, :misbehaved("sent a bad reply ({e.why})")) }
     return none
   }
 
