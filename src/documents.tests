@@ -21,9 +21,25 @@ test "code, footnotes and prose aren't links" {
   expect links_in(`\[a\](a.md) [b](two words) [c](open`) == []
 }
 
+test "a fenced block in a list, in a quote or in indented code doesn't hide what follows" {
+  block = each(
+    "1. ```sh\n   [no](no.md)\n   ```",
+    "> ```\n> [no](no.md)\n> ```",
+    "- It's never closed.\n  ```\n  [no](no.md)",
+    "Begin a block with\n\n    ```",
+    "```md\n- Quoted:\n\n      ```\n[no](no.md)\n```",
+  )
+  expect links_in("{block}\n\n[a](a.md)") == ["a.md"]
+}
+
+test "a definition may be in a list or a quote" {
+  expect links_in("> [a]: a.md\n\n- [b]: b.md") == ["a.md", "b.md"]
+}
+
 test "a Markdown title is the first top heading outside code" {
   expect parse(:markdown, "```\n# comment\n```\n## Small\n# One \n# Two").title == "One"
   expect parse(:markdown, "\u{feff}# One").title == "One"
+  expect parse(:markdown, "    # comment\n\n# One").title == "One"
   expect parse(:markdown, "text").title is none
 }
 
