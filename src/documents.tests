@@ -70,3 +70,41 @@ test "a damaged line doesn't hide the link on the next" (pieces: List<Piece>) {
   damaged = pieces.map(piece => piece.text).join("")
   if fence_of(damaged.trim()) is none { expect links_in("{damaged}\n[a](a.md)").last() == "a.md" }
 }
+
+// What goes before the first line of something that's nested, and before its other lines.
+table Nesting | first: Str         | others: Str {
+  quote       | "> "               | "> "
+  bullet      | "- "               | "  "
+  wide_bullet | " *  "             | "    "
+  number      | "10. "             | "    "
+  admonition  | "!!! note\n\n    " | "    "
+}
+
+// Each has one link, to HERE, or else only something like a link in its code.
+table Passage    | text: Str {
+  link           | "See [this](HERE)."
+  definition     | "[label]: HERE"
+  code           | "```sh\n[no](no.md)\n\n# no\n```"
+  code_of_fences | "~~~~\n~~~\n> ~~~~\n    ~~~~\n[no](no.md)\n~~~~"
+  code_then_link | "```\n```\n[this](HERE)"
+  rule_then_link | "* * *\n[this](HERE)"
+}
+
+data Section { nestings: List<Nesting>, passage: Passage }
+
+test "just the links that were written are found, however they're nested" (
+  sections: List<Section>,
+) {
+  var document = "", expected = List<Text>()
+  for number, section in sections {
+    var text = section.passage.text.replace("HERE", "{number}.md")
+    for nesting in section.nestings.first_items(4) {
+      text = nesting.first + text.replace("\n", "\n{nesting.others}")
+    }
+
+    document.add("{text}\n\nAnd then:\n\n")
+    if section.passage.text.contains("HERE") { expected.push("{number}.md") }
+  }
+
+  expect parse(:markdown, "{document}# End") == Document { title: "End", links: expected }
+}
