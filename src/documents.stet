@@ -1,5 +1,6 @@
 // Finds the title and the links of a Markdown or an HTML document.
 import html
+import ./blocks
 
 // Each link is a URL, as the document gives it.
 pub data Document { title: Text? = none, links: List<Text> = [] }
@@ -43,32 +44,22 @@ fn parse_html(text: Str) -> Document {
 }
 
 fn parse_markdown(text: Str) -> Document {
-  var document = Document {}, open_fence: Str? = none
-  for whole_line in text.lines() {
-    line = whole_line.trim()
-    if open_fence is some(opener) {
-      if fence_of(line) == line and line.starts_with(opener) { open_fence = none }
-    } else if fence_of(line) is some(fence) {
-      open_fence = fence
-    } else if defined_link(line) is some(link) {
-      document.links.push(link)
-    } else {
-      if document.title is none and line.strip_prefix("# ") is some(heading) {
-        document.title = heading.trim()
-      }
+  var document = Document {}
+  for paragraph in blocks.paragraphs(text) {
+    if document.title is none and not paragraph.is_nested {
+      if paragraph.text.strip_prefix("# ") is some(heading) { document.title = heading.trim() }
+    }
 
-      add_inline_links(line, edit document.links)
+    for line in paragraph.text.lines() {
+      if defined_link(line) is some(link) {
+        document.links.push(link)
+      } else {
+        add_inline_links(line, edit document.links)
+      }
     }
   }
 
   document
-}
-
-// Returns the backticks or tildes at the start of a line that opens or closes a block of code.
-fn fence_of(line: Str) -> Str? {
-  if line.starts_with("~~~") { return line[..line.skip(0, "~")] }
-  size = line.skip(0, "`")
-  if size >= 3 and not line[size..].has('`') { line[..size] } else { none }
 }
 
 // Reads a line such as `[label]: target "title"`. One that begins with `[^` is a footnote.

@@ -32,6 +32,11 @@ test "a fenced block in a list, in a quote or in indented code doesn't hide what
   expect links_in("{block}\n\n[a](a.md)") == ["a.md"]
 }
 
+test "a tab indents as far as four spaces do" {
+  expect links_in("-\t```\n\t[no](no.md)\n    ```\n\t[a](a.md)") == ["a.md"]
+  expect links_in("1. Run:\n\n\t```\n\t[no](no.md)\n\t```\n\t[a](a.md)") == ["a.md"]
+}
+
 test "a definition may be in a list or a quote" {
   expect links_in("> [a]: a.md\n\n- [b]: b.md") == ["a.md", "b.md"]
 }
@@ -68,7 +73,9 @@ table Piece | text: Str {
 
 test "a damaged line doesn't hide the link on the next" (pieces: List<Piece>) {
   damaged = pieces.map(piece => piece.text).join("")
-  if fence_of(damaged.trim()) is none { expect links_in("{damaged}\n[a](a.md)").last() == "a.md" }
+  if blocks.fence_of(damaged.trim()) is none {
+    expect links_in("{damaged}\n[a](a.md)").last() == "a.md"
+  }
 }
 
 // What goes before the first line of something that's nested, and before its other lines.
