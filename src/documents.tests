@@ -21,6 +21,23 @@ test "code, footnotes and prose aren't links" {
   expect links_in(`\[a\](a.md) [b](two words) [c](open`) == []
 }
 
+test "a link, a definition or a span of code may be wrapped over lines" {
+  expect links_in("See the [instructions](\na.md).") == ["a.md"]
+  expect links_in("[issue tracker]:\n  a.md") == ["a.md"]
+  expect links_in("Run `git\nlog`, read [this](a.md), and run `make`.") == ["a.md"]
+}
+
+test "what only begins like a link isn't one, and hides none" {
+  expect links_in("[Warning]: deprecated (see [a](a.md)) in 2.0") == ["a.md"]
+  expect links_in("[x]: Read \"[a](a.md)\" first") == ["a.md"]
+  expect links_in("If f[i](<3, see [a](a.md)") == ["a.md"]
+  expect links_in("f[0](x 'quoted' word)") == []
+}
+
+test "a link's title is neither code nor a link" {
+  expect links_in("[a](a.md \"`\") [b](b.md '[no](no.md)') `c`") == ["a.md", "b.md"]
+}
+
 test "a fenced block in a list, in a quote or in indented code doesn't hide what follows" {
   block = each(
     "1. ```sh\n   [no](no.md)\n   ```",
