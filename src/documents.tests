@@ -132,3 +132,37 @@ test "just the links that were written are found, however they're nested" (
 
   expect parse(:markdown, "{document}# End") == Document { title: "End", links: expected }
 }
+
+// A paragraph may be wrapped at any ~, which is otherwise a space.
+table Phrase       | text: Str {
+  link             | "[some~words](~HERE~)"
+  titled           | "[this](HERE~\"a~` and~[no](no.md)\")"
+  bracketed        | "![this](<HERE>~(a~title))"
+  code             | "`a~[no](no.md)~b`"
+  code_with_tick   | "``a~`~[no](no.md)``"
+  escaped_tick     | "\\`"
+  open_angle       | "f[i](<3~or"
+  open_parenthesis | "f[i](g(x~or"
+  call             | "f[i](x~'y'~z)"
+  aside            | "[Note]:~old (really) and"
+}
+
+test "just the links that were written are found, however a paragraph is wrapped" (
+  phrases: List<Phrase>,
+  breaks: [Bool; 7],
+  is_defined: Bool,
+) {
+  var text = if is_defined { "[label]:~first.md~'a~title'\n" } else { "" }
+  var expected: List<Text> = if is_defined { ["first.md"] } else { [] }
+  for number, phrase in phrases {
+    text.add(phrase.text.replace("HERE", "{number}.md") + "~")
+    if phrase.text.contains("HERE") { expected.push("{number}.md") }
+  }
+
+  var wrapped = ""
+  for at, words in text.split('~').list() {
+    wrapped.add(words + if breaks[at % 7] { "\n" } else { " " })
+  }
+
+  expect links_in(wrapped) == expected
+}
