@@ -50,75 +50,91 @@ fn parse_markdown(text: Str) -> Document {
       if paragraph.text.strip_prefix("# ") is some(heading) { document.title = heading.trim() }
     }
 
-    for line in paragraph.text.lines() {
-      if defined_link(line) is some(link) {
-        document.links.push(link)
-      } else {
-        add_inline_links(line, edit document.links)
-      }
-    }
+    add_links(paragraph.text, edit document.links)
   }
 
   document
 }
 
-// Reads a line such as `[label]: target "title"`. One that begins with `[^` is a footnote.
-fn defined_link(line: Str) -> Text? {
-  (label, after) = (try line.strip_prefix("[")).cut(']')
-  if label.starts_with("^") { return none }
-  rest = try (try after).strip_prefix(":")
-  (link, end) = read_target(rest, 0)
-  if link.is_empty() or not may_follow_target(rest[end..]) { none } else { link }
-}
+// A link's target, and where the text that was read for it ends.
+data Link { target: Text, end: Size }
 
-// Finds each `[text](target)` that's outside a span of code.
-fn add_inline_links(line: Str, edit links: List<Text>) {
+// Finds each definition and each `[text](target)` that's outside a span of code.
+fn add_links(text: Str, edit links: List<Text>) {
   var at = 0
-  while at < line.size {
-    if line[at] == '\\' {
+  while at < text.size {
+    if text[at] == '\\' {
       at += 2
-    } else if line[at] == '`' {
-      at = end_of_code(line, at)
-    } else if line.bytes[at..].starts_with("](") {
-      (link, end) = read_target(line, at + 2)
-      if end < line.size and may_follow_target(line[end..]) { links.push(link) }
-      at = end
+    } else if text[at] == '`' {
+      at = end_of_code(text, at)
+    } else if (read_inline_link(text, at) else read_definition(text, at)) is some(link) {
+      links.push(link.target)
+      at = link.end
     } else {
       at += 1
     }
   }
 }
 
+// Reads `](target "title")`.
+fn read_inline_link(text: Str, start: Size) -> Link? {
+  if not text.bytes[start..].starts_with("](") { return none }
+  link = try read_target(text, start + 2)
+  close = text.skip(end_of_title(text, link.end) else link.end, space)
+  if text.get(close) == ')' { Link { ..link, end: close + 1 } } else { none }
+}
+
+// Reads `[label]: target "title"`, which has its lines to itself. With `[^` it's a footnote.
+fn read_definition(text: Str, start: Size) -> Link? {
+  if text[start] != '[' or text.get(start + 1) == '^' { return none }
+  if start > 0 and text[start - 1] != '\n' { return none }
+  close = try find_unescaped(text, start + 1, brackets)
+  if not text.bytes[close..].starts_with("]:") { return none }
+
+  // If a whole link follows the colon, that's the one that was meant.
+  link = try read_target(text, close + 2)
+  if link.target.is_empty() or link.target.contains("](") { return none }
+  if end_of_title(text, link.end) is some(end) and ends_line(text, end) {
+    return Link { ..link, end }
+  }
+
+  if ends_line(text, link.end) { link } else { none }
+}
+
+fn ends_line(text: Str, at: Size) -> Bool { text.get(at) is none | some('\n') }
+
 // A span of code ends at the next run of as many backticks. With no such run, they're plain text.
-fn end_of_code(line: Str, start: Size) -> Size {
-  opened = line.skip(start, "`")
+fn end_of_code(text: Str, start: Size) -> Size {
+  opened = text.skip(start, "`")
   var at = opened
-  while line[at..].find('`') is some(offset) {
+  while text[at..].find('`') is some(offset) {
     run = at + offset
-    at = line.skip(run, "`")
+    at = text.skip(run, "`")
     if at - run == opened - start { return at }
   }
 
   opened
 }
 
-const blank = ascii_set(" \t")
+const space = ascii_set(" \t\n")
+const brackets = ascii_set("[]")
+const parentheses = ascii_set("()")
 const punctuation = ascii_set_where(c => c is '!'..='/' | ':'..='@' | '['..='`' | '{'..='~')
 
-// Reads `<a target>`, or a word whose parentheses are balanced. Returns it and where it ends.
-fn read_target(line: Str, from: Size) -> (Text, Size) {
-  start = line.skip(from, blank)
-  is_bracketed = line.get(start) == '<'
+// CommonMark allows a limit. Without one, each `](` of many would be read to the end of them all.
+const max_parentheses = 32
+
+// Reads `<a target>`, or a word whose parentheses are balanced.
+fn read_target(text: Str, from: Size) -> Link? {
+  start = text.skip(from, space)
+  is_bracketed = text.get(start) == '<'
   var target = List<u8>(), depth = 0, at = if is_bracketed { start + 1 } else { start }
-  while line.get(at) is some(byte) {
-    if byte == '\\' and line.get(at + 1) is some(escaped) and punctuation.has(escaped) {
+  while text.get(at) is some(byte) {
+    if byte == '\\' and text.get(at + 1) is some(escaped) and punctuation.has(escaped) {
       at += 1
     } else if is_bracketed {
-      if byte == '>' {
-        at += 1
-        break
-      }
-    } else if blank.has(byte) or (byte == ')' and depth == 0) {
+      if byte is '<' | '>' | '\n' { break }
+    } else if space.has(byte) or (byte == ')' and depth == 0) or depth > max_parentheses {
       break
     } else if byte == '(' {
       depth += 1
@@ -126,14 +142,37 @@ fn read_target(line: Str, from: Size) -> (Text, Size) {
       depth -= 1
     }
 
-    target.push(line[at])
+    target.push(text[at])
     at += 1
   }
 
-  (html.unescape_attribute(target.utf8() else panic("only ASCII was left out")), at)
+  if depth > 0 or (is_bracketed and text.get(at) != '>') { return none }
+  Link {
+    target: html.unescape_attribute(target.utf8() else panic("only ASCII was left out")),
+    end: if is_bracketed { at + 1 } else { at },
+  }
 }
 
-// Only a title or the end of the link may follow its target. Anything else makes it prose.
-fn may_follow_target(rest: Str) -> Bool {
-  rest.get(rest.skip(0, blank)) is none | some(')' | '"' | '\'' | '(')
+// A title comes after a space, in quotes or in parentheses.
+fn end_of_title(text: Str, from: Size) -> Size? {
+  start = text.skip(from, space)
+  if start == from { return none }
+  close = try match try text.get(start) {
+    '"' => find_unescaped(text, start + 1, "\"")
+    '\'' => find_unescaped(text, start + 1, "'")
+    '(' => find_unescaped(text, start + 1, parentheses)
+    else => none
+  }
+
+  if text[close] == '(' { none } else { close + 1 }
+}
+
+fn find_unescaped(text: Str, from: Size, wanted: AsciiSet) -> Size? {
+  var at = from
+  while text.get(at) is some(byte) {
+    if wanted.has(byte) { return at }
+    at += if byte == '\\' { 2 } else { 1 }
+  }
+
+  none
 }

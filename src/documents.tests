@@ -30,6 +30,7 @@ test "a link, a definition or a span of code may be wrapped over lines" {
 test "what only begins like a link isn't one, and hides none" {
   expect links_in("[Warning]: deprecated (see [a](a.md)) in 2.0") == ["a.md"]
   expect links_in("[x]: Read \"[a](a.md)\" first") == ["a.md"]
+  expect links_in("[Next]: [a](a.md)") == ["a.md"]
   expect links_in("If f[i](<3, see [a](a.md)") == ["a.md"]
   expect links_in("f[0](x 'quoted' word)") == []
 }
