@@ -244,6 +244,22 @@ def test_a_large_pile_of_documents():
     assert len(output) == count
 
 
+def links_in(markdown):
+    """Asks the built-in worker, which needs well under a second for a megabyte."""
+    with open("large.md", "w") as file:
+        file.write(markdown)
+    command = [os.environ["PROGRAM"], "worker"]
+    try:
+        run = subprocess.run(command, input=b'{"item":"large.md"}', capture_output=True, timeout=20)
+    except subprocess.TimeoutExpired:
+        raise AssertionError(f"too slow on {markdown[:40]!r}") from None
+    return json.loads(run.stdout)["next"]
+
+
+def test_unmatched_backticks_do_not_stall_the_worker():
+    assert links_in("\\`` " * 250_000 + "[a](a.md)") == ["a.md"]
+
+
 for name, test in list(globals().items()):
     if name.startswith("test_"):
         began = time.monotonic()
