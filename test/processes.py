@@ -1,5 +1,6 @@
 #!/usr/bin/env python3
 """Runs the built program, $PROGRAM, with real workers, pipes and signals, in an empty folder."""
+import itertools
 import json
 import os
 import random
@@ -258,6 +259,15 @@ def links_in(markdown):
 
 def test_unmatched_backticks_do_not_stall_the_worker():
     assert links_in("\\`` " * 250_000 + "[a](a.md)") == ["a.md"]
+
+
+def test_no_repeated_markdown_stalls_the_worker():
+    pieces = ["[", "]", "](", "]:", "(", ")", "<", '"', "`", "``", "\\", " ", "\t", "\n", "- ", ">", "a"]
+    patterns = ["".join(each) for each in itertools.product(pieces, repeat=2)]
+    rng = random.Random(1)
+    patterns += ["".join(rng.choices(pieces, k=rng.randrange(3, 7))) for _ in range(400)]
+    for pattern in patterns:
+        assert "a.md" in links_in("[a](a.md)\n\n" + pattern * (400_000 // len(pattern)) + "x")
 
 
 for name, test in list(globals().items()):
