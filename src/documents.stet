@@ -61,12 +61,13 @@ data Link { target: Text, end: Size }
 
 // Finds each definition and each `[text](target)` that's outside a span of code.
 fn add_links(text: Str, edit links: List<Text>) {
+  last_runs = find_last_runs(text)
   var at = 0
   while at < text.size {
     if text[at] == '\\' {
       at += 2
     } else if text[at] == '`' {
-      at = end_of_code(text, at)
+      at = end_of_code(text, at, last_runs)
     } else if (read_inline_link(text, at) else read_definition(text, at)) is some(link) {
       links.push(link.target)
       at = link.end
@@ -104,16 +105,33 @@ fn read_definition(text: Str, start: Size) -> Link? {
 fn ends_line(text: Str, at: Size) -> Bool { text.get(at) is none | some('\n') }
 
 // A span of code ends at the next run of as many backticks. With no such run, they're plain text.
-fn end_of_code(text: Str, start: Size) -> Size {
+fn end_of_code(text: Str, start: Size, last_runs: Map<Int, Size>) -> Size {
   opened = text.skip(start, "`")
+  if not (last_runs.get(opened - start) is some(last) and last > start) { return opened }
+
   var at = opened
-  while text[at..].find('`') is some(offset) {
-    run = at + offset
-    at = text.skip(run, "`")
-    if at - run == opened - start { return at }
+  loop {
+    (run, end) = next_run(text, at) else panic("a run of this length is still to come")
+    if end - run == opened - start { return end }
+    at = end
+  }
+}
+
+// Where the last run of backticks of each length begins. It saves a search for one that isn't
+// there.
+fn find_last_runs(text: Str) -> Map<Int, Size> {
+  var last_runs = Map<Int, Size>(), at = 0
+  while next_run(text, at) is some((run, end)) {
+    last_runs[end - run] = run
+    at = end
   }
 
-  opened
+  last_runs
+}
+
+fn next_run(text: Str, from: Size) -> (Size, Size)? {
+  run = from + try text[from..].find('`')
+  (run, text.skip(run, "`"))
 }
 
 const space = ascii_set(" \t\n")
