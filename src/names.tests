@@ -11,6 +11,7 @@ test "escapes are decoded, and a query or a fragment isn't part of the name" {
   expect resolve("a.md", "my%20notes.md?x=1#top") == "my notes.md"
   expect resolve("a.md", "c%23.md") == "c#.md"
   expect resolve("a.md", "100%.md") == "100%.md"
+  expect resolve("a.md", "50%%20off.md") == "50% off.md"
   expect resolve("a.md", "./10:30.md") == "10:30.md"
 }
 
