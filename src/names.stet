@@ -26,7 +26,7 @@ pub fn resolve(from: Str, link: Str) -> Text? {
   if encoded.is_empty() or encoded.starts_with("//") or has_scheme(encoded) { return none }
 
   // As in a browser, a % that doesn't begin an escape stands for itself.
-  path = system.decode_file_name(encoded.bytes.percent_decode() else copy encoded.bytes)
+  path = system.decode_file_name(encoded.bytes.percent_decode_lenient())
   normalize(if path.starts_with("/") { path } else { "{from}/../{path}" })
 }
 
