@@ -11,6 +11,7 @@ import textwrap
 import time
 
 CRAWL = [os.environ["PROGRAM"], "crawl"]
+DEMO_WORKER = os.path.join(os.path.dirname(os.path.abspath(__file__)), "../demo/imports.py")
 STOP_SIGNALS = [signal.SIGINT, signal.SIGTERM, signal.SIGHUP]
 
 
@@ -268,6 +269,10 @@ def test_no_repeated_markdown_stalls_the_worker():
     patterns += ["".join(rng.choices(pieces, k=rng.randrange(3, 7))) for _ in range(400)]
     for pattern in patterns:
         assert "a.md" in links_in("[a](a.md)\n\n" + pattern * (400_000 // len(pattern)) + "x")
+
+
+def test_the_demo_worker_follows_the_imports_of_os():
+    assert "stat" in crawl(f"--worker={DEMO_WORKER}", "--depth=0", "os")
 
 
 for name, test in list(globals().items()):
