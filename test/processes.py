@@ -275,6 +275,15 @@ def test_the_demo_worker_follows_the_imports_of_os():
     assert "stat" in crawl(f"--worker={DEMO_WORKER}", "--depth=0", "os")
 
 
+def test_the_demo_worker_reads_each_module_that_has_a_source_file():
+    folder = os.path.dirname(os.__file__)
+    modules = [name for name in sys.stdlib_module_names if os.path.isfile(f"{folder}/{name}.py")]
+    output = crawl(f"--worker={DEMO_WORKER}", "--depth=0", *modules)
+    for name in sorted(modules):
+        with open(f"{folder}/{name}.py", "rb") as file:
+            assert output[name]["result"]["lines"] == file.read().count(b"\n"), name
+
+
 for name, test in list(globals().items()):
     if name.startswith("test_"):
         began = time.monotonic()
