@@ -4,6 +4,16 @@ import ast
 import importlib.util
 import json
 import sys
+import tokenize
+
+
+def source_of(spec):
+    # A frozen module, such as os, has a source file that its loader doesn't read.
+    if spec.origin == "frozen" and getattr(spec.loader_state, "filename", None):
+        with tokenize.open(spec.loader_state.filename) as file:
+            return file.read()
+
+    return spec.loader and spec.loader.get_source(spec.name) or ""
 
 
 def visit(module):
@@ -11,7 +21,7 @@ def visit(module):
     if spec is None:
         return {"error": "no such module"}
 
-    source = spec.loader and spec.loader.get_source(module) or ""
+    source = source_of(spec)
     imported = []
     for node in ast.parse(source).body:
         if isinstance(node, ast.Import):
