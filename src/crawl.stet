@@ -38,6 +38,26 @@ pub spec fn is_too_deep(depth: Int, max_depth: Size?) -> Bool {
   max_depth is some(limit) and depth > limit
 }
 
+// The run has this depth limit, and just these starting points.
+pub spec fn Crawl.is_of(self, starts: [Text], max_depth: Size?) -> Bool {
+  @max_depth == max_depth
+    and (every id in 0..@routes.start_count { starts.has(@routes.items[id].name) })
+    and every name in starts {
+      any id in 0..@routes.start_count { @routes.items[id].name == name }
+    }
+}
+
+// It's a later state of the same run, which has lost no item and no result.
+pub spec fn Crawl.continues(self, before: Crawl) -> Bool {
+  @max_depth == before.max_depth
+    and @routes.start_count == before.routes.start_count
+    and @routes.items.size >= before.routes.items.size
+    and (every id, item in before.routes.items { @routes.items[id].name == item.name })
+    and every id: Id {
+      not before.outcomes.has(id) or identical(@outcomes.get(id), before.outcomes.get(id))
+    }
+}
+
 // When the run is over, whatever can be reached within the limit has been visited.
 pub proof fn nothing_is_missed(state: Crawl, chain: [Id]) {
   require state.is_finished() and state.routes.is_chain(chain)
@@ -50,13 +70,9 @@ pub proof fn nothing_is_missed(state: Crawl, chain: [Id]) {
 pub fn Crawl.new(starts: [Text], max_depth: Size?) -> Crawl {
   claim terminates
   claim never panics
-  claim result.max_depth == max_depth and result.outcomes.is_empty()
+  claim result.is_of(starts, max_depth) and result.outcomes.is_empty()
   claim every id: Id { not is_owed(result.schedule.stages, id) }
   claim result.routes.start_count == result.routes.items.size
-  claim every item in result.routes.items { starts.has(item.name) }
-  claim every name in starts {
-    any item in result.routes.items { item.name == name }
-  }
 
   found = Routes.new(starts)
   var queues = Schedule.new(found.start_count)
@@ -140,7 +156,7 @@ pub fn Crawl.record(edit self, id: Id, take visit: Visit) {
       and (other == id or @routes.items[other].references == before.references)
   }
 
-  claim @max_depth == old @max_depth and @routes.start_count == (old @routes).start_count
+  claim @continues(old self)
 
   // The same replies are owed as before, apart from this one. So no item goes back to the queue,
   // and none is waited for without having been handed out.

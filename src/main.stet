@@ -53,6 +53,9 @@ fn run_crawl(starts: [Text], command: exec.Command, options: CrawlOptions) -> u8
   claim print_report.calls.size == 1 and print_report returned result
   claim never uses Stdout except [print_report]
 
+  // It's a report on the run that was asked for.
+  claim before print_report(shown) { shown.is_of(starts, options.depth) }
+
   var state = Crawl.new(starts, options.depth)
   pool_options = pool.Options {
     command,

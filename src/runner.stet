@@ -19,6 +19,7 @@ spec fn are_in_step(state: Crawl, workers: Pool) -> Bool {
 // However it ends, no worker is left running.
 pub fn run(edit state: Crawl, options: pool.Options) {
   proved require every id: Id { not is_owed(state.schedule.stages, id) }
+  claim state.continues(old state)
   claim if succeeds {
     state.is_finished() or is_canceled returned true
   } else {
@@ -39,6 +40,7 @@ pub fn run(edit state: Crawl, options: pool.Options) {
 
 fn visit_all(edit state: Crawl, edit workers: Pool) {
   proved require are_in_step(state, workers)
+  claim state.continues(old state)
   claim if succeeds {
     state.is_finished() or is_canceled returned true
   } else {
@@ -49,7 +51,7 @@ fn visit_all(edit state: Crawl, edit workers: Pool) {
   claim if state.is_finished() { workers.holds_nothing() }
 
   while not state.is_finished() and not is_canceled() {
-    invariant are_in_step(state, workers)
+    invariant are_in_step(state, workers) and state.continues(old state)
 
     hand_out(edit state, edit workers)
     workers.wait()
@@ -60,7 +62,7 @@ fn visit_all(edit state: Crawl, edit workers: Pool) {
 fn hand_out(edit state: Crawl, edit workers: Pool) {
   proved require are_in_step(state, workers)
   proved require not state.is_finished()
-  claim not state.is_finished()
+  claim not state.is_finished() and state.continues(old state)
   claim if succeeds { are_in_step(state, workers) and workers.expects_news() }
 
   // No item is left waiting while there's a worker for it.
@@ -70,6 +72,7 @@ fn hand_out(edit state: Crawl, edit workers: Pool) {
 
   while workers.has_room() and state.start_next() is some(id) {
     invariant are_in_step(state, workers) and not state.is_finished()
+    invariant state.continues(old state)
 
     workers.assign(id, state.routes.items[id].name)
   }
@@ -83,6 +86,7 @@ fn hand_out(edit state: Crawl, edit workers: Pool) {
 
 fn record_answers(edit state: Crawl, edit workers: Pool) {
   proved require are_in_step(state, workers)
+  claim state.continues(old state)
   claim if succeeds { are_in_step(state, workers) } else { not state.is_finished() }
   claim before Crawl.record(_, id, visit) {
     last Pool.next_answer returned some(answer)
@@ -91,7 +95,7 @@ fn record_answers(edit state: Crawl, edit workers: Pool) {
   }
 
   while workers.next_answer() is some(answer) {
-    invariant are_in_step(state, workers)
+    invariant are_in_step(state, workers) and state.continues(old state)
 
     state.record(answer.id, answer.visit)
   }
