@@ -51,6 +51,7 @@ fn visit_all(edit state: Crawl, edit workers: Pool) {
   claim if state.is_finished() { workers.holds_nothing() }
 
   while not state.is_finished() and not is_canceled() {
+    // The prover finds this for itself. It's here because it's why the loop is right.
     invariant are_in_step(state, workers) and state.continues(old state)
 
     hand_out(edit state, edit workers)
@@ -72,7 +73,6 @@ fn hand_out(edit state: Crawl, edit workers: Pool) {
 
   while workers.has_room() and state.start_next() is some(id) {
     invariant are_in_step(state, workers) and not state.is_finished()
-    invariant state.continues(old state)
 
     workers.assign(id, state.routes.items[id].name)
   }
