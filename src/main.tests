@@ -166,6 +166,19 @@ test "a worker that can't be started ends the run" with scenarios {
   })
 }
 
+const carrying_on = "ripple: carrying on with fewer workers, as one can't be started: "
+
+test "the run carries on with the workers that it could start" with scenarios {
+  with_numbers(() => {
+    command = "crawl --worker numbers --jobs 8 --depth 3 slow 1"
+    enough = run_command(command)
+    for _ in 0..each(1, 2, 5) { Exec.register_once("numbers", exec.Script { is_main: true }) }
+    Exec.register("numbers", exec.Script { runnable: false })
+    expect run_command(command)
+      == CommandResult { ..enough, stderr: "{carrying_on}it isn't a program\n{enough.stderr}" }
+  })
+}
+
 test "an item that takes too long fails, and the rest are still visited" with scenarios {
   with_numbers(() => {
     run = run_command("crawl --worker numbers --jobs 1 --depth 3 --timeout 2s slow 1")

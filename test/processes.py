@@ -4,6 +4,7 @@ import itertools
 import json
 import os
 import random
+import resource
 import signal
 import subprocess
 import sys
@@ -40,6 +41,14 @@ def crawl(*arguments, code=0):
     run = subprocess.run(CRAWL + list(arguments), capture_output=True, timeout=120)
     assert run.returncode == code, (run.returncode, run.stderr)
     return parse(run.stdout)
+
+
+def crawl_with_few_files(limit, *arguments):
+    def set_limit():
+        resource.setrlimit(resource.RLIMIT_NOFILE, (limit, limit))
+
+    command = CRAWL + list(arguments)
+    return subprocess.run(command, capture_output=True, text=True, timeout=120, preexec_fn=set_limit)
 
 
 def start_crawl(*arguments):
@@ -131,6 +140,16 @@ def test_a_crash_fails_only_its_own_item():
     output = crawl(option, "--jobs=1", "a", code=1)
     assert output.pop("poison")["error"] == "the worker was killed by signal 9"
     assert [line["status"] for line in output.values()] == ["visited"] * 3
+
+
+def test_more_workers_than_there_are_files_for():
+    option = worker("time.sleep(0.03)\nreply(0, [str(n) for n in range(200)] if item == 'a' else [])")
+    run = crawl_with_few_files(64, option, "--jobs=400", "a")
+    assert run.stderr.splitlines() == [
+        "ripple: carrying on with fewer workers, as one can't be started: too many files are open",
+        "ripple: 201 visited, 0 failed, 0 too deep, 0 unfinished",
+    ], run.stderr
+    assert run.returncode == 0 and parse(run.stdout) == crawl(option, "--jobs=8", "a")
 
 
 def test_a_reply_just_after_the_time_limit_does_not_cost_the_next_item():
