@@ -1,4 +1,5 @@
 // These tests run the real main on a simulated machine.
+import error
 import json
 import tasks
 import server/scenarios { CommandResult, run_command, start_command, write_file }
@@ -221,6 +222,76 @@ test "killing workers changes nothing, unless one item loses two of them" with s
     }
 
     expect output == expected
+  })
+}
+
+// How often each item has been asked for, and how many workers have started and died.
+type Tally { tries: Map<Text, Int> = Map(), started: Int = 0, died: Int = 0 }
+
+shared port Tallies = Tally { note_start, is_fatal, take_all }
+
+fn Tally.note_start(edit self) { @started += 1 }
+
+// Counts a try, and says whether it's one of the item's first `deaths`.
+fn Tally.is_fatal(edit self, item: Str, deaths: Int) -> Bool {
+  @tries.increment(item)
+  if @tries[item] > deaths { return false }
+  @died += 1
+  true
+}
+
+fn Tally.take_all(edit self) -> Tally { replace(edit self, Tally {}) }
+
+type Deaths = Int where 0 <= it <= 2
+type Seconds = Int where 0 <= it <= 3
+type Jobs = Int where 1 <= it <= 5
+data Plan { deaths: Deaths, seconds: Seconds }
+
+// Item n refers to 2n and 2n + 1, and its plan says how long it takes and how many workers it
+// kills.
+fn planned_worker(plans: [Plan; 7]) -> u8 {
+  Tallies.note_start()
+  io.each_stdin_line(line => {
+    item = json.parse(line).at("item").text()
+    n = item.to_int() else panic("each item is a number")
+    _ = tasks.sleep(plans[n - 1].seconds * 1s)
+    if Tallies.is_fatal(item, plans[n - 1].deaths) { fail error.other("it dies") }
+    reply = json.object().text("item", item).int("result", n)
+    io.write_stdout(reply.texts("next", ["{2 * n}", "{2 * n + 1}"]).finish() + "\n")
+  }) catch _ {
+    return 1
+  }
+
+  0
+}
+
+test "failed starts change nothing, unless no worker is left" (
+  plans: [Plan; 7],
+  jobs: Jobs,
+  can_start: List<Bool>,
+  can_start_later: Bool,
+) with scenarios, Tallies = Tally {} {
+  scenarios.run(main, autostart: false, other_programs: _ => planned_worker(plans), () => {
+    enough = run_command("crawl --worker unlimited --jobs {jobs} --depth 1 1 2 3")
+    expected_tries = Tallies.take_all().tries
+    for runnable in can_start {
+      Exec.register_once("limited", exec.Script { runnable, is_main: true })
+    }
+
+    Exec.register("limited", exec.Script { runnable: can_start_later, is_main: true })
+    run = run_command("crawl --worker limited --jobs {jobs} --depth 1 1 2 3")
+    tally = Tallies.take_all()
+    refusals = Exec.calls.count(call => call.has("limited")) - tally.started
+    warnings = run.stderr.count(carrying_on)
+    if run.exit_code == 2 {
+      // Every worker has died, and the last start failed.
+      expect tally.died == tally.started and warnings <= 1
+      expect not (can_start.get(tally.started + refusals - 1) else can_start_later)
+      expect parse_output(run).count(line => line.item is "1" | "2" | "3") == 3
+    } else {
+      expect run.stdout == enough.stdout and run.exit_code == enough.exit_code
+      expect tally.tries == expected_tries and warnings == min(refusals, 1)
+    }
   })
 }
 

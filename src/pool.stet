@@ -63,6 +63,8 @@ pub spec fn Pool.holds_nothing(self) -> Bool {
   }
 }
 
+pub spec fn Pool.has_no_workers(self) -> Bool { @workers.is_empty() }
+
 // It's a failure, or else what was read from a reply about that same item.
 spec fn is_genuine(answer: Answer) -> Bool {
   is_worker_failure(answer.visit) or any protocol.decode_reply(item, _) returned visit {

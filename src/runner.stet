@@ -47,6 +47,9 @@ fn visit_all(edit state: Crawl, edit workers: Pool) {
     not state.is_finished()
   }
 
+  // It never gives up while it has a worker.
+  claim if fails { workers.has_no_workers() }
+
   // When it's finished, no worker owes a reply.
   claim if state.is_finished() { workers.holds_nothing() }
 
