@@ -4,27 +4,30 @@
 SPEC.md is a brief, so these were decided here.
 - **What is a worker?** A child process that answers one line of JSON with another. The program has one built in, which reads Markdown and HTML, and the user may name any other.
 - **What is an equal share of effort?** An equal number of workers. A free worker goes to the starting point that has the fewest, and those with equally few take turns. Time already spent isn't counted. So with fewer workers than starting points, a quick one does wait for the others' slow items, though never for their backlogs. Should turns go by time spent instead?
-- **What if a worker dies or hangs while it owes a reply?** The item gets one more try on a new worker, and then it's recorded as failed. So a worker may be asked about an item twice, though only one result is recorded. A worker that exits just as it's handed an item uses up a try too.
+- **What if a worker dies or hangs while it owes a reply?** The item gets one more try, on a new worker if one can be started, and then it's recorded as failed. So a worker may be asked about an item twice, though only one result is recorded. A worker that exits just as it's handed an item uses up a try too.
 - **When has a worker hung?** Only when `--timeout` runs out, and there's no default. Without one, a worker that stays alive and never replies holds up the run until Ctrl-C, even if it has closed its input or its output. Should there be a default?
 - **How long may a reply be?** There's no limit. A worker that writes for ever without ending its line uses up the memory, and the output is lost with it. `--timeout` only stops it while it owes a reply. Should there be a limit?
-- **What if one more worker can't be started?** The run ends as unfinished, even though others are running, as with `--jobs 400` and a limit of 1,024 open files. Should it carry on with those that it has?
 - **Is HTML read just as a browser would?** No. A `<base href>` is followed as a link, and doesn't change what the page's other links are relative to. A backslash or a line break inside a link is part of the name. Should these follow the browser?
 - **Is an item beyond the depth limit part of the output?** Yes, with its chain and no result, so that the user can see where the run was cut off.
 
 ## Rules that must always hold
 1. Each item has one result, however many workers discover it.
-2. The run ends only when nothing is queued and no worker owes a reply, and then it does end.
+2. The run ends only when nothing is queued and no worker owes a reply, and then it does end. It's only cut short by a signal, or when work remains, no worker is left and none can be started.
 3. Every item within the depth limit is visited, even if it was first found by a route that was too long. No item beyond the limit is.
 4. The chain that's shown for an item is real, and no chain that was discovered is shorter.
 5. A starting point with a lot of work, or slow work, doesn't take more than its share of the workers while others wait.
 6. However long the queue or a reply gets, the pipes don't jam.
 7. A worker that fails never makes an item disappear, or gives it another item's result.
 8. Each item gets exactly one line of output, and the exit code is 0 only if every item within the limit has a result.
+9. Asking for more workers than the system allows never changes the output or the exit code, so long as one can run. The rules above hold however few there are.
+10. A failed start never loses an item, uses up a try or leaves the run waiting for ever.
 
 ## Other rules
 - Of two chains that are equally short, the one whose last reference comes from the first name in byte order is shown. Items at one depth are printed in that order too. So the output doesn't depend on which worker was quicker.
 - An item counts against the starting point that's nearest to it, or the first of several to reach it. If it's still waiting when a nearer one finds it, it moves to that one's queue.
 - A worker has one item at a time. Workers are started as they're needed.
+- After a failed start, no more are tried for new items until a worker exits. Then the pool may grow again, as far as `--jobs`.
+- A second try goes ahead of new items, and counts against its starting point while it waits. It only goes to a running worker after a start has just failed.
 - A reply's `error` counts for more than its `result`, and isn't tried again. Its `next` is followed either way, and may be left out. A field of any other name makes it a bad reply, and so does a `next` that's null, or a name that's repeated in an object, even inside the result.
 - `--timeout` counts only the time that this program spends waiting for workers. While it's starting one or recording a reply it serves no pipe, so that time isn't held against them, and in a busy run a hung worker is stopped later than the clock would say.
 - A worker that writes a line when it owes nothing is stopped. A reply that arrives while a worker is being stopped for taking too long still counts, but that worker gets no more items.

@@ -40,17 +40,23 @@ pub type Pool {
   processes: children.Children<Int>,
   workers: Map<Int, Worker> = Map(),
   last_key: Int = 0,
+  retries: List<Job> = [],   // second tries that are waiting for a worker, oldest first
+  is_short: Bool = false,    // the last start failed, and no worker has exited since
+  has_warned: Bool = false,  // about a failed start
 }
   claim every key, _ in @workers { key <= @last_key }
   claim @workers.size <= @options.max_workers
+  claim not (@is_short and @workers.is_empty())
 
-// How many workers owe a reply for this item, under this name. One that's being stopped counts.
+// How many times the pool holds this item, under this name. It's held by a worker that owes a
+// reply, even one that's being stopped, or else it's waiting for its second try.
 pub spec fn Pool.holders(self, id: Id, item: Str) -> Int {
   opaque
 
   claim result >= 0
 
   @workers.count((_, worker) => is_for(worker.job, id, item))
+    + @retries.count(job => job.id == id and job.item == item)
 }
 
 spec fn is_for(job: Job?, id: Id, item: Str) -> Bool {
@@ -64,6 +70,17 @@ pub spec fn Pool.holds_nothing(self) -> Bool {
 }
 
 pub spec fn Pool.has_no_workers(self) -> Bool { @workers.is_empty() }
+
+pub spec fn Pool.has_retries(self) -> Bool { not @retries.is_empty() }
+
+pub spec fn Pool.has_idle_worker(self) -> Bool {
+  any _, worker in @workers { worker.job is none and worker.fault is none }
+}
+
+// Every worker is busy, and there are as many as were asked for or as could be started.
+pub spec fn Pool.is_full(self) -> Bool {
+  not @has_idle_worker() and (@workers.size == @options.max_workers or @is_short)
+}
 
 // It's a failure, or else what was read from a reply about that same item.
 spec fn is_genuine(answer: Answer) -> Bool {
@@ -82,10 +99,14 @@ pub spec fn Pool.expects_news(self) -> Bool {
 }
 
 pub proof fn a_holder_owes_news(pool: Pool, id: Id, item: Str) {
-  claim if pool.holders(id, item) > 0 { pool.expects_news() }
+  claim if pool.holders(id, item) > 0 { pool.expects_news() or pool.has_retries() }
 }
 
-// The workers hold just what they did before, and this item too.
+pub proof fn a_full_pool_expects_news(pool: Pool) {
+  claim if pool.is_full() { pool.expects_news() }
+}
+
+// The pool holds just what it did before, and this item too.
 pub spec fn Pool.has_taken(self, before: Pool, new_id: Id, new_item: Str) -> Bool {
   every id: Id {
     every item: Text {
@@ -95,7 +116,7 @@ pub spec fn Pool.has_taken(self, before: Pool, new_id: Id, new_item: Str) -> Boo
   }
 }
 
-// The workers hold just what they did before, apart from the item that was answered, if any.
+// The pool holds just what it did before, apart from the item that was answered, if any.
 pub spec fn Pool.has_given_up(self, before: Pool, answer: Answer?) -> Bool {
   every id: Id {
     every item: Text {
@@ -112,20 +133,45 @@ pub fn Pool.new(options: Options) -> Pool {
   Pool { options, processes: children.Children<Int>.new(system.no_limit) }
 }
 
-pub fn Pool.has_room(self) -> Bool {
-  claim result or @expects_news()
-  claim result
-    == (@workers.size < @options.max_workers
-      or any _, worker in @workers { worker.job is none and worker.fault is none })
+// Gives the second tries to workers, for as long as there are any to be had.
+pub fn Pool.send_retries(edit self) {
+  claim @has_given_up(old self, none)
+  claim if succeeds {
+    not @has_retries() or @is_full()
+  } else {
+    @has_no_workers() and @has_retries()
+  }
 
-  @workers.size < @options.max_workers or @idle_worker() is not none
+  while not @retries.is_empty() {
+    invariant @has_given_up(old self, none)
+
+    // A worker may be failing before it gets an item. A new one has no such history.
+    key = @start_worker() else @idle_worker() else return
+    job = @retries.remove(0)
+    @send(key, job)
+  }
+}
+
+// Returns whether a worker is free for a new item, and starts one if that's what it takes. After a
+// failed start it doesn't try again until a worker has exited, since each attempt takes time.
+pub fn Pool.make_room(edit self) -> Bool {
+  proved require not @has_retries() or @is_full()
+  claim @has_given_up(old self, none)
+  claim if fails { @has_no_workers() }
+  claim if succeeds {
+    if result { @has_idle_worker() and not @has_retries() } else { @is_full() }
+  }
+
+  if @idle_worker() is not none { return true }
+  not @is_short and @start_worker() is not none
 }
 
 pub fn Pool.assign(edit self, id: Id, item: Str) {
-  proved require @has_room()
-  claim if succeeds { @has_taken(old self, id, item) }
+  // A new item never goes ahead of a second try.
+  proved require @has_idle_worker() and not @has_retries()
+  claim @has_taken(old self, id, item) and not @has_retries()
 
-  key = @idle_worker() else @start_worker()
+  key = @idle_worker() else panic("room was made")
   @send(key, Job { id, item })
 }
 
@@ -154,12 +200,9 @@ pub fn Pool.wait(edit self) {
 // Deals with the news until an item is answered, or returns none if the news runs out first. Each
 // item that was assigned is returned exactly once, whatever its worker does.
 pub fn Pool.next_answer(edit self) -> Answer? {
-  claim if succeeds { @has_given_up(old self, result) }
-  claim if succeeds and result is some(answer) { (old self).holders(answer.id, answer.item) > 0 }
-  claim if succeeds and result is some(answer) { is_genuine(answer) }
-
-  // It only fails when it can't start a worker for a second try.
-  claim if (old self).holds_nothing() { succeeds }
+  claim @has_given_up(old self, result)
+  claim if result is some(answer) { (old self).holders(answer.id, answer.item) > 0 }
+  claim if result is some(answer) { is_genuine(answer) }
 
   while @processes.next() is some(event) {
     invariant @has_given_up(old self, none)
@@ -212,11 +255,42 @@ fn Pool.idle_worker(self) -> Int? {
   none
 }
 
-fn Pool.start_worker(edit self) -> Int {
-  proved require @workers.size < @options.max_workers
-  claim @has_given_up(old self, none)
-  claim if succeeds { @workers.get(result) is some(worker) and worker.job is none }
+// Returns none if the pool has to make do with the workers that it has. Fails if it has none.
+fn Pool.start_worker(edit self) -> Int? {
+  claim @has_given_up(old self, none) and @retries == old @retries
+  claim fails == (launch failed _ and (old @workers).is_empty())
+  claim if succeeds and result is some(key) {
+    @workers.get(key) is some(worker) and worker.job is none and worker.fault is none
+  } else {
+    identical(@workers, old @workers)
+      and (@workers.size == @options.max_workers or (launch failed _ and (fails or @is_short)))
+  }
 
+  if @workers.size == @options.max_workers { return none }
+  started = launch(@options.command) catch e {
+    if @workers.is_empty() { fail e }
+
+    // Canceling the task also makes a start fail, which isn't worth reporting.
+    if not @has_warned and not tasks.is_canceled() {
+      Log.line("ripple: carrying on with fewer workers, as one can't be started: {e.reason}")
+      @has_warned = true
+    }
+
+    @is_short = true
+    return none
+  }
+
+  @last_key += 1
+  if not @processes.add(@last_key, started, stop: exec.StopOptions { grace }) {
+    panic("each key is new")
+  }
+
+  @workers[@last_key] = Worker { lines: streams.LineReader.new(system.no_limit) }
+  @is_short = false
+  @last_key
+}
+
+fn launch(command: exec.Command) -> exec.StartResult {
   start = exec.Start {
     input: :pipe,
     output: :pipe,
@@ -226,20 +300,14 @@ fn Pool.start_worker(edit self) -> Int {
     input_permit: exec.any_input(),
   }
 
-  started = exec.start(@options.command, start)
+  started = exec.start(command, start)
   match started {
     :started(_) => {}
     :not_runnable => fail CannotStart { reason: "it isn't a program" }
     :failed(cause) => fail CannotStart { reason: "{cause}" }
   }
 
-  @last_key += 1
-  if not @processes.add(@last_key, started, stop: exec.StopOptions { grace }) {
-    panic("each key is new")
-  }
-
-  @workers[@last_key] = Worker { lines: streams.LineReader.new(system.no_limit) }
-  @last_key
+  started
 }
 
 fn Pool.send(edit self, key: Int, take job: Job) {
@@ -311,16 +379,17 @@ fn Pool.dismiss(edit self, key: Int, take fault: Fault) {
   @processes.stop(key)
 }
 
-// Returns a failure for the worker's item, if that has now had both of its tries.
+// Queues the worker's item for its second try, or returns a failure if it has now had both.
 fn Pool.handle_exit(edit self, key: Int, status: exec.ExitStatus) -> Answer? {
-  claim if (old self).holds_nothing() { succeeds }
-  claim if succeeds and result is some(answer) { is_worker_failure(answer.visit) }
-  claim if succeeds { @has_given_up(old self, result) }
-  claim if (old @workers).get(key) is some(worker) and worker.job is none {
-    succeeds and result is none
-  }
+  claim if result is some(answer) { is_worker_failure(answer.visit) }
+  claim @has_given_up(old self, result)
+  claim if (old @workers).get(key) is some(worker) and worker.job is none { result is none }
+
+  // Whatever it held is free now, so there may be room for another.
+  claim not @is_short
 
   worker = @workers.swap_remove(key) else panic("a worker exits once")
+  @is_short = false
   fault: Text = match worker.fault {
     some(:late) => "took too long"
     some(:misbehaved(how)) => how
@@ -341,10 +410,8 @@ fn Pool.handle_exit(edit self, key: Int, status: exec.ExitStatus) -> Answer? {
     }
   }
 
-  // The worker may have been failing before it got this item. A new one has no such history.
   Log.line("ripple: trying {job.item} again, as its worker {system.unquoted_line(fault)}")
-  replacement = @start_worker()
-  @send(replacement, Job { ..job, is_retry: true })
+  @retries.push(Job { ..job, is_retry: true })
   none
 }
 

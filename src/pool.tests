@@ -14,7 +14,8 @@ fn outcomes_of(items: [Str], max_workers: WorkerCount = 1, pauses: [Duration] = 
   var pool = Pool.new(Options { command: "helper", max_workers, time_limit: 2h })
   var recorded = List<Text>(), assigned = 0, waits = 0
   while recorded.size < items.size {
-    while assigned < items.size and pool.has_room() {
+    pool.send_retries()
+    while assigned < items.size and pool.make_room() {
       pool.assign(assigned, items[assigned])
       assigned += 1
     }
@@ -163,6 +164,7 @@ test "a worker isn't started while another is idle" {
 
   var pool = Pool.new(Options { command: "helper", max_workers: 8, time_limit: 2h })
   for id, item in ["a", "b"] {
+    expect pool.make_room()
     pool.assign(id, item)
     pool.wait()
     expect pool.next_answer()?.id == id
@@ -179,6 +181,54 @@ test "a worker that can't be started is reported, for a first try or a second" {
 
   Exec.register("helper", Script { runnable: false })
   expect outcomes_of(["a"]) fails CannotStart { .. }
+}
+
+const carrying_on = "ripple: carrying on with fewer workers, as one can't be started: "
+
+test "after a failed start the items wait for a worker, and no more starts are tried" {
+  Exec.register_once("helper", Script {
+    steps: [request, reply("a"), request, reply("b"), request, reply("c"), :read_to_end],
+  })
+
+  Exec.register("helper", Script { runnable: false })
+  expect outcomes_of(["a", "b", "c"], 8) == ["a = 1", "b = 1", "c = 1"]
+  expect Exec.calls.size == 2 and Log.lines == ["{carrying_on}it isn't a program"]
+}
+
+test "a second try waits for a running worker if no other can be started, ahead of new items" {
+  Exec.register_once("helper", Script {
+    steps: [request, :sleep(90m), reply("a")]
+      + [request, :sleep(90m), reply("b"), request, reply("c"), :read_to_end],
+  })
+
+  // The wait doesn't count against its time limit either.
+  Exec.register_once("helper", Script { steps: [request], code: 3 })
+  Exec.register("helper", Script { runnable: false })
+  expect outcomes_of(["a", "b", "c"], 2) == ["a = 1", "b = 1", "c = 1"]
+  expect Log.lines.count(line => line.starts_with(carrying_on)) == 1
+}
+
+test "after a failed start, a worker that exits is replaced, and the pool may grow again" {
+  Exec.register_once("helper", Script { steps: [request, :sleep(1h), reply("a"), :read_to_end] })
+  Exec.register_once("helper", Script {
+    steps: [request, :sleep(1m), :stdout(`{"item":"b","result":1}`)],
+  })
+
+  Exec.register_once("helper", Script { runnable: false })
+  Exec.register_once("helper", Script { steps: [request, :sleep(1m), reply("c"), :read_to_end] })
+  Exec.register_once("helper", Script { steps: [request, reply("d"), :read_to_end] })
+  expect outcomes_of(["a", "b", "c", "d"], 3) == ["b = 1", "d = 1", "c = 1", "a = 1"]
+}
+
+test "a worker that's being stopped is waited for, since its exit may make room" {
+  Exec.register_once("helper", Script {
+    steps: [request, :sleep(2h + 1s), reply("a"), :read_to_end],
+    ignores_signals: true,
+  })
+
+  Exec.register_once("helper", Script { runnable: false })
+  Exec.register("helper", Script { steps: [request, reply("b"), :read_to_end] })
+  expect outcomes_of(["a", "b"], 2) == ["a = 1", "b = 1"]
 }
 
 test "a worker that replies late doesn't cost the next item a try" {

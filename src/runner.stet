@@ -4,8 +4,8 @@ import ./crawl { Crawl, is_owed }
 import ./pool { Pool }
 import ./routes { Id }
 
-// Each item that the state counts as owed is held by exactly one worker, under its own name, and
-// the workers hold nothing else.
+// Each item that the state counts as owed is held by the pool exactly once, under its own name, and
+// the pool holds nothing else.
 spec fn are_in_step(state: Crawl, workers: Pool) -> Bool {
   every id: Id {
     every item: Text {
@@ -15,8 +15,8 @@ spec fn are_in_step(state: Crawl, workers: Pool) -> Bool {
   }
 }
 
-// Runs until the crawl is finished or the task is canceled. Fails if a worker can't be started.
-// However it ends, no worker is left running.
+// Runs until the crawl is finished or the task is canceled. Fails if no worker is left and none
+// can be started. However it ends, no worker is left running.
 pub fn run(edit state: Crawl, options: pool.Options) {
   proved require every id: Id { not is_owed(state.schedule.stages, id) }
   claim state.continues(old state)
@@ -63,23 +63,29 @@ fn visit_all(edit state: Crawl, edit workers: Pool) {
   }
 }
 
+// An item stays in its queue until there's a worker for it, so a failed start costs it nothing, and
+// the workers are shared in the same way however few they are.
 fn hand_out(edit state: Crawl, edit workers: Pool) {
   proved require are_in_step(state, workers)
   proved require not state.is_finished()
   claim not state.is_finished() and state.continues(old state)
-  claim if succeeds { are_in_step(state, workers) and workers.expects_news() }
+  claim are_in_step(state, workers)
+  claim if succeeds { workers.expects_news() } else { workers.has_no_workers() }
 
   // No item is left waiting while there's a worker for it.
-  claim if succeeds and workers.has_room() {
-    every stage in state.schedule.stages { stage is not :waiting(_) }
+  claim if succeeds and not workers.is_full() {
+    not workers.has_retries() and every stage in state.schedule.stages { stage is not :waiting(_) }
   }
 
-  while workers.has_room() and state.start_next() is some(id) {
+  workers.send_retries()
+  while state.schedule.has_waiting() and workers.make_room() {
     invariant are_in_step(state, workers) and not state.is_finished()
 
+    id = state.start_next() else panic("an item is waiting")
     workers.assign(id, state.routes.items[id].name)
   }
 
+  proof pool.a_full_pool_expects_news(workers)
   prove every id, stage in state.schedule.stages {
     if stage is :running(_) { workers.expects_news() }
   } by {
@@ -90,7 +96,7 @@ fn hand_out(edit state: Crawl, edit workers: Pool) {
 fn record_answers(edit state: Crawl, edit workers: Pool) {
   proved require are_in_step(state, workers)
   claim state.continues(old state)
-  claim if succeeds { are_in_step(state, workers) } else { not state.is_finished() }
+  claim are_in_step(state, workers)
   claim before Crawl.record(_, id, visit) {
     last Pool.next_answer returned some(answer)
       and answer.id == id

@@ -108,6 +108,12 @@ pub fn Schedule.is_finished(self) -> Bool {
   @waiting == 0 and @running == 0
 }
 
+pub fn Schedule.has_waiting(self) -> Bool {
+  claim result == any stage in @stages { stage is :waiting(_) }
+
+  @waiting > 0
+}
+
 // Queues an item for this starting point, or moves it there if it's waiting for another. Does
 // nothing once the item has been handed out.
 pub fn Schedule.enqueue(edit self, id: Id, start: Id) {

@@ -5,6 +5,7 @@ import json
 import os
 import random
 import resource
+import shutil
 import signal
 import subprocess
 import sys
@@ -150,6 +151,32 @@ def test_more_workers_than_there_are_files_for():
         "ripple: 201 visited, 0 failed, 0 too deep, 0 unfinished",
     ], run.stderr
     assert run.returncode == 0 and parse(run.stdout) == crawl(option, "--jobs=8", "a")
+
+
+def test_no_limit_on_files_changes_the_output_once_a_worker_can_run():
+    # Each try is logged. Items 3, 6 and 9 kill their first worker, and item 5 kills both.
+    option = worker(
+        """
+        with open(f"tries/{item}", "a") as log:
+            is_first = log.tell() == 0
+            log.write("x")
+        if item == "5" or (is_first and int(item) % 3 == 0):
+            sys.exit(3)
+        reply(0, [str(n) for n in range(1, 11)])
+        """
+    )
+
+    def outcome(limit, *arguments):
+        shutil.rmtree("tries", ignore_errors=True)
+        os.mkdir("tries")
+        run = crawl_with_few_files(limit, option, *arguments)
+        return run.returncode, run.stdout, {n: os.path.getsize(f"tries/{n}") for n in os.listdir("tries")}
+
+    expected = outcome(1024, "--jobs=8", "1")
+    assert expected[0] == 1 and sum(expected[2].values()) == 14
+    lowest = next(n for n in range(8, 64) if outcome(n, "--jobs=1", "--depth=0", "1")[0] == 0)
+    for limit in range(lowest, lowest + 12):
+        assert outcome(limit, "--jobs=8", "1") == expected, limit
 
 
 def test_a_reply_just_after_the_time_limit_does_not_cost_the_next_item():
