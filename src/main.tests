@@ -73,6 +73,22 @@ test "a crawl follows the documents' references, with any number of workers" wit
   })
 }
 
+const carrying_on = "ripple: carrying on with fewer workers, as one can't be started: "
+
+// At the limit on processes, the built-in worker may be run and then be refused a thread.
+const stillborn = exec.Script { code: 102 }
+
+test "a built-in worker that exits before it's ready has failed to start" with scenarios {
+  with_documents(() => {
+    command = "crawl --root docs --jobs 8 README.md"
+    enough = run_command(command)
+    Exec.register_once("/proc/self/exe", exec.Script { is_main: true })
+    Exec.register("/proc/self/exe", stillborn)
+    expect run_command(command)
+      == CommandResult { ..enough, stderr: "{carrying_on}it exited with code 102\n{enough.stderr}" }
+  })
+}
+
 test "items beyond the depth limit aren't visited, and aren't a failure" with scenarios {
   with_documents(() => {
     run = run_command("crawl --root docs --depth 1 README.md")
@@ -166,8 +182,6 @@ test "a worker that can't be started ends the run" with scenarios {
     }
   })
 }
-
-const carrying_on = "ripple: carrying on with fewer workers, as one can't be started: "
 
 test "the run carries on with the workers that it could start" with scenarios {
   with_numbers(() => {
