@@ -76,16 +76,35 @@ test "a crawl follows the documents' references, with any number of workers" wit
 const carrying_on = "ripple: carrying on with fewer workers, as one can't be started: "
 
 // At the limit on processes, the built-in worker may be run and then be refused a thread.
-const stillborn = exec.Script { code: 102 }
-
 test "a built-in worker that exits before it's ready has failed to start" with scenarios {
   with_documents(() => {
     command = "crawl --root docs --jobs 8 README.md"
     enough = run_command(command)
     Exec.register_once("/proc/self/exe", exec.Script { is_main: true })
-    Exec.register("/proc/self/exe", stillborn)
+    Exec.register("/proc/self/exe", exec.Script { code: 102 })
     expect run_command(command)
       == CommandResult { ..enough, stderr: "{carrying_on}it exited with code 102\n{enough.stderr}" }
+  })
+}
+
+type Launch = works | is_refused | exits_after(Seconds)
+
+test "however the other built-in workers fail to start, one is enough" (launches: List<Launch>)
+    with scenarios {
+  with_documents(() => {
+    command = "crawl --root docs --jobs 8 README.md guide/a.md logo.png"
+    enough = run_command(command)
+    for launch in [Launch.works] + launches {
+      Exec.register_once("/proc/self/exe", match launch {
+        :works => exec.Script { is_main: true }
+        :is_refused => exec.Script { runnable: false }
+        :exits_after(seconds) => exec.Script { steps: [:sleep(seconds * 1s)], code: 102 }
+      })
+    }
+
+    run = run_command(command)
+    expect run.stdout == enough.stdout and run.exit_code == enough.exit_code
+    expect not run.stderr.contains("again") and run.stderr.count(carrying_on) <= 1
   })
 }
 
