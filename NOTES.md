@@ -27,6 +27,7 @@ SPEC.md is a brief, so these were decided here.
 - An item counts against the starting point that's nearest to it, or the first of several to reach it. If it's still waiting when a nearer one finds it, it moves to that one's queue.
 - A worker has one item at a time. Workers are started as they're needed.
 - After a failed start, no more are tried for new items until a worker exits. Then the pool may grow again, as far as `--jobs`.
+- A built-in worker that exits before it's ready for its first item has failed to start. A worker of the user's has started once the system has run it, so any exit after that can use up a try.
 - A second try goes ahead of new items, and counts against its starting point while it waits. It only goes to a running worker after a start has just failed.
 - A reply's `error` counts for more than its `result`, and isn't tried again. Its `next` is followed either way, and may be left out. A field of any other name makes it a bad reply, and so does a `next` that's null, or a name that's repeated in an object, even inside the result.
 - `--timeout` counts only the time that this program spends waiting for workers. While it's starting one or recording a reply it serves no pipe, so that time isn't held against them, and in a busy run a hung worker is stopped later than the clock would say.

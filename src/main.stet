@@ -61,6 +61,7 @@ fn run_crawl(starts: [Text], command: exec.Command, options: CrawlOptions) -> u8
     command,
     max_workers: options.jobs else Process.cpu_count(),
     time_limit: options.timeout else forever,
+    probe: if options.worker is none { worker.probe } else { none },
   }
 
   // A signal stops the workers, and then what was found so far is still printed.

@@ -16,7 +16,14 @@ pub const grace = 2s
 const unasked: Fault = :misbehaved("replied without being asked")
 
 pub type WorkerCount = Int where it >= 1
-pub data Options { command: exec.Command, max_workers: WorkerCount, time_limit: Duration }
+
+pub data Options {
+  command: exec.Command,
+  max_workers: WorkerCount,
+  time_limit: Duration,
+  probe: Text? = none,  // an item that a new worker has to answer before it counts as started
+}
+
 pub data CannotStart { reason: LogLine }
 
 // An item that was assigned, and what came of it.
@@ -267,7 +274,7 @@ fn Pool.start_worker(edit self) -> Int? {
   }
 
   if @workers.size == @options.max_workers { return none }
-  started = launch(@options.command) catch e {
+  started = launch(@options) catch e {
     if @workers.is_empty() { fail e }
 
     // Canceling the task also makes a start fail, which isn't worth reporting.
@@ -290,7 +297,7 @@ fn Pool.start_worker(edit self) -> Int? {
   @last_key
 }
 
-fn launch(command: exec.Command) -> exec.StartResult {
+fn launch(options: Options) -> exec.StartResult {
   start = exec.Start {
     input: :pipe,
     output: :pipe,
@@ -300,14 +307,39 @@ fn launch(command: exec.Command) -> exec.StartResult {
     input_permit: exec.any_input(),
   }
 
-  started = exec.start(command, start)
+  started = exec.start(options.command, start)
   match started {
-    :started(_) => {}
+    :started(child) => if options.probe is some(item) { check_is_ready(child, item) }
     :not_runnable => fail CannotStart { reason: "it isn't a program" }
     :failed(cause) => fail CannotStart { reason: "{cause}" }
   }
 
   started
+}
+
+// Waits for a new worker to answer one request, and drops the reply.
+fn check_is_ready(child: exec.Child, item: Str) {
+  input = Exec.stream(child, :input) else panic("its input is a pipe")
+  output = Exec.stream(child, :output) else panic("its output is a pipe")
+  var lines = streams.LineReader.new(system.no_limit)
+  has_replied = {
+    input.add(protocol.encode_request(item))
+    output.next_line(edit lines)
+  } catch _ {
+    false
+  }
+
+  if has_replied { return }
+
+  // It has most likely exited, and otherwise this asks it to.
+  Net.close(input)
+  fail CannotStart {
+    reason: match exec.wait_for_end(child) {
+      :exited(code) => "it exited with code {code}"
+      :killed(signal) => "it was killed by signal {signal}"
+      :gone | :timed_out => "it didn't reply"
+    },
+  }
 }
 
 fn Pool.send(edit self, key: Int, take job: Job) {
