@@ -7,7 +7,7 @@ SPEC.md is a brief, so these were decided here.
 - **What if a worker dies or hangs while it owes a reply?** The item gets one more try, on a new worker if one can be started, and then it's recorded as failed. So a worker may be asked about an item twice, though only one result is recorded. A worker that exits just as it's handed an item uses up a try too.
 - **When has a worker hung?** Only when `--timeout` runs out, and there's no default. Without one, a worker that stays alive and never replies holds up the run until Ctrl-C, even if it has closed its input or its output. Should there be a default?
 - **How long may a reply be?** There's no limit. A worker that writes for ever without ending its line uses up the memory, and the output is lost with it. `--timeout` only stops it while it owes a reply. Should there be a limit?
-- **Is HTML read just as a browser would?** No. A `<base href>` is followed as a link, and doesn't change what the page's other links are relative to. A backslash or a line break inside a link is part of the name. Should these follow the browser?
+- **Is HTML read just as a browser would?** No. A backslash or a line break inside a link is part of the name. Should these follow the browser?
 - **Is an item beyond the depth limit part of the output?** Yes, with its chain and no result, so that the user can see where the run was cut off.
 
 ## Rules that must always hold
@@ -35,7 +35,8 @@ SPEC.md is a brief, so these were decided here.
 - At the end, a worker has 2 seconds to exit before SIGTERM, and 2 more before SIGKILL. Its exit code is then ignored. The processes that it started end with it.
 - A worker's standard error is this program's.
 - SIGTERM and SIGHUP act as Ctrl-C does, and the program then ends by that signal.
-- For the built-in worker, a starting point can't be an absolute path, and a link that begins with / starts from the root. A link's query and fragment are ignored.
+- For the built-in worker, a starting point can't be an absolute path, and a link that begins with / starts from the root. A link's query and fragment are ignored, and so is a link that has nothing else.
+- A base is read from its page's own place: `v2/` and `v2/start.html` both mean the folder v2, and `..` is the folder above. It doesn't move the root. As in a browser, a `data:` or `javascript:` base counts as the page itself. No `<base>` is a link.
 - A file is read as Markdown if its name ends in .md or .markdown, and as HTML for .html or .htm, in either case. Any other file has only a size.
 - Documents are read as UTF-8, and Markdown's lines end with LF or CR LF.
 - Markdown isn't fully parsed. Links in fenced blocks and spans of code are skipped, but those in indented code and comments are followed. So is every definition, used or not, and a `](target)` that no `[` opens. HTML tags in Markdown are ignored. The title is the first `# ` heading outside lists, quotes and code.

@@ -2,8 +2,8 @@
 import html
 import ./blocks
 
-// Each link is a URL, as the document gives it.
-pub data Document { title: Text? = none, links: List<Text> = [] }
+// The base and each link are URLs, as the document gives them.
+pub data Document { title: Text? = none, base: Text? = none, links: List<Text> = [] }
 
 pub type Format = markdown | html
 
@@ -28,6 +28,9 @@ fn parse_html(text: Str) -> Document {
   var document = Document {}, is_in_title = false
   for token in html.tokenizer(text) {
     match token {
+      :start(tag) if tag.name == "base" => if document.base is none {
+        if tag.get("href") is some(base) { document.base = base.trim() }
+      }
       :start(tag) => for attribute in ["href", "src"] {
         if tag.get(attribute) is some(link) { document.links.push(link.trim()) }
       }

@@ -18,16 +18,45 @@ pub fn normalize(path: Str) -> Text {
 
 pub fn is_outside_root(name: Str) -> Bool { name == ".." or name.starts_with("../") }
 
-// Returns the name that a link in the document `from` refers to. Returns none if it's a link to
-// another site, or within the same document.
-pub fn resolve(from: Str, link: Str) -> Text? {
-  (address, _) = link.cut('#')
-  (encoded, _) = address.cut('?')
-  if encoded.is_empty() or encoded.starts_with("//") or has_scheme(encoded) { return none }
+// Returns the folder that the links of the document `name` are relative to, or none if its base is
+// on another site.
+pub fn base_folder(name: Str, base: Str?) -> Text? {
+  own_folder = normalize("{name}/..")
+  address = base else return own_folder
 
-  // As in a browser, a % that doesn't begin an escape stands for itself.
-  path = system.decode_file_name(encoded.bytes.percent_decode_lenient())
-  normalize(if path.starts_with("/") { path } else { "{from}/../{path}" })
+  // A browser ignores these two kinds of base.
+  if address.cut(':') is (scheme, some(_)) and scheme.lower_ascii() is "data" | "javascript" {
+    return own_folder
+  }
+
+  // What follows the last slash is a file in that folder, unless it's "..".
+  path = try local_path(address)
+  file_start = if path.find_last('/') is some(slash) { slash + 1 } else { 0 }
+  follow(own_folder, if decode(path[file_start..]) == ".." { path } else { path[..file_start] })
+}
+
+// Returns the name that a link which is relative to `folder` refers to. Returns none if it's a link
+// to another site, or within the same document.
+pub fn resolve(folder: Str, link: Str) -> Text? {
+  path = try local_path(link)
+  if path.is_empty() { none } else { follow(folder, path) }
+}
+
+// Returns a link without its query and fragment, or none if it leads to another site.
+fn local_path(link: Str) -> Str? {
+  (address, _) = link.cut('#')
+  (path, _) = address.cut('?')
+  if path.starts_with("//") or has_scheme(path) { none } else { path }
+}
+
+fn follow(folder: Str, encoded: Str) -> Text {
+  path = decode(encoded)
+  normalize(if path.starts_with("/") { path } else { "{folder}/{path}" })
+}
+
+// As in a browser, a % that doesn't begin an escape stands for itself.
+fn decode(encoded: Str) -> Text {
+  system.decode_file_name(encoded.bytes.percent_decode_lenient())
 }
 
 const scheme_bytes = ascii_set_where(c => c.is_letter() or c.is_digit() or c is '+' | '-' | '.')

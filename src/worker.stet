@@ -37,7 +37,8 @@ fn visit_path(root: io.Folder, name: Str) -> Visit {
   format = documents.format_of(name) else return found(Summary { bytes: stat.size }, [])
   contents = root.read(path)
   document = documents.parse(format, contents.utf8_lossy())
-  next = document.links.filter_map(link => names.resolve(name, link))
+  base = names.base_folder(name, document.base)
+  next = document.links.filter_map(link => names.resolve(try base, link))
   found(Summary { title: document.title, bytes: contents.size }, next)
 }
 
