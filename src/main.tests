@@ -198,6 +198,35 @@ test "a base doesn't lead a link out of the root" with scenarios {
   ])
 }
 
+test "an HTML link may have backslashes, tabs and line breaks" with scenarios {
+  files: [(Str, [u8])] = [
+    (
+      "index.html",
+      "<a href=\"guide\\a.html\">A</a> <a href=\"fa\r\n\tq.html\">FAQ</a> <a href=\"odd%5Cname.txt\">Odd</a> <a href=\"\\\\example.com\\x.html\">Away</a>\n",
+    ),
+    ("guide/a.html", "<title>A</title>\n"),
+    ("faq.html", "<title>FAQ</title>\n"),
+    (`odd\name.txt`, "odd\n"),
+  ]
+  check_crawl(files, "index.html", 0, [
+    `{"item":"index.html","status":"visited","depth":0,"chain":["index.html"],"result":{"bytes":132}}`,
+    `{"item":"faq.html","status":"visited","depth":1,"chain":["index.html","faq.html"],"result":{"title":"FAQ","bytes":19}}`,
+    `{"item":"guide/a.html","status":"visited","depth":1,"chain":["index.html","guide/a.html"],"result":{"title":"A","bytes":17}}`,
+    `{"item":"odd\\name.txt","status":"visited","depth":1,"chain":["index.html","odd\\name.txt"],"result":{"bytes":4}}`,
+  ])
+}
+
+test "Markdown has no base, and keeps its backslashes" with scenarios {
+  files: [(Str, [u8])] = [
+    ("a.md", "<base href=\"v2/\">\n\nSee [this](odd\\name.txt).\n"),
+    (`odd\name.txt`, "odd\n"),
+  ]
+  check_crawl(files, "a.md", 0, [
+    `{"item":"a.md","status":"visited","depth":0,"chain":["a.md"],"result":{"bytes":45}}`,
+    `{"item":"odd\\name.txt","status":"visited","depth":1,"chain":["a.md","odd\\name.txt"],"result":{"bytes":4}}`,
+  ])
+}
+
 test "a wrong command line is refused before any work" with scenarios {
   with_documents(() => {
     run = run_command(
