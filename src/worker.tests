@@ -46,17 +46,13 @@ fn Address.url_from(self, base: Str) -> Text {
   url.resolve(base, reference) else panic("each address is a URL")
 }
 
-// Returns the item that a browser would open for this link, "outside", or none if it isn't
-// followed.
-fn model_target(base: Address?, link: Address) -> Text? {
+// Lists the item that a browser would open for this link, or "outside", if it's followed at all.
+fn model_targets(base: Address?, link: Address) -> List<Text> {
   target = link.url_from(base?.url_from(page_url) else copy page_url)
-  if link.path().is_empty() or not target.starts_with("https://site/") { return none }
-  path = target.cut('#').0.cut('?').0.strip_prefix(root_url) else return "outside"
-  if path.is_empty() {
-    "."
-  } else {
-    path.trim_suffix("/").replace("%5C", "\\").replace("%25", "%")
-  }
+  if link.path().is_empty() or not target.starts_with("https://site/") { return [] }
+  path = target.cut('#').0.cut('?').0.strip_prefix(root_url) else return ["outside"]
+  if path.is_empty() { return ["."] }
+  [path.trim_suffix("/").replace("%5C", "\\").replace("%25", "%")]
 }
 
 fn targets_in(page: Str) -> List<Text> {
@@ -74,6 +70,38 @@ test "a link leads where a browser would go, wherever the page's bases are" (
   for base in bases { tags.push("<base href=\"{base.text()}\" src=\"no.html\">") }
   tags.insert(Int(position) % (tags.size + 1), "<a href=\"{link.text()}\">")
 
-  expected: List<Text> = if model_target(bases.first(), link) is some(name) { [name] } else { [] }
-  expect targets_in(tags.join("")) == expected
+  expect targets_in(tags.join("")) == model_targets(bases.first(), link)
+}
+
+table Gap     | text: Str {
+  nothing     | ""
+  tab         | "\t"
+  line_feed   | "\n"
+  windows     | "\r\n\t"
+  as_entities | "&#13;&#10;"
+}
+
+// How to write a character: what goes before it, and whether to turn it round if it's a slash.
+data Spelling { gap: Gap, is_backward: Bool }
+
+fn Address.spelled(self, spellings: [Spelling; 5]) -> Text {
+  var text = ""
+  for at, byte in @text().bytes {
+    spelling = spellings[at % 5]
+    text.add(spelling.gap.text)
+    text.push_char(if byte == '/' and spelling.is_backward { '\\' } else { Char(byte) })
+  }
+
+  text + spellings[0].gap.text
+}
+
+test "a link leads where a browser would go, however it and its base are spelled" (
+  base: Address?,
+  link: Address,
+  spellings: [Spelling; 5],
+  is_picture: Bool,
+) {
+  head = if base is some(address) { "<base href=\"{address.spelled(spellings)}\">" } else { "" }
+  opening = if is_picture { "<img src" } else { "<a href" }
+  expect targets_in("{head}{opening}=\"{link.spelled(spellings)}\">") == model_targets(base, link)
 }
