@@ -7,7 +7,6 @@ SPEC.md is a brief, so these were decided here.
 - **What if a worker dies or hangs while it owes a reply?** The item gets one more try, on a new worker if one can be started, and then it's recorded as failed. So a worker may be asked about an item twice, though only one result is recorded. A worker that exits just as it's handed an item uses up a try too.
 - **When has a worker hung?** Only when `--timeout` runs out, and there's no default. Without one, a worker that stays alive and never replies holds up the run until Ctrl-C, even if it has closed its input or its output. Should there be a default?
 - **How long may a reply be?** There's no limit. A worker that writes for ever without ending its line uses up the memory, and the output is lost with it. `--timeout` only stops it while it owes a reply. Should there be a limit?
-- **Is HTML read just as a browser would?** No. A backslash or a line break inside a link is part of the name. Should these follow the browser?
 - **Is an item beyond the depth limit part of the output?** Yes, with its chain and no result, so that the user can see where the run was cut off.
 
 ## Rules that must always hold

@@ -2,7 +2,7 @@
 import html
 import ./blocks
 
-// The base and each link are URLs, as the document gives them.
+// The base and each link are URLs, whose escapes haven't been decoded.
 pub data Document { title: Text? = none, base: Text? = none, links: List<Text> = [] }
 
 pub type Format = markdown | html
@@ -29,10 +29,10 @@ fn parse_html(text: Str) -> Document {
   for token in html.tokenizer(text) {
     match token {
       :start(tag) if tag.name == "base" => if document.base is none {
-        if tag.get("href") is some(base) { document.base = base.trim() }
+        if tag.get("href") is some(base) { document.base = url_in(base) }
       }
       :start(tag) => for attribute in ["href", "src"] {
-        if tag.get(attribute) is some(link) { document.links.push(link.trim()) }
+        if tag.get(attribute) is some(link) { document.links.push(url_in(link)) }
       }
       :text(words) => if is_in_title and document.title is none {
         document.title = words.words().list().join(" ")
@@ -45,6 +45,13 @@ fn parse_html(text: Str) -> Document {
 
   document
 }
+
+// Reads an attribute's URL as a browser does.
+fn url_in(attribute: Str) -> Text {
+  attribute.trim().split_in(tabs_and_breaks).list().join("").replace("\\", "/")
+}
+
+const tabs_and_breaks = ascii_set("\t\n\r")
 
 fn parse_markdown(text: Str) -> Document {
   var document = Document {}
