@@ -37,3 +37,8 @@ test "a reply that's damaged, incomplete or about another item is refused" {
   )
   expect decode_reply("a", line) fails BadReply { .. }
 }
+
+test "a null list of references is an empty one" {
+  expect decode_reply("a", `{"item":"a","result":1,"next":null}`)
+    == decode_reply("a", `{"item":"a","result":1,"next":[]}`)
+}
