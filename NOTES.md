@@ -28,7 +28,7 @@ SPEC.md is a brief, so these were decided here.
 - After a failed start, no more are tried for new items until a worker exits. Then the pool may grow again, as far as `--jobs`.
 - A built-in worker that exits before it's ready for its first item has failed to start. A worker of the user's has started once the system has run it, so any exit after that can use up a try.
 - A second try goes ahead of new items, and counts against its starting point while it waits. It only goes to a running worker after a start has just failed.
-- A reply's `error` counts for more than its `result`, and isn't tried again. Its `next` is followed either way, and may be left out. A field of any other name makes it a bad reply, and so does a `next` that's null, or a name that's repeated in an object, even inside the result.
+- A reply's `error` counts for more than its `result`, and isn't tried again. Its `next` is followed either way, and may be null or left out. A field of any other name makes it a bad reply, and so does a name that's repeated in an object, even inside the result.
 - `--timeout` counts only the time that this program spends waiting for workers. While it's starting one or recording a reply it serves no pipe, so that time isn't held against them, and in a busy run a hung worker is stopped later than the clock would say.
 - A worker that writes a line when it owes nothing is stopped. A reply that arrives while a worker is being stopped for taking too long still counts, but that worker gets no more items.
 - At the end, a worker has 2 seconds to exit before SIGTERM, and 2 more before SIGKILL. Its exit code is then ignored. The processes that it started end with it.

@@ -9,7 +9,8 @@ import ./crawl { Outcome, Visit }
 data Request is Json { item: Text }
 
 // A reply repeats its item, so that a worker which gets out of step can't mix up the results.
-data Reply is Json { item: Text, result: json.RawJson?, error: Text?, next: List<Text> = [] }
+// Some languages write an empty list as null, so `next` is optional.
+data Reply is Json { item: Text, result: json.RawJson?, error: Text?, next: List<Text>? }
 
 pub data BadReply { why: Text }
 
@@ -36,7 +37,7 @@ pub fn decode_reply(item: Str, line: [u8]) -> Visit {
       and (sent.error is not none or sent.result is not none))
   claim if succeeds {
     json.decode_strict<Reply>(line) returns sent
-      and result.next == sent.next
+      and result.next == (sent.next else [])
       and match result.outcome {
         :result(value) => sent.error is none and identical(sent.result, some(value))
         :error(message) => sent.error == some(message)
@@ -44,7 +45,8 @@ pub fn decode_reply(item: Str, line: [u8]) -> Visit {
   }
 
   reply = json.decode_strict<Reply>(line) catch e { fail BadReply { why: "{e}" } }
-  Reply { item: subject, result, error, next } = take reply
+  Reply { item: subject, result, error, next: listed } = take reply
+  next = (take listed) else []
   if subject != item { fail BadReply { why: "it's about {json.quote(subject)}" } }
   if error is some(message) { return Visit { outcome: :error(message), next } }
   value = result else fail BadReply { why: `it has neither "result" nor "error"` }
