@@ -1,20 +1,14 @@
 # Notes
 
 ## Open questions about the spec
-SPEC.md is a brief, so these were decided here.
-- **What is a worker?** A child process that answers one line of JSON with another. The program has one built in, which reads Markdown and HTML, and the user may name any other.
-- **What is an equal share of effort?** An equal number of workers. A free worker goes to the starting point that has the fewest, and those with equally few take turns. Time already spent isn't counted. So with fewer workers than starting points, a quick one does wait for the others' slow items, though never for their backlogs. Should turns go by time spent instead?
-- **What if a worker dies or hangs while it owes a reply?** The item gets one more try, on a new worker if one can be started, and then it's recorded as failed. So a worker may be asked about an item twice, though only one result is recorded. A worker that exits just as it's handed an item uses up a try too.
-- **When has a worker hung?** Only when `--timeout` runs out, and there's no default. Without one, a worker that stays alive and never replies holds up the run until Ctrl-C, even if it has closed its input or its output. Should there be a default?
-- **How long may a reply be?** There's no limit. A worker that writes for ever without ending its line uses up the memory, and the output is lost with it. `--timeout` only stops it while it owes a reply. Should there be a limit?
-- **Is an item beyond the depth limit part of the output?** Yes, with its chain and no result, so that the user can see where the run was cut off.
+None.
 
 ## Rules that must always hold
 1. Each item has one result, however many workers discover it.
 2. The run ends only when nothing is queued and no worker owes a reply, and then it does end. It's only cut short by a signal, or when work remains, no worker is left and none can be started.
 3. Every item within the depth limit is visited, even if it was first found by a route that was too long. No item beyond the limit is.
 4. The chain that's shown for an item is real, and no chain that was discovered is shorter.
-5. A starting point with a lot of work, or slow work, doesn't take more than its share of the workers while others wait.
+5. A starting point with a lot of work, or slow work, doesn't take more than its share of the workers while others wait. A starting point never waits for another's backlog. If it has work and no worker, it waits only for items that were already handed out, and at most one more of each other starting point's.
 6. However long the queue or a reply gets, the pipes don't jam.
 7. A worker that fails never makes an item disappear, or gives it another item's result.
 8. Each item gets exactly one line of output, and the exit code is 0 only if every item within the limit has a result.
@@ -22,8 +16,14 @@ SPEC.md is a brief, so these were decided here.
 10. A failed start never loses an item, uses up a try or leaves the run waiting for ever.
 
 ## Other rules
+- A worker is a child process that answers one line of JSON with another: the built-in one, or any that the user names.
+- Shares go by workers, and not by time spent. A free worker goes to the starting point that has the fewest, and those with equally few take turns. So with fewer workers than starting points, a quick one does wait for the others' slow items.
+- If a worker dies or hangs while it owes a reply, the item gets one more try, and then it's recorded as failed. So a worker may be asked about an item twice, though only one result is recorded. A worker that exits just as it's handed an item uses up a try too.
+- A worker has only hung when `--timeout` runs out. There's no default, since a slow visit is legitimate. Without one, a worker that stays alive and never replies holds up the run until Ctrl-C, even if it has closed its input or its output.
+- A reply has no size limit. `--timeout` only stops a worker that writes without end while it owes a reply.
+- An item beyond the depth limit is part of the output, with its chain and no result, so that the user can see where the run was cut off.
 - Of two chains that are equally short, the one whose last reference comes from the first name in byte order is shown. Items at one depth are printed in that order too. So the output doesn't depend on which worker was quicker.
-- An item counts against the starting point that's nearest to it, or the first of several to reach it. If it's still waiting when a nearer one finds it, it moves to that one's queue.
+- An item counts against the starting point that's nearest to it, or the first of several to reach it. If it's still waiting when a nearer one finds it, it moves to that one's queue. Otherwise it stays, as part of the first one's backlog, whoever else refers to it.
 - A worker has one item at a time. Workers are started as they're needed.
 - After a failed start, no more are tried for new items until a worker exits. Then the pool may grow again, as far as `--jobs`.
 - A built-in worker that exits before it's ready for its first item has failed to start. A worker of the user's has started once the system has run it, so any exit after that can use up a try.

@@ -324,6 +324,42 @@ test "the run carries on with the workers that it could start" with scenarios {
   })
 }
 
+// "large" refers to 60 items, and "small" begins a chain of four. Each item takes a minute, and its
+// result is when it was done.
+fn lopsided_worker(began: MonotonicTime) -> u8 {
+  io.each_stdin_line(line => {
+    item = json.parse(line).at("item").text()
+    _ = tasks.sleep(1m)
+    var next = List<Text>()
+    if item == "large" { next = List.filled_by(60, n => "{n}") }
+    if item.starts_with("small") and item != "small+++" { next = ["{item}+"] }
+    minutes = (Clock.monotonic() - began).seconds() / 60
+    reply = json.object().text("item", item).int("result", minutes).texts("next", next)
+    io.write_stdout(reply.finish() + "\n")
+  }) catch _ {
+    return 1
+  }
+
+  0
+}
+
+test "a starting point doesn't wait for another's backlog, however few workers start"
+    with scenarios {
+  began = Clock.monotonic()
+  scenarios.run(main, autostart: false, other_programs: _ => lopsided_worker(began), () => {
+    // With one worker the two take turns, and with more the small one has its own.
+    (workers, minutes) = each((1, 8), (2, 4), (5, 4))
+    for _ in 0..workers {
+      Exec.register_once("lopsided", exec.Script { is_main: true })
+    }
+
+    Exec.register("lopsided", exec.Script { runnable: false })
+    output = parse_output(run_command("crawl --worker lopsided --jobs 100 large small"))
+    expect output.size == 65
+    expect output.first_where(line => line.item == "small+++")?.result == minutes
+  })
+}
+
 test "an item that takes too long fails, and the rest are still visited" with scenarios {
   with_numbers(() => {
     run = run_command("crawl --worker numbers --jobs 1 --depth 3 --timeout 2s slow 1")

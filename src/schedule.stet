@@ -35,6 +35,23 @@ pub spec fn Schedule.start_count(self) -> Int { @shares.size }
 // How many other starting points have their turns before this one's.
 pub spec fn Schedule.turns_ahead(self, start: Id) -> Int { place_of(@turns.items(), start) }
 
+// However long the other queues are, each has one turn at most before a waiting item's does. With
+// the claims on `start_next`, a starting point that has no worker never waits for their backlogs.
+pub proof fn backlogs_do_not_count(schedule: Schedule, id: Id) {
+  claim if schedule.stages.get(id) is some(:waiting(start)) {
+    schedule.turns_ahead(start) < schedule.start_count()
+  }
+
+  spec turns = schedule.turns.items()
+  prove every later in 0..turns.size {
+    every earlier in 0..later { turns[earlier] != turns[later] }
+  } by {
+    if turns[earlier] == turns[later] { count_of_repeated(turns, earlier, later) }
+  }
+
+  pigeonhole_in_range(turns, start => start, 0, schedule.shares.size)
+}
+
 spec fn place_of(turns: [Id], start: Id) -> Int {
   claim 0 <= result <= turns.size and (result == turns.size or turns[result] == start)
   claim every at in 0..result { turns[at] != start }
