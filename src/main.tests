@@ -301,7 +301,7 @@ fn patient_worker() -> u8 {
   0
 }
 
-test "a worker that can't be started ends the run" with scenarios {
+test "the run ends if no worker can be started" with scenarios {
   with_numbers(() => {
     Exec.only_scripts = true
     expect run_command("crawl --worker nothing a") == CommandResult {
@@ -310,6 +310,18 @@ test "a worker that can't be started ends the run" with scenarios {
       stderr: "ripple: can't start a worker: no such file or folder\n"
         + "ripple: 0 visited, 0 failed, 0 too deep, 1 unfinished\n",
     }
+  })
+}
+
+test "with no worker at all, it doesn't say that it's carrying on" with scenarios {
+  with_numbers(() => {
+    Exec.only_scripts = true
+    run = run_command("crawl --jobs 4 --worker ./nowhere a b")
+    expect run.exit_code == 2 and run.stderr.count("start") == 1
+    expect run.stdout.lines() == [
+      `{"item":"a","status":"unfinished","depth":0,"chain":["a"]}`,
+      `{"item":"b","status":"unfinished","depth":0,"chain":["b"]}`,
+    ]
   })
 }
 
