@@ -433,7 +433,6 @@ fn Pool.handle_exit(edit self, key: Int, status: exec.ExitStatus) -> Answer? {
     return none
   }
 
-  prove (old self).holders(job.id, job.item) > 0
   if job.is_retry {
     return Answer {
       id: job.id,
