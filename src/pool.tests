@@ -208,6 +208,15 @@ test "a second try waits for a running worker if no other can be started, ahead 
   expect Log.lines.count(line => line.starts_with(carrying_on)) == 1
 }
 
+test "a second try isn't lost on a running worker that was about to exit" {
+  Exec.register_once("helper", Script { steps: [request, :sleep(1m), reply("a"), :sleep(1s)] })
+  Exec.register_once("helper", Script { steps: [request], code: 3 })
+  Exec.register_once("helper", Script { runnable: false })
+  Exec.register_once("helper", Script { runnable: false })
+  Exec.register("helper", Script { steps: [request, reply("b"), :read_to_end] })
+  expect outcomes_of(["a", "b"], 2) == ["a = 1", "b = 1"]
+}
+
 test "after a failed start, a worker that exits is replaced, and the pool may grow again" {
   Exec.register_once("helper", Script { steps: [request, :sleep(1h), reply("a"), :read_to_end] })
   Exec.register_once("helper", Script {

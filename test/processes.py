@@ -52,6 +52,12 @@ def crawl_with_few_files(limit, *arguments):
     return subprocess.run(command, capture_output=True, text=True, timeout=120, preexec_fn=set_limit)
 
 
+def lowest_limit_on_files(option):
+    """The fewest open files with which this worker can visit item 1."""
+    runs = ((n, crawl_with_few_files(n, option, "--depth=0", "1")) for n in range(8, 64))
+    return next(limit for limit, run in runs if run.returncode == 0)
+
+
 def start_crawl(*arguments):
     # Under nohup, or in a shell's background job, it would inherit signals that are ignored.
     def reset_signals():
@@ -174,9 +180,20 @@ def test_no_limit_on_files_changes_the_output_once_a_worker_can_run():
 
     expected = outcome(1024, "--jobs=8", "1")
     assert expected[0] == 1 and sum(expected[2].values()) == 14
-    lowest = next(n for n in range(8, 64) if outcome(n, "--jobs=1", "--depth=0", "1")[0] == 0)
+    lowest = lowest_limit_on_files(option)
     for limit in range(lowest, lowest + 12):
         assert outcome(limit, "--jobs=8", "1") == expected, limit
+
+
+def test_no_limit_on_files_fails_items_for_workers_that_exit_after_each_reply():
+    with open("once", "w") as file:
+        file.write("""#!/bin/sh\nread -r request; echo "${request%?},\\"result\\":0}"\n""")
+    os.chmod("once", 0o755)
+    arguments = ["--worker=./once", "--jobs=100", *map(str, range(100))]
+    expected = crawl(*arguments)
+    lowest = lowest_limit_on_files("--worker=./once")
+    for limit in range(lowest, lowest + 16):
+        assert parse(crawl_with_few_files(limit, *arguments).stdout) == expected, limit
 
 
 def test_a_reply_just_after_the_time_limit_does_not_cost_the_next_item():
