@@ -18,7 +18,7 @@ None.
 ## Other rules
 - A worker is a child process that answers one line of JSON with another: the built-in one, or any that the user names.
 - Shares go by workers, and not by time spent. A free worker goes to the starting point that has the fewest, and those with equally few take turns. So with fewer workers than starting points, a quick one does wait for the others' slow items.
-- If a worker dies or hangs while it owes a reply, the item gets one more try, and then it's recorded as failed. So a worker may be asked about an item twice, though only one result is recorded. A worker that exits just as it's handed an item uses up a try too.
+- If a worker dies or hangs while it owes a reply, the item gets one more try, and then it's recorded as failed. So an item may be asked for more than once, though only one result is recorded. A worker that exits just as it's handed an item uses up a try too.
 - A worker has only hung when `--timeout` runs out. There's no default, since a slow visit is legitimate. Without one, a worker that stays alive and never replies holds up the run until Ctrl-C, even if it has closed its input or its output.
 - A reply has no size limit. `--timeout` only stops a worker that writes without end while it owes a reply.
 - An item beyond the depth limit is part of the output, with its chain and no result, so that the user can see where the run was cut off.
@@ -27,7 +27,7 @@ None.
 - A worker has one item at a time. Workers are started as they're needed.
 - After a failed start, no more are tried for new items until a worker exits. Then the pool may grow again, as far as `--jobs`.
 - A built-in worker that exits before it's ready for its first item has failed to start. A worker of the user's has started once the system has run it, so any exit after that can use up a try.
-- A second try goes ahead of new items, and counts against its starting point while it waits. It only goes to a running worker after a start has just failed.
+- A second try goes ahead of new items, and counts against its starting point while it waits. It only goes to a running worker after a start has just failed. If that worker exits with code 0, it may have been about to, so the item keeps its try, provided that two workers are left or a new one can be started.
 - A reply's `error` counts for more than its `result`, and isn't tried again. Its `next` is followed either way, and may be null or left out. A field of any other name makes it a bad reply, and so does a name that's repeated in an object, even inside the result.
 - `--timeout` counts only the time that this program spends waiting for workers. While it's starting one or recording a reply it serves no pipe, so that time isn't held against them, and in a busy run a hung worker is stopped later than the clock would say.
 - A worker that writes a line when it owes nothing is stopped. A reply that arrives while a worker is being stopped for taking too long still counts, but that worker gets no more items.

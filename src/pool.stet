@@ -29,7 +29,8 @@ pub data CannotStart { reason: LogLine }
 // An item that was assigned, and what came of it.
 pub data Answer { id: Id, item: Text, visit: Visit }
 
-type Job { id: Id, item: Text, is_retry: Bool = false }
+type Try = first | second | second_on_used_worker
+type Job { id: Id, item: Text, attempt: Try = :first }
 
 // A late worker's reply still counts. Nothing is used that a worker says after it has misbehaved.
 type Fault = late | misbehaved(Text)
@@ -153,9 +154,13 @@ pub fn Pool.send_retries(edit self) {
     invariant @has_given_up(old self, none)
 
     // A worker may be failing before it gets an item. A new one has no such history.
-    key = @start_worker() else @idle_worker() else return
+    started = @start_worker()
+    key = started else @idle_worker() else return
     job = @retries.remove(0)
-    @send(key, job)
+    @send(key, Job {
+      ..job,
+      attempt: if started is none { :second_on_used_worker } else { :second },
+    })
   }
 }
 
@@ -418,7 +423,7 @@ fn Pool.handle_exit(edit self, key: Int, status: exec.ExitStatus) -> Answer? {
   claim if (old @workers).get(key) is some(worker) and worker.job is none { result is none }
 
   // Whatever it held is free now, so there may be room for another.
-  claim not @is_short
+  claim not @is_short or launch failed _
 
   worker = @workers.swap_remove(key) else panic("a worker exits once")
   @is_short = false
@@ -433,7 +438,21 @@ fn Pool.handle_exit(edit self, key: Int, status: exec.ExitStatus) -> Answer? {
     return none
   }
 
-  if job.is_retry {
+  // A used worker that exits cleanly may have been about to, so the item keeps its try. In case the
+  // item was the cause, that never puts the last worker at risk.
+  if job.attempt is :second_on_used_worker and status is :exited(0) {
+    if @workers.size > 1 {
+      @retries.push(job)
+      return none
+    }
+
+    if (@start_worker() catch _ { none }) is some(replacement) {
+      @send(replacement, Job { ..job, attempt: :second })
+      return none
+    }
+  }
+
+  if job.attempt is not :first {
     return Answer {
       id: job.id,
       item: job.item,
@@ -442,7 +461,7 @@ fn Pool.handle_exit(edit self, key: Int, status: exec.ExitStatus) -> Answer? {
   }
 
   Log.line("ripple: trying {job.item} again, as its worker {system.unquoted_line(fault)}")
-  @retries.push(Job { ..job, is_retry: true })
+  @retries.push(job)
   none
 }
 

@@ -217,6 +217,19 @@ test "a second try isn't lost on a running worker that was about to exit" {
   expect outcomes_of(["a", "b"], 2) == ["a = 1", "b = 1"]
 }
 
+test "an item that makes workers exit cleanly fails, and doesn't take the last one with it" {
+  workers = each(3, 4, 6)
+  Exec.register_once("helper", Script { steps: [request] })
+  for n in 1..workers {
+    Exec.register_once("helper", Script { steps: [request, :sleep(n * 1m), reply("a"), request] })
+  }
+
+  Exec.register("helper", Script { runnable: false })
+  outcomes = outcomes_of(["b"] + List.filled(workers - 1, "a"), workers)
+  expect outcomes.last_items(2) == ["b: the worker exited with code 0", "a = 1"]
+  expect outcomes.size == workers
+}
+
 test "after a failed start, a worker that exits is replaced, and the pool may grow again" {
   Exec.register_once("helper", Script { steps: [request, :sleep(1h), reply("a"), :read_to_end] })
   Exec.register_once("helper", Script {
