@@ -49,7 +49,9 @@ def crawl_with_few_files(limit, *arguments):
         resource.setrlimit(resource.RLIMIT_NOFILE, (limit, limit))
 
     command = CRAWL + list(arguments)
-    return subprocess.run(command, capture_output=True, text=True, timeout=120, preexec_fn=set_limit)
+    return subprocess.run(
+        command, capture_output=True, text=True, timeout=120, preexec_fn=set_limit
+    )
 
 
 def lowest_limit_on_files(option):
@@ -150,7 +152,12 @@ def test_a_crash_fails_only_its_own_item():
 
 
 def test_more_workers_than_there_are_files_for():
-    option = worker("time.sleep(0.03)\nreply(0, [str(n) for n in range(200)] if item == 'a' else [])")
+    option = worker(
+        """
+        time.sleep(0.03)
+        reply(0, [str(n) for n in range(200)] if item == "a" else [])
+        """
+    )
     run = crawl_with_few_files(64, option, "--jobs=400", "a")
     assert run.stderr.splitlines() == [
         "ripple: carrying on with fewer workers, as one can't be started: too many files are open",
@@ -176,7 +183,8 @@ def test_no_limit_on_files_changes_the_output_once_a_worker_can_run():
         shutil.rmtree("tries", ignore_errors=True)
         os.mkdir("tries")
         run = crawl_with_few_files(limit, option, *arguments)
-        return run.returncode, run.stdout, {n: os.path.getsize(f"tries/{n}") for n in os.listdir("tries")}
+        tries = {item: os.path.getsize(f"tries/{item}") for item in os.listdir("tries")}
+        return run.returncode, run.stdout, tries
 
     expected = outcome(1024, "--jobs=8", "1")
     assert expected[0] == 1 and sum(expected[2].values()) == 14
