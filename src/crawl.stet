@@ -9,6 +9,9 @@ pub type Outcome = result(json.RawJson) | error(Text)
 // What came of visiting an item, and the items that it refers to.
 pub data Visit { outcome: Outcome, next: List<Text> = [] }
 
+// The visits that earlier runs saved, by item.
+pub type Saved = Map<Text, Visit>
+
 pub type Crawl {
   pub readonly max_depth: Size?,
   pub readonly routes: Routes,
@@ -129,12 +132,26 @@ pub fn Crawl.start_next(edit self) -> Id? {
   @schedule.start_next()
 }
 
+// Hands out this waiting item at once, for a visit that needs no worker.
+pub fn Crawl.start_out_of_turn(edit self, id: Id) {
+  proved require is_waiting(@schedule.stages, id)
+  claim never panics
+  claim identical(self, Crawl { ..old self, schedule: @schedule })
+  claim is_owed(@schedule.stages, id)
+  claim schedule.only_changes(id, @schedule.stages, (old @schedule).stages)
+
+  @schedule.start_out_of_turn(id)
+}
+
+pub spec fn is_waiting(stages: [Stage], id: Id) -> Bool { stages.get(id) is some(:waiting(_)) }
+
 // The item has been handed out, and its visit hasn't been recorded yet.
 pub spec fn is_owed(stages: [Stage], id: Id) -> Bool { stages.get(id) is some(:running(_)) }
 
-// Records the visit to an item that `start_next` handed out, and queues all that it brings within
-// the limit. That includes items which were found earlier, by a route that was too long.
-pub fn Crawl.record(edit self, id: Id, take visit: Visit) {
+// Records the visit to an item that was handed out, and queues all that it brings within the limit.
+// That includes items which were found earlier, by a route that was too long. Returns the items
+// that are new or nearer.
+pub fn Crawl.record(edit self, id: Id, take visit: Visit) -> List<Id> {
   proved require is_owed(@schedule.stages, id)
   claim terminates
   claim never panics
@@ -169,6 +186,13 @@ pub fn Crawl.record(edit self, id: Id, take visit: Visit) {
     if other != id and stage is :running(_) { @schedule.stages[other] == stage }
   }
 
+  // It returns every item that it queues.
+  claim every other: Id {
+    if is_waiting(@schedule.stages, other) {
+      is_waiting((old @schedule).stages, other) or result.has(other)
+    }
+  }
+
   @schedule.finish(id)
   changed = @routes.add_references(id, visit.next)
   @outcomes[id] = take visit.outcome
@@ -197,6 +221,8 @@ pub fn Crawl.record(edit self, id: Id, take visit: Visit) {
     route = @routes.items[each].route
     if is_within(route.depth, @max_depth) { @schedule.enqueue(each, route.start) }
   }
+
+  changed
 }
 
 fn is_within(depth: Size, max_depth: Size?) -> Bool {

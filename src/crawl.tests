@@ -13,7 +13,7 @@ fn Crawl.start(edit self, name: Str) -> Id {
 
 fn Crawl.visit(edit self, name: Str, next: [Text]) {
   id = @start(name)
-  @record(id, visit_to(name, next))
+  _ = @record(id, visit_to(name, next))
 }
 
 test "a late, shorter route brings an item within the limit" {
@@ -26,7 +26,7 @@ test "a late, shorter route brings an item within the limit" {
   // The queue is empty, since d is too deep, but a reply is still owed.
   expect crawl.start_next() is none and not crawl.is_finished()
 
-  crawl.record(slow, visit_to("slow", ["c"]))
+  _ = crawl.record(slow, visit_to("slow", ["c"]))
   crawl.visit("d", ["e"])
   expect crawl.is_finished() and crawl.outcomes.size == 5
 }
@@ -37,8 +37,8 @@ test "a route that gets shorter during a visit counts for what the visit finds" 
   crawl.visit("a", ["b"])
   crawl.visit("b", ["c"])
   c = crawl.start("c")
-  crawl.record(slow, visit_to("slow", ["c"]))
-  crawl.record(c, visit_to("c", ["d"]))
+  _ = crawl.record(slow, visit_to("slow", ["c"]))
+  _ = crawl.record(c, visit_to("c", ["d"]))
   crawl.visit("d", [])
   expect crawl.is_finished()
 }
@@ -48,7 +48,7 @@ test "a waiting item leaves a long queue when a nearer starting point finds it" 
   slow = crawl.start("slow")
   crawl.visit("a", ["b"])
   crawl.visit("b", ["c", "d", "e", "f"])
-  crawl.record(slow, visit_to("slow", ["f"]))
+  _ = crawl.record(slow, visit_to("slow", ["f"]))
   for name in ["c", "f", "d", "e"] { crawl.visit(name, []) }
   expect crawl.is_finished()
 }
@@ -103,7 +103,7 @@ fn check_against_model(
     replying = owed.remove(choose(visited.size, owed))
     name = crawl.name(replying)
     next = links.filter(link => link.0.name == name).map(link => copy link.1.name)
-    crawl.record(replying, visit_to(name, next))
+    _ = crawl.record(replying, visit_to(name, next))
     visited.push(name)
   }
 

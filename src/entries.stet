@@ -8,7 +8,7 @@
 // The number is the CRC-32 of the JSON that follows it.
 import crc
 import json { Json }
-import ./crawl { Visit }
+import ./crawl { Saved, Visit }
 
 // JSON never has this byte or a line break in it. With both ends of each entry marked, one damaged
 // byte can't make two entries pass for an incomplete one.
@@ -29,8 +29,8 @@ data Entry { item: Text, result: json.RawJson, next: List<Text> }
 
 Entry is Json { is_saved = true }
 
-// The results by item, and where the last whole entry ends. That's 0 if there's no whole header.
-pub data Contents { saved: Map<Text, Visit> = Map(), end: Size = 0 }
+// `end` is where the last whole entry ends, or 0 if there's no whole header.
+pub data Contents { saved: Saved = Map(), end: Size = 0 }
 
 pub type Refusal = not_a_journal | damaged(line: Int) | written_for(Source)
 
@@ -83,7 +83,7 @@ fn check_source(line: [u8], source: Source) -> Bool {
 }
 
 // Returns false if the line is unreadable. An item's first result is never replaced.
-fn add_result(edit saved: Map<Text, Visit>, line: [u8]) -> Bool {
+fn add_result(edit saved: Saved, line: [u8]) -> Bool {
   Entry { item, result, next } = unwrap<Entry>(line) else return false
   if not saved.has(item) { saved[item] = Visit { outcome: :result(result), next } }
   true

@@ -2,7 +2,7 @@ import ./crawl { Outcome, Visit }
 
 fn record_next(edit state: Crawl, outcome: Outcome, next: List<Text>) {
   id = state.start_next() else panic("nothing is waiting")
-  state.record(id, Visit { outcome, next })
+  _ = state.record(id, Visit { outcome, next })
 }
 
 test "each item has a line, by depth and then by name" {
@@ -36,7 +36,7 @@ test "any names, results and errors fit on their lines, and read back" (replies:
     spaced = json.pretty(json.encode(reply.result.tree())).replace("\n", "\r")
     result = json.RawJson.read_json(spaced) else panic("it's JSON")
     outcome: Outcome = if reply.error is some(error) { :error(error) } else { :result(result) }
-    state.record(id, Visit { outcome, next: reply.next })
+    _ = state.record(id, Visit { outcome, next: reply.next })
   }
 
   var output = List<u8>(), names = List<Text>()

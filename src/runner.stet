@@ -106,7 +106,7 @@ fn record_answers(edit state: Crawl, edit workers: Pool) {
   while workers.next_answer() is some(answer) {
     invariant are_in_step(state, workers) and state.continues(old state)
 
-    state.record(answer.id, answer.visit)
+    _ = state.record(answer.id, answer.visit)
   }
 }
 

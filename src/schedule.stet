@@ -5,7 +5,8 @@ import ./routes { Id }
 // While an item waits or runs, it counts against one starting point.
 pub type Stage = held | waiting(start: Id) | running(start: Id) | done
 
-// An item that moves to another starting point leaves its entry in this queue, to be skipped later.
+// An item that moves to another starting point, or is started out of turn, leaves its entry in this
+// queue, to be skipped later.
 type Share { queue: Deque<Id> = Deque(), running: Size = 0 }
 
 pub type Schedule {
@@ -244,6 +245,22 @@ pub fn Schedule.start_next(edit self) -> Id? {
   }
 
   none
+}
+
+// Hands out this waiting item at once. It's for one that needs no worker, so it uses up no turn.
+pub fn Schedule.start_out_of_turn(edit self, id: Id) {
+  proved require @stages.get(id) is some(:waiting(_))
+  claim never panics
+  claim @start_count() == old @start_count()
+  claim every start: Id { @turns_ahead(start) == (old self).turns_ahead(start) }
+  claim (old @stages)[id] is :waiting(start) and @stages[id] == :running(start)
+  claim only_changes(id, @stages, old @stages)
+
+  :waiting(start) = @stages[id] else panic("only an item that's waiting can start")
+  @shares[start].running += 1
+  @stages[id] = :running(start)
+  @waiting -= 1
+  @running += 1
 }
 
 pub fn Schedule.finish(edit self, id: Id) {
