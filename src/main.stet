@@ -6,8 +6,11 @@ import io
 import sockets
 import unix
 import ./crawl { Crawl }
+import ./entries
+import ./journal { Journal }
 import ./names
 import ./pool
+import ./replay
 import ./report
 import ./runner
 import ./worker
@@ -26,6 +29,7 @@ data CrawlOptions {
   timeout: Timeout?,        // how long a worker may take over one item (default: no limit)
   root: cli.File?,          // the folder that has the documents (default: the current one)
   worker: cli.Setting?,     // a program to run in place of the built-in worker
+  journal: cli.File?,       // a file to save results in, and to take up those saved earlier from
 } where root is none or worker is none, "--root is only for the built-in worker"
 
 data WorkerOptions {
@@ -40,6 +44,7 @@ CrawlOptions is cli.Cli {
   timeout as "-t --timeout DURATION"
   root as "--root FOLDER"
   worker as "-w --worker PROGRAM"
+  journal as "--journal FILE"
 }
 
 WorkerOptions is cli.Cli { root as "--root FOLDER" }
@@ -48,15 +53,31 @@ fn root_path(root: cli.File?) -> Path {
   if root is some(folder) { folder.path() } else { "." }
 }
 
+fn open_journal(options: CrawlOptions) -> Journal {
+  file = options.journal else return Journal.new()
+  source: entries.Source = match options.worker {
+    some(program) => :worker(program.text())
+    none => :root(io.real_path(root_path(options.root)))
+  }
+
+  Journal.open(file.path(), source)
+}
+
 fn run_crawl(starts: [Text], command: exec.Command, options: CrawlOptions) -> u8 {
-  // The report is printed once, nothing else is, and the exit code is the report's.
-  claim print_report.calls.size == 1 and print_report returned result
+  // Unless the journal is refused, the report is printed once and the exit code is the report's.
+  // Nothing else is printed.
+  claim if open_journal failed _ {
+    result == 2 and print_report never called and runner.run never called
+  } else {
+    print_report.calls.size == 1 and print_report returned result
+  }
+
   claim never uses Stdout except [print_report]
 
   // It's a report on the run that was asked for.
-  claim before print_report(shown) { shown.is_of(starts, options.depth) }
+  claim before print_report(shown, _) { shown.is_of(starts, options.depth) }
 
-  var state = Crawl.new(starts, options.depth)
+  var state = Crawl.new(starts, options.depth), kept = Journal.new()
   pool_options = pool.Options {
     command,
     max_workers: options.jobs else Process.cpu_count(),
@@ -66,25 +87,35 @@ fn run_crawl(starts: [Text], command: exec.Command, options: CrawlOptions) -> u8
 
   // A signal stops the workers, and then what was found so far is still printed.
   (_, received) = sockets.until_signal([:int, :term, :hup], pool.grace * 5, () => {
-    runner.run(edit state, pool_options) catch e {
+    kept = as_cleanup(() => open_journal(options))
+    runner.run(edit state, pool_options, edit kept) catch e {
       Log.line("ripple: can't start a worker: {e.reason}")
     }
-  })
+  }) catch e {
+    return io.report(2, "ripple: can't use the journal: {e}")
+  }
 
-  exit_code = print_report(state)
+  kept.sync()
+  exit_code = print_report(state, kept)
   if received is some(signal) { Signals.exit_with_signal(signal) }
   exit_code
 }
 
-fn print_report(state: Crawl) -> u8 {
+fn print_report(state: Crawl, kept: Journal) -> u8 {
   claim if result is 0 | 1 { state.is_finished() }
-  claim result == if report.print failed _ { 3 } else { report.exit_code(state) }
-  claim if result != 3 { io.printed() == report.listing(state) }
+  claim result == if report.print failed _ or kept.has_failed { 3 } else { report.exit_code(state) }
+  claim if report.print returned _ { io.printed() == report.listing(state) }
 
   report.print(state) catch e { return io.report(3, "ripple: the output is incomplete: {e}") }
 
-  Log.line("ripple: {report.summary(state)}")
-  report.exit_code(state)
+  taken: LogLine = if kept.is_kept() {
+    ", {replay.count_taken(state, kept.saved)} from the journal"
+  } else {
+    ""
+  }
+
+  Log.line("ripple: {report.summary(state)}{taken}")
+  if kept.has_failed { 3 } else { report.exit_code(state) }
 }
 
 fn crawl_documents(starts: [Text], options: CrawlOptions) -> u8 {

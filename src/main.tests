@@ -2,7 +2,7 @@
 import error
 import json
 import tasks
-import server/scenarios { CommandResult, run_command, start_command, write_file }
+import server/scenarios { CommandResult, read_file, run_command, start_command, write_file }
 
 fn with_documents(scene: fn()) {
   files: [(Str, [u8])] = [
@@ -499,5 +499,117 @@ test "a signal ends the run, and what was found is still printed" with scenarios
       `{"item":"slow","status":"unfinished","depth":0,"chain":["slow"]}`,
     ]
     expect process.stderr() == "ripple: 1 visited, 0 failed, 2 too deep, 1 unfinished\n"
+  })
+}
+
+fn check_run(arguments: Str, exit_code: Int, message: Str, output: [Str]) {
+  run = run_command("crawl {arguments}")
+  expect run.stdout.lines() == output and run.exit_code == exit_code
+  expect run.stderr == "ripple: {message}\n"
+}
+
+test "a journal is taken up by runs with other limits and starting points" with scenarios {
+  with_documents(() => {
+    write_file("index.md", "# Home\n[a](a.md)\n")
+    write_file("a.md", "# A\n[b](b.md)\n")
+    write_file("b.md", "# B\n[c](c.md)\n")
+    write_file("c.md", "# C\n[more](gone.md)\n")
+    check_run(
+      "--journal run.log --depth 1 index.md",
+      0,
+      "2 visited, 0 failed, 1 too deep, 0 unfinished, 0 from the journal",
+      [
+        `{"item":"index.md","status":"visited","depth":0,"chain":["index.md"],"result":{"title":"Home","bytes":17}}`,
+        `{"item":"a.md","status":"visited","depth":1,"chain":["index.md","a.md"],"result":{"title":"A","bytes":14}}`,
+        `{"item":"b.md","status":"too_deep","depth":2,"chain":["index.md","a.md","b.md"]}`,
+      ],
+    )
+
+    // A saved result is used even if its document has changed.
+    write_file("a.md", "# Rewritten, with no links\n")
+    check_run(
+      "--journal run.log index.md",
+      1,
+      "4 visited, 1 failed, 0 too deep, 0 unfinished, 2 from the journal",
+      [
+        `{"item":"index.md","status":"visited","depth":0,"chain":["index.md"],"result":{"title":"Home","bytes":17}}`,
+        `{"item":"a.md","status":"visited","depth":1,"chain":["index.md","a.md"],"result":{"title":"A","bytes":14}}`,
+        `{"item":"b.md","status":"visited","depth":2,"chain":["index.md","a.md","b.md"],"result":{"title":"B","bytes":14}}`,
+        `{"item":"c.md","status":"visited","depth":3,"chain":["index.md","a.md","b.md","c.md"],"result":{"title":"C","bytes":20}}`,
+        `{"item":"gone.md","status":"failed","depth":4,"chain":["index.md","a.md","b.md","c.md","gone.md"],"error":"gone.md: no such file or folder"}`,
+      ],
+    )
+
+    // A failure isn't saved.
+    write_file("gone.md", "# Back\n")
+    check_run(
+      "--journal run.log --root ./ --jobs 1 index.md",
+      0,
+      "5 visited, 0 failed, 0 too deep, 0 unfinished, 4 from the journal",
+      [
+        `{"item":"index.md","status":"visited","depth":0,"chain":["index.md"],"result":{"title":"Home","bytes":17}}`,
+        `{"item":"a.md","status":"visited","depth":1,"chain":["index.md","a.md"],"result":{"title":"A","bytes":14}}`,
+        `{"item":"b.md","status":"visited","depth":2,"chain":["index.md","a.md","b.md"],"result":{"title":"B","bytes":14}}`,
+        `{"item":"c.md","status":"visited","depth":3,"chain":["index.md","a.md","b.md","c.md"],"result":{"title":"C","bytes":20}}`,
+        `{"item":"gone.md","status":"visited","depth":4,"chain":["index.md","a.md","b.md","c.md","gone.md"],"result":{"title":"Back","bytes":7}}`,
+      ],
+    )
+
+    // Saved items may be too deep.
+    write_file("faq.md", "# FAQ\n[c](c.md)\n")
+    check_run(
+      "--journal run.log --depth 1 index.md faq.md",
+      0,
+      "4 visited, 0 failed, 2 too deep, 0 unfinished, 3 from the journal",
+      [
+        `{"item":"faq.md","status":"visited","depth":0,"chain":["faq.md"],"result":{"title":"FAQ","bytes":16}}`,
+        `{"item":"index.md","status":"visited","depth":0,"chain":["index.md"],"result":{"title":"Home","bytes":17}}`,
+        `{"item":"a.md","status":"visited","depth":1,"chain":["index.md","a.md"],"result":{"title":"A","bytes":14}}`,
+        `{"item":"c.md","status":"visited","depth":1,"chain":["faq.md","c.md"],"result":{"title":"C","bytes":20}}`,
+        `{"item":"b.md","status":"too_deep","depth":2,"chain":["index.md","a.md","b.md"]}`,
+        `{"item":"gone.md","status":"too_deep","depth":2,"chain":["faq.md","c.md","gone.md"]}`,
+      ],
+    )
+
+    write_file("other/b.md", "# Another B\n")
+    check_run(
+      "--journal run.log --root other b.md",
+      2,
+      "can't use the journal: it was written for the built-in worker, with the root /here",
+      [],
+    )
+
+    // They're still saved, and those that aren't reached aren't printed.
+    write_file("b.md", "# Rewritten too\n")
+    check_run(
+      "--journal run.log b.md",
+      0,
+      "3 visited, 0 failed, 0 too deep, 0 unfinished, 3 from the journal",
+      [
+        `{"item":"b.md","status":"visited","depth":0,"chain":["b.md"],"result":{"title":"B","bytes":14}}`,
+        `{"item":"c.md","status":"visited","depth":1,"chain":["b.md","c.md"],"result":{"title":"C","bytes":20}}`,
+        `{"item":"gone.md","status":"visited","depth":2,"chain":["b.md","c.md","gone.md"],"result":{"title":"Back","bytes":7}}`,
+      ],
+    )
+  })
+}
+
+test "a file that isn't a journal is refused, unless it's empty" with scenarios {
+  with_documents(() => {
+    write_file("a.md", "[notes](notes.txt)\n")
+    write_file("notes.txt", "buy more milk")
+    check_run("--journal notes.txt a.md", 2, "can't use the journal: it isn't a journal", [])
+    expect read_file("notes.txt") == "buy more milk"
+
+    write_file("empty.log", "")
+    check_run(
+      "--journal empty.log a.md",
+      0,
+      "2 visited, 0 failed, 0 too deep, 0 unfinished, 0 from the journal",
+      [
+        `{"item":"a.md","status":"visited","depth":0,"chain":["a.md"],"result":{"bytes":19}}`,
+        `{"item":"notes.txt","status":"visited","depth":1,"chain":["a.md","notes.txt"],"result":{"bytes":13}}`,
+      ],
+    )
   })
 }

@@ -1,7 +1,9 @@
 // The loop that feeds the workers, and feeds their discoveries back.
 import tasks
 import ./crawl { Crawl, is_owed }
+import ./journal { Journal }
 import ./pool { Pool }
+import ./replay
 import ./routes { Id }
 
 // Each item that the state counts as owed is held by the pool exactly once, under its own name, and
@@ -17,7 +19,7 @@ spec fn are_in_step(state: Crawl, workers: Pool) -> Bool {
 
 // Runs until the crawl is finished or the task is canceled. Fails if no worker is left and none
 // can be started. However it ends, no worker is left running.
-pub fn run(edit state: Crawl, options: pool.Options) {
+pub fn run(edit state: Crawl, options: pool.Options, edit kept: Journal) {
   proved require every id: Id { not is_owed(state.schedule.stages, id) }
   claim state.continues(old state)
   claim if succeeds {
@@ -26,8 +28,10 @@ pub fn run(edit state: Crawl, options: pool.Options) {
     not state.is_finished()
   }
 
+  replay.catch_up(edit state, kept.saved, List.filled_by(state.routes.items.size, id => id))
+
   var workers = Pool.new(options)
-  visit_all(edit state, edit workers) catch e {
+  visit_all(edit state, edit workers, edit kept) catch e {
     workers.shut_down()
 
     // Canceling the task also makes a start fail, which isn't worth reporting.
@@ -38,7 +42,7 @@ pub fn run(edit state: Crawl, options: pool.Options) {
   workers.shut_down()
 }
 
-fn visit_all(edit state: Crawl, edit workers: Pool) {
+fn visit_all(edit state: Crawl, edit workers: Pool, edit kept: Journal) {
   proved require are_in_step(state, workers)
   claim state.continues(old state)
   claim if succeeds {
@@ -59,7 +63,8 @@ fn visit_all(edit state: Crawl, edit workers: Pool) {
 
     hand_out(edit state, edit workers)
     workers.wait()
-    record_answers(edit state, edit workers)
+    found = record_answers(edit state, edit workers, edit kept)
+    replay.catch_up(edit state, kept.saved, found)
   }
 }
 
@@ -93,7 +98,9 @@ fn hand_out(edit state: Crawl, edit workers: Pool) {
   }
 }
 
-fn record_answers(edit state: Crawl, edit workers: Pool) {
+// Each answer is saved before its worker gets another item, so a kill loses at most one for each
+// worker. Returns the items that are new or nearer.
+fn record_answers(edit state: Crawl, edit workers: Pool, edit kept: Journal) -> List<Id> {
   proved require are_in_step(state, workers)
   claim state.continues(old state)
   claim are_in_step(state, workers)
@@ -103,11 +110,15 @@ fn record_answers(edit state: Crawl, edit workers: Pool) {
       and identical(answer.visit, visit)
   }
 
+  var found = List<Id>()
   while workers.next_answer() is some(answer) {
     invariant are_in_step(state, workers) and state.continues(old state)
 
-    _ = state.record(answer.id, answer.visit)
+    kept.save(answer.item, answer.visit)
+    found.append(state.record(answer.id, answer.visit))
   }
+
+  found
 }
 
 // This has a name of its own because a claim can't ask about the calls of tasks.is_canceled.
