@@ -1,8 +1,11 @@
 // These tests run the real main on a simulated machine.
 import error
+import file_details
 import json
 import tasks
-import server/scenarios { CommandResult, read_file, run_command, start_command, write_file }
+import server/scenarios {
+  CommandResult, main_host, read_file, read_file_bytes, run_command, start_command, write_file,
+}
 
 fn with_documents(scene: fn()) {
   files: [(Str, [u8])] = [
@@ -611,5 +614,139 @@ test "a file that isn't a journal is refused, unless it's empty" with scenarios 
         `{"item":"notes.txt","status":"visited","depth":1,"chain":["a.md","notes.txt"],"result":{"bytes":13}}`,
       ],
     )
+  })
+}
+
+fn journal_bytes() -> List<u8> { read_file_bytes("run.log") else [] }
+
+fn check_refused(arguments: Str, why: Str) {
+  before = journal_bytes()
+  check_run("--journal run.log {arguments}", 2, "can't use the journal: {why}", [])
+  expect journal_bytes() == before
+}
+
+test "a journal is only for its own worker, as that was typed" with scenarios {
+  with_numbers(() => {
+    expect run_command("crawl --journal run.log --worker numbers --depth 1 1").exit_code == 0
+
+    // Even an incomplete entry is left as it was.
+    write_file("run.log", journal_bytes()[..journal_bytes().size - 1])
+    started = Exec.calls.size
+    check_refused(each("--worker ./numbers 1", "1"), "it was written for the worker numbers")
+    expect Exec.calls.size == started
+  })
+}
+
+test "a root is the same however it's spelled, until a link leads somewhere else" with scenarios {
+  with_documents(() => {
+    main_host().run_function(() => file_details.make_symlink("docs", "link"))
+    expect run_command("crawl --journal run.log --root link README.md").exit_code == 1
+    root = each("docs", "./docs/", "docs/guide/..", "/here/docs")
+    again = run_command("crawl --journal run.log --root {root} README.md")
+    expect again.stdout == run_command("crawl --root {root} README.md").stdout
+    expect again.stderr.ends_with(", 4 from the journal\n")
+
+    main_host().run_function(() => {
+      io.remove("link")
+      file_details.make_symlink("docs/guide", "link")
+    })
+
+    why = "it was written for the built-in worker, with the root /here/docs"
+    check_refused(each("--root link README.md", "--worker /here/docs README.md"), why)
+  })
+}
+
+test "a journal that's damaged, or can't be written, is refused" with scenarios {
+  with_numbers(() => {
+    expect run_command("crawl --journal run.log --worker numbers --depth 1 1").exit_code == 0
+    main_host().run_function(() => file_details.chmod("run.log", 0o444))
+    check_refused("--worker numbers 1", "access is denied")
+
+    main_host().run_function(() => file_details.chmod("run.log", 0o644))
+    write_file("run.log", journal_bytes().replace(`"item":"1"`, `"item":"7"`))
+    check_refused("--worker numbers 1", "line 3 is unreadable")
+  })
+}
+
+test "of several runs at once, one has the journal and the others are refused" with scenarios {
+  with_numbers(() => {
+    command = "crawl --journal run.log --worker numbers --depth 0 slow 1"
+    runs = List.filled_by(3, _ => start_command(command))
+    scenarios.wait(10s)
+    expect runs.count(run => run.exit_code() == 2 and run.stdout() == "") == 2
+    check_refused("--worker numbers 1", "another run is using it")
+
+    // A run that's killed doesn't block the next.
+    for run in runs.filter(run => run.exit_code() is none) { run.signal(:kill) }
+    scenarios.wait(1s)
+    expect run_command(command).stderr
+      == "ripple: 2 visited, 0 failed, 3 too deep, 0 unfinished, 1 from the journal\n"
+  })
+}
+
+test "saved results need no worker, and don't grow the journal" with scenarios {
+  with_numbers(() => {
+    command = "crawl --journal run.log --worker numbers"
+    first = run_command("{command} --depth 2 1")
+    (before, started) = (journal_bytes(), Exec.calls.size)
+    expect run_command("{command} --depth 2 1").stdout == first.stdout
+    expect Exec.calls.size == started
+
+    // The item that needs a worker comes first, and doesn't hold up the others.
+    Exec.register("numbers", exec.Script { runnable: false })
+    expect run_command("{command} slow 1").stderr.lines() == [
+      "ripple: can't start a worker: it isn't a program",
+      "ripple: 7 visited, 0 failed, 0 too deep, 9 unfinished, 7 from the journal",
+    ]
+    expect journal_bytes() == before
+  })
+}
+
+test "what the last worker's reply leads to is taken up, though no other can start" with scenarios {
+  with_numbers(() => {
+    command = "crawl --journal run.log --worker numbers --jobs 1"
+    expect run_command("{command} --depth 1 2").exit_code == 0
+    reply = `{"item":"1","result":1,"next":["3","2"]}`
+    Exec.register_once("numbers", exec.Script { steps: [:read_until("\n"), :stdout(reply)] })
+    Exec.register("numbers", exec.Script { runnable: false })
+    run = run_command("{command} --depth 2 1")
+    expect run.stderr.ends_with(
+      "4 visited, 0 failed, 4 too deep, 1 unfinished, 3 from the journal\n"
+    )
+    expect run.exit_code == 2
+  })
+}
+
+test "a run that saves nothing leaves a new journal empty" with scenarios {
+  with_documents(() => {
+    expect run_command("crawl --journal run.log gone.md").exit_code == 1
+    expect read_file("run.log") == ""
+  })
+}
+
+test "a later run asks again for just the items that failed, with both tries" (
+  plans: [Plan; 7],
+  jobs: Jobs,
+) with scenarios, Tallies = Tally {} {
+  scenarios.run(main, autostart: false, other_programs: _ => planned_worker(plans), () => {
+    command = "crawl --worker planned --jobs {jobs} --depth 1 1 2 3"
+    plain = run_command(command)
+    tries = Tallies.take_all().tries
+    expect run_command("{command} --journal run.log").stdout == plain.stdout
+    expect Tallies.take_all().tries == tries
+
+    again = run_command("{command} --journal run.log")
+    expect again.stdout == plain.stdout and again.exit_code == plain.exit_code
+    failed = parse_output(plain).filter(line => line.error is not none)
+    expect Tallies.take_all().tries == Map.of(failed, line => (copy line.item, 2))
+  })
+}
+
+test "a failure's references aren't saved" with scenarios {
+  with_numbers(() => {
+    command = "crawl --journal run.log --worker numbers --jobs 1 1"
+    reply = `{"item":"1","result":1,"error":"no","next":["1"]}`
+    Exec.register("numbers", exec.Script { steps: [:read_until("\n"), :stdout(reply)] })
+    expect run_command(command).exit_code == 1 and journal_bytes().is_empty()
   })
 }
