@@ -1,7 +1,7 @@
 # Notes
 
 ## Open questions about the spec
-None.
+- A power cut during a run can leave a gap among the entries that hadn't reached the disk, and keep later ones. That's an unreadable entry before the last, so the journal is refused until the user cuts it off at the line that's named. Should it be cut off there automatically?
 
 ## Rules that must always hold
 1. Each item has one result, however many workers discover it.
@@ -42,7 +42,7 @@ None.
 - A journal isn't written to until there's a result to save. So one that has never had a result is empty, and any worker or root may use it. So may one that's cut off before the end of the line that names them.
 - A journal's last entry is dropped if it's damaged, just as if it were incomplete. It stays in the file until the next result takes its place.
 - A worker of the user's has no root, so its journal may be taken up from any folder.
-- A run waits for the disk once, at its end, if it has saved anything. If the disk fails then, that's a failure to save, and the journal goes back to what it held before the run.
+- A run waits for the disk once, at its end, so only a run that has ended is safe from a power cut. If the disk fails then, that's a failure to save, and the journal goes back to what it held before the run.
 - Moving, removing or changing the journal during a run is a failure to save.
 - Ctrl-C doesn't interrupt taking up a journal, so all that it reaches is still printed. A signal ends the program in the same way whether or not saving has failed.
 - For the built-in worker, a starting point can't be an absolute path, and a link that begins with / starts from the root. A link's query and fragment are ignored, and so is a link that has nothing else.

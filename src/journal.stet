@@ -79,13 +79,12 @@ fn JournalFile.add(edit self, item: Str, result: json.RawJson, next: [Text]) {
   @end = @log.size
 }
 
-// Waits for what this run saved to reach the disk, which may only now report a failure.
+// Waits for the file to reach the disk, which may only now report a failure. It's needed even if
+// this run saved nothing, since an earlier one may have been killed before it got here.
 pub fn Journal.sync(edit self) {
   if @has_failed { return }
   edit file = @file else return
-  if file.log.size > file.log.synced_size {
-    file.log.sync() catch e { @give_up(e) }
-  }
+  file.log.sync() catch e { @give_up(e) }
 }
 
 fn Journal.give_up(edit self, failure: io.Error) {
