@@ -4,86 +4,17 @@ import itertools
 import json
 import os
 import random
-import resource
 import shutil
 import signal
 import subprocess
 import sys
-import textwrap
-import time
-import zlib
 
-CRAWL = [os.environ["PROGRAM"], "crawl"]
+from helpers import (
+    CRAWL, STOP_SIGNALS, crawl, crawl_with_few_files, is_gone, lowest_limit_on_files, parse,
+    run_tests, start_crawl, wait_until, worker,
+)
+
 DEMO_WORKER = os.path.join(os.path.dirname(os.path.abspath(__file__)), "../demo/imports.py")
-STOP_SIGNALS = [signal.SIGINT, signal.SIGTERM, signal.SIGHUP]
-
-
-def worker(body, setup=""):
-    """Writes a worker that runs `body` for each `item`, and returns the option that names it."""
-    with open("worker", "w") as file:
-        file.write(f"#!{sys.executable}\n")
-        file.write("import json, os, random, signal, subprocess, sys, time\n")
-        file.write("def reply(result, next=[]):\n")
-        file.write("    print(json.dumps(dict(item=item, result=result, next=next)), flush=True)\n")
-        file.write(textwrap.dedent(setup) + "\n")
-        file.write("for line in sys.stdin:\n    item = json.loads(line)['item']\n")
-        file.write(textwrap.indent(textwrap.dedent(body), "    "))
-    os.chmod("worker", 0o755)
-    return "--worker=./worker"
-
-
-def parse(output):
-    lines = [json.loads(line) for line in output.splitlines()]
-    by_item = {line["item"]: line for line in lines}
-    assert len(by_item) == len(lines), "an item is listed twice"
-    return by_item
-
-
-def crawl(*arguments, code=0):
-    run = subprocess.run(CRAWL + list(arguments), capture_output=True, timeout=120)
-    assert run.returncode == code, (run.returncode, run.stderr)
-    return parse(run.stdout)
-
-
-def crawl_with_few_files(limit, *arguments):
-    def set_limit():
-        resource.setrlimit(resource.RLIMIT_NOFILE, (limit, limit))
-
-    command = CRAWL + list(arguments)
-    return subprocess.run(
-        command, capture_output=True, text=True, timeout=120, preexec_fn=set_limit
-    )
-
-
-def lowest_limit_on_files(option):
-    """The fewest open files with which this worker can visit item 1."""
-    runs = ((n, crawl_with_few_files(n, option, "--depth=0", "1")) for n in range(8, 64))
-    return next(limit for limit, run in runs if run.returncode == 0)
-
-
-def start_crawl(*arguments):
-    # Under nohup, or in a shell's background job, it would inherit signals that are ignored.
-    def reset_signals():
-        for each in STOP_SIGNALS:
-            signal.signal(each, signal.SIG_DFL)
-
-    command = CRAWL + list(arguments)
-    return subprocess.Popen(command, stdout=subprocess.PIPE, preexec_fn=reset_signals)
-
-
-def wait_until(condition):
-    deadline = time.monotonic() + 30
-    while not condition():
-        assert time.monotonic() < deadline, "waited too long"
-        time.sleep(0.01)
-
-
-def is_gone(pid):
-    try:
-        with open(f"/proc/{pid}/stat") as file:
-            return file.read().rpartition(")")[2].split()[0] == "Z"
-    except (FileNotFoundError, ProcessLookupError):
-        return True
 
 
 def test_racing_workers_agree_with_a_plain_search():
@@ -305,135 +236,6 @@ def test_lost_output_is_an_error():
         assert subprocess.run(CRAWL + [worker("reply(0)"), "a"], stdout=full).returncode == 3
 
 
-def crawl_with_journal(name, *arguments, **options):
-    command = CRAWL + [f"--journal={name}", *arguments]
-    return subprocess.run(command, capture_output=True, timeout=120, **options)
-
-
-def test_each_kill_loses_at_most_one_visit_for_each_worker():
-    option = worker(
-        """
-        time.sleep(0.001)
-        log.write(item + "\\n")
-        reply(item, [str((int(item) * 3 + k) % 3000) for k in range(3)])
-        """,
-        setup="log = open('asked', 'a', buffering=1)",
-    )
-    arguments = [option, "--jobs=4", "0"]
-    plain = subprocess.run(CRAWL + arguments, capture_output=True, timeout=120)
-    os.truncate("asked", 0)
-    for kill in range(1, 9):
-        process = start_crawl("--journal=killed.log", *arguments)
-        wait_until(lambda: os.path.getsize("asked") > kill * 1000)
-        process.kill()
-        process.communicate(timeout=30)
-
-    run = crawl_with_journal("killed.log", *arguments)
-    assert run.returncode == 0 and run.stdout == plain.stdout
-    assert 3000 <= len(open("asked").read().split()) <= 3000 + 8 * 4
-
-
-def test_a_journal_is_locked_by_its_run_and_not_by_the_workers():
-    # Neither the worker nor the process that watches it has the file open, so they may linger.
-    option = worker(
-        """
-        if item == "stuck" and not os.path.exists("lingering"):
-            with open("lingering.new", "w") as file:
-                file.write(f"{os.getpid()} {os.getppid()}")
-            os.rename("lingering.new", "lingering")
-            time.sleep(60)
-        reply(0, ["stuck"])
-        """
-    )
-    process = start_crawl("--journal=locked.log", option, "a")
-    wait_until(lambda: os.path.exists("lingering"))
-    pids = [int(pid) for pid in open("lingering").read().split()]
-    try:
-        refused = crawl_with_journal("locked.log", option, "a")
-        assert (refused.returncode, refused.stdout) == (2, b"") and b"another run" in refused.stderr
-
-        for pid in pids:
-            held = [os.path.realpath(f"/proc/{pid}/fd/{fd}") for fd in os.listdir(f"/proc/{pid}/fd")]
-            assert os.path.realpath("locked.log") not in held
-    finally:
-        process.kill()
-        process.wait(timeout=30)
-
-    assert crawl_with_journal("locked.log", option, "a").stderr.endswith(b" 1 from the journal\n")
-    wait_until(lambda: all(is_gone(pid) for pid in pids))
-
-
-def test_odd_names_and_huge_results_are_taken_up():
-    option = worker(
-        """
-        log.write(b"x")
-        reply([item, "y" * (30_000_000 if item == "a" else 0)], names)
-        """,
-        setup="""
-        log = open("odd visits", "ab", buffering=0)
-        names = ["", " ", "a\\n", "a\\r", "a\\0", "\\x1e", "\\ufeffa", "\\u2028", "\\xe9", "e\\u0301", "z" * 10**6]
-        """,
-    )
-    first, again = (crawl_with_journal("odd.log", option, "a") for _ in range(2))
-    assert first.returncode == again.returncode == 0 and first.stdout == again.stdout
-    assert os.path.getsize("odd visits") == 12
-
-
-def test_roots_whose_names_are_not_utf8_are_told_apart():
-    for root in [b"root\xfe", b"root\xff"]:
-        os.mkdir(root)
-    roots = [b"root\xfe", b"root\xff", b"./root\xfe/"]
-    codes = [crawl_with_journal("roots.log", b"--root", root, ".").returncode for root in roots]
-    assert codes == [0, 2, 0]
-
-
-def test_a_journal_that_is_not_a_plain_file_is_refused_at_once():
-    os.mkfifo("pipe.log")
-    for name in ["pipe.log", ".", "/dev/null", "nowhere/run.log"]:
-        run = crawl_with_journal(name, "a")
-        assert (run.returncode, run.stdout) == (2, b"") and b"journal" in run.stderr, name
-
-
-def test_a_limit_on_file_size_only_stops_the_saving():
-    def set_limit():
-        resource.setrlimit(resource.RLIMIT_FSIZE, (1000, 1000))
-
-    option = worker("reply(0, [str(n) for n in range(100)] if item == 'a' else [])")
-    limited = crawl_with_journal("limited.log", option, "a", preexec_fn=set_limit)
-    assert limited.returncode == 3 and limited.stderr.count(b"nothing more is saved") == 1
-    saved = open("limited.log", "rb").read().count(b"\n") - 2
-    again = crawl_with_journal("limited.log", option, "a")
-    assert again.returncode == 0 and again.stdout == limited.stdout
-    assert saved > 0 and again.stderr.endswith(b" %d from the journal\n" % saved)
-
-
-def test_saving_needs_no_files_that_the_workers_may_have_taken():
-    option = worker("time.sleep(0.01)\nreply(0, [str(n) for n in range(20)])")
-    lowest = lowest_limit_on_files(option) + 2  # The journal is open to read and to write.
-    for limit in range(lowest, lowest + 6):
-        run = crawl_with_few_files(limit, f"--journal=few{limit}.log", option, "--jobs=20", "a")
-        assert run.returncode == 0, (limit, run.stderr)
-
-
-def test_a_million_saved_items_are_taken_up_without_a_worker():
-    def entry(body):
-        return b"\x1e%08x %s\n" % (zlib.crc32(body), body)
-
-    count = 1_000_000
-    with open("million.log", "wb") as file:
-        file.write(b"\x1eripple journal 1\n" + entry(b'{"worker":"./nowhere"}'))
-        for n in range(count):
-            targets = tuple((n * 4 + k) % count for k in range(4))
-            body = b'{"item":"%d","result":0,"next":["%d","%d","%d","%d"]}' % (n, *targets)
-            file.write(entry(body))
-
-    size = os.path.getsize("million.log")
-    run = crawl_with_journal("million.log", "--worker=./nowhere", "0")
-    assert run.returncode == 0 and run.stdout.count(b"\n") == count
-    assert run.stderr.endswith(b" 1000000 from the journal\n")
-    assert os.path.getsize("million.log") == size
-
-
 def test_a_large_pile_of_documents():
     count = 20_000
     os.mkdir("pile")
@@ -485,8 +287,4 @@ def test_the_demo_worker_reads_each_module_that_has_a_source_file():
             assert output[name]["result"]["lines"] == file.read().count(b"\n"), name
 
 
-for name, test in list(globals().items()):
-    if name.startswith("test_"):
-        began = time.monotonic()
-        test()
-        print(f"{name}: {time.monotonic() - began:.1f} s", flush=True)
+run_tests(globals())

@@ -1,0 +1,88 @@
+"""What the scripts share, to run the built program, $PROGRAM, with real workers."""
+import json
+import os
+import resource
+import signal
+import subprocess
+import sys
+import textwrap
+import time
+
+CRAWL = [os.environ["PROGRAM"], "crawl"]
+STOP_SIGNALS = [signal.SIGINT, signal.SIGTERM, signal.SIGHUP]
+
+
+def worker(body, setup=""):
+    """Writes a worker that runs `body` for each `item`, and returns the option that names it."""
+    with open("worker", "w") as file:
+        file.write(f"#!{sys.executable}\n")
+        file.write("import json, os, random, signal, subprocess, sys, time\n")
+        file.write("def reply(result, next=[]):\n")
+        file.write("    print(json.dumps(dict(item=item, result=result, next=next)), flush=True)\n")
+        file.write(textwrap.dedent(setup) + "\n")
+        file.write("for line in sys.stdin:\n    item = json.loads(line)['item']\n")
+        file.write(textwrap.indent(textwrap.dedent(body), "    "))
+    os.chmod("worker", 0o755)
+    return "--worker=./worker"
+
+
+def parse(output):
+    lines = [json.loads(line) for line in output.splitlines()]
+    by_item = {line["item"]: line for line in lines}
+    assert len(by_item) == len(lines), "an item is listed twice"
+    return by_item
+
+
+def crawl(*arguments, code=0):
+    run = subprocess.run(CRAWL + list(arguments), capture_output=True, timeout=120)
+    assert run.returncode == code, (run.returncode, run.stderr)
+    return parse(run.stdout)
+
+
+def crawl_with_few_files(limit, *arguments):
+    def set_limit():
+        resource.setrlimit(resource.RLIMIT_NOFILE, (limit, limit))
+
+    command = CRAWL + list(arguments)
+    return subprocess.run(
+        command, capture_output=True, text=True, timeout=120, preexec_fn=set_limit
+    )
+
+
+def lowest_limit_on_files(option):
+    """The fewest open files with which this worker can visit item 1."""
+    runs = ((n, crawl_with_few_files(n, option, "--depth=0", "1")) for n in range(8, 64))
+    return next(limit for limit, run in runs if run.returncode == 0)
+
+
+def start_crawl(*arguments):
+    # Under nohup, or in a shell's background job, it would inherit signals that are ignored.
+    def reset_signals():
+        for each in STOP_SIGNALS:
+            signal.signal(each, signal.SIG_DFL)
+
+    command = CRAWL + list(arguments)
+    return subprocess.Popen(command, stdout=subprocess.PIPE, preexec_fn=reset_signals)
+
+
+def wait_until(condition):
+    deadline = time.monotonic() + 30
+    while not condition():
+        assert time.monotonic() < deadline, "waited too long"
+        time.sleep(0.01)
+
+
+def is_gone(pid):
+    try:
+        with open(f"/proc/{pid}/stat") as file:
+            return file.read().rpartition(")")[2].split()[0] == "Z"
+    except (FileNotFoundError, ProcessLookupError):
+        return True
+
+
+def run_tests(names):
+    for name, test in list(names.items()):
+        if name.startswith("test_"):
+            began = time.monotonic()
+            test()
+            print(f"{name}: {time.monotonic() - began:.1f} s", flush=True)
