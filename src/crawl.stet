@@ -187,6 +187,7 @@ pub fn Crawl.record(edit self, id: Id, take visit: Visit) -> List<Id> {
   }
 
   // It returns every item that it queues.
+  claim every other in result { other < @routes.items.size }
   claim every other: Id {
     if is_waiting(@schedule.stages, other) {
       is_waiting((old @schedule).stages, other) or result.has(other)

@@ -26,6 +26,8 @@ pub fn Journal.is_kept(self) -> Bool { @file is not none }
 
 // Creates an empty file if it's missing. Nothing is written until there's a result to save.
 pub fn Journal.open(path: Path, source: Source) -> Journal {
+  claim never uses files except [io.open_appender, files.read]
+
   log = io.open_appender(path, wait: 0s) catch e {
     fail Refused {
       reason: if e.reason is :busy { "another run is using it" } else { "{e.reason}" },
@@ -64,6 +66,10 @@ fn describe(refusal: entries.Refusal) -> LogLine {
 
 // Saves the visit if it has a result. Once this returns it survives a kill, but not a power cut.
 pub fn Journal.save(edit self, item: Str, visit: Visit) {
+  claim identical(@saved, old @saved)
+  claim if visit.outcome is :error(_) or old @has_failed { JournalFile.add never called }
+  claim @has_failed == (old @has_failed or JournalFile.add failed _)
+
   :result(result) = visit.outcome else return
   if @has_failed { return }
   edit file = @file else return

@@ -77,6 +77,11 @@ fn run_crawl(starts: [Text], command: exec.Command, options: CrawlOptions) -> u8
   // It's a report on the run that was asked for.
   claim before print_report(shown, _) { shown.is_of(starts, options.depth) }
 
+  // It has the saved results of the journal that was opened.
+  claim before print_report(shown, _) {
+    any open_journal(_) returned opened { replay.has_taken_up(shown, opened.saved) }
+  }
+
   var state = Crawl.new(starts, options.depth), kept = Journal.new()
   pool_options = pool.Options {
     command,

@@ -1,6 +1,6 @@
 // The loop that feeds the workers, and feeds their discoveries back.
 import tasks
-import ./crawl { Crawl, is_owed }
+import ./crawl { Crawl, Saved, is_owed }
 import ./journal { Journal }
 import ./pool { Pool }
 import ./replay
@@ -20,6 +20,7 @@ spec fn are_in_step(state: Crawl, workers: Pool) -> Bool {
 // Runs until the crawl is finished or the task is canceled. Fails if no worker is left and none
 // can be started. However it ends, no worker is left running.
 pub fn run(edit state: Crawl, options: pool.Options, edit kept: Journal) {
+  proved require state.outcomes.is_empty()
   proved require every id: Id { not is_owed(state.schedule.stages, id) }
   claim state.continues(old state)
   claim if succeeds {
@@ -27,6 +28,9 @@ pub fn run(edit state: Crawl, options: pool.Options, edit kept: Journal) {
   } else {
     not state.is_finished()
   }
+
+  // However the run ends, it has taken up all the saved visits that it reached.
+  claim identical(kept.saved, old kept.saved) and replay.has_taken_up(state, kept.saved)
 
   replay.catch_up(edit state, kept.saved, List.filled_by(state.routes.items.size, id => id))
 
@@ -43,7 +47,8 @@ pub fn run(edit state: Crawl, options: pool.Options, edit kept: Journal) {
 }
 
 fn visit_all(edit state: Crawl, edit workers: Pool, edit kept: Journal) {
-  proved require are_in_step(state, workers)
+  proved require are_in_step(state, workers) and replay.is_caught_up(state, kept.saved, [])
+  claim identical(kept.saved, old kept.saved) and replay.is_caught_up(state, kept.saved, [])
   claim state.continues(old state)
   claim if succeeds {
     state.is_finished() or is_canceled returned true
@@ -60,8 +65,9 @@ fn visit_all(edit state: Crawl, edit workers: Pool, edit kept: Journal) {
   while not state.is_finished() and not is_canceled() {
     // The prover finds this for itself. It's here because it's why the loop is right.
     invariant are_in_step(state, workers) and state.continues(old state)
+    invariant identical(kept.saved, old kept.saved) and replay.is_caught_up(state, kept.saved, [])
 
-    hand_out(edit state, edit workers)
+    hand_out(edit state, edit workers, proof_only(kept.saved))
     workers.wait()
     found = record_answers(edit state, edit workers, edit kept)
     replay.catch_up(edit state, kept.saved, found)
@@ -70,12 +76,15 @@ fn visit_all(edit state: Crawl, edit workers: Pool, edit kept: Journal) {
 
 // An item stays in its queue until there's a worker for it, so a failed start costs it nothing, and
 // the workers are shared in the same way however few they are.
-fn hand_out(edit state: Crawl, edit workers: Pool) {
-  proved require are_in_step(state, workers)
+fn hand_out(edit state: Crawl, edit workers: Pool, saved: ProofOnly<Saved>) {
+  proved require are_in_step(state, workers) and replay.is_caught_up(state, saved, [])
   proved require not state.is_finished()
   claim not state.is_finished() and state.continues(old state)
-  claim are_in_step(state, workers)
+  claim are_in_step(state, workers) and replay.is_caught_up(state, saved, [])
   claim if succeeds { workers.expects_news() } else { workers.has_no_workers() }
+
+  // An item that has a saved result is never given to a worker.
+  claim before Pool.assign(_, _, item) { not saved.has(item) }
 
   // No item is left waiting while there's a worker for it.
   claim if succeeds and not workers.is_full() {
@@ -85,6 +94,7 @@ fn hand_out(edit state: Crawl, edit workers: Pool) {
   workers.send_retries()
   while state.schedule.has_waiting() and workers.make_room() {
     invariant are_in_step(state, workers) and not state.is_finished()
+    invariant replay.is_caught_up(state, saved, [])
 
     id = state.start_next() else panic("an item is waiting")
     workers.assign(id, state.routes.items[id].name)
@@ -101,7 +111,8 @@ fn hand_out(edit state: Crawl, edit workers: Pool) {
 // Each answer is saved before its worker gets another item, so a kill loses at most one for each
 // worker. Returns the items that are new or nearer.
 fn record_answers(edit state: Crawl, edit workers: Pool, edit kept: Journal) -> List<Id> {
-  proved require are_in_step(state, workers)
+  proved require are_in_step(state, workers) and replay.is_caught_up(state, kept.saved, [])
+  claim identical(kept.saved, old kept.saved) and replay.is_caught_up(state, kept.saved, result)
   claim state.continues(old state)
   claim are_in_step(state, workers)
   claim before Crawl.record(_, id, visit) {
@@ -110,9 +121,19 @@ fn record_answers(edit state: Crawl, edit workers: Pool, edit kept: Journal) -> 
       and identical(answer.visit, visit)
   }
 
+  // Each answer is passed to the journal once, under its own name.
+  claim Journal.save.calls.size == Crawl.record.calls.size
+  claim before Journal.save(_, item, visit) {
+    last Pool.next_answer returned some(answer)
+      and answer.item == item
+      and identical(answer.visit, visit)
+  }
+
   var found = List<Id>()
   while workers.next_answer() is some(answer) {
     invariant are_in_step(state, workers) and state.continues(old state)
+    invariant identical(kept.saved, old kept.saved)
+    invariant replay.is_caught_up(state, kept.saved, found)
 
     kept.save(answer.item, answer.visit)
     found.append(state.record(answer.id, answer.visit))
