@@ -43,6 +43,8 @@ pub spec fn has_taken_up(state: Crawl, saved: Saved) -> Bool {
 // Records the saved visit of each of these items that's waiting, and of all that they lead to.
 pub fn catch_up(edit state: Crawl, saved: Saved, take found: List<Id>) {
   proved require is_caught_up(state, saved, found)
+  claim terminates
+  claim never panics
   claim is_caught_up(state, saved, []) and state.continues(old state)
 
   // The workers owe what they did before, and an item that isn't saved gets no result.
@@ -56,13 +58,23 @@ pub fn catch_up(edit state: Crawl, saved: Saved, take found: List<Id>) {
 
   // Going breadth first finds the shortest routes first, so that few have to be shortened.
   var at = 0
+  spec var unused: [Text] = saved.keys()
   while at < found.size {
     invariant is_caught_up(state, saved, found[at..]) and state.continues(old state)
+    invariant every name, _ in saved {
+      unused.has(name)
+        or any done, item in state.routes.items { item.name == name and state.outcomes.has(done) }
+    }
+
+    decreases (unused.size, found.size - at)
 
     id = found[at]
     at += 1
     if state.schedule.stages[id] is not :waiting(_) { continue }
     visit = saved.get(state.routes.items[id].name) else continue
+    spec used = state.routes.items[id].name
+    prove unused.has(used)
+    spec unused = unused.filter(name => name != used)
     state.start_out_of_turn(id)
     found.append(state.record(id, visit))
   }
