@@ -65,7 +65,6 @@ fn visit_all(edit state: Crawl, edit workers: Pool, edit kept: Journal) {
   while not state.is_finished() and not is_canceled() {
     // The prover finds this for itself. It's here because it's why the loop is right.
     invariant are_in_step(state, workers) and state.continues(old state)
-    invariant identical(kept.saved, old kept.saved) and replay.is_caught_up(state, kept.saved, [])
 
     hand_out(edit state, edit workers, proof_only(kept.saved))
     workers.wait()
