@@ -43,7 +43,7 @@
 - A journal's last entry is dropped if it's damaged, just as if it were incomplete. It stays in the file until the next result takes its place.
 - A worker of the user's has no root, so its journal may be taken up from any folder.
 - A run waits for the disk once, at its end, so only a run that has ended is safe from a power cut. If the disk fails then, that's a failure to save, and the journal goes back to what it held before the run.
-- Moving, removing or changing the journal during a run is a failure to save.
+- Moving, removing, cutting or adding to the journal during a run is a failure to save.
 - Ctrl-C doesn't interrupt taking up a journal, so all that it reaches is still printed. A signal ends the program in the same way whether or not saving has failed.
 - For the built-in worker, a starting point can't be an absolute path, and a link that begins with / starts from the root. A link's query and fragment are ignored, and so is a link that has nothing else.
 - A base is read from its page's own place: `v2/` and `v2/start.html` both mean the folder v2, and `..` is the folder above. It doesn't move the root. As in a browser, a `data:` or `javascript:` base counts as the page itself. No `<base>` is a link.
