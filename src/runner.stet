@@ -128,6 +128,13 @@ fn record_answers(edit state: Crawl, edit workers: Pool, edit kept: Journal) -> 
       and identical(answer.visit, visit)
   }
 
+  claim before Crawl.record(_, _, visit) {
+    last Pool.next_answer returned some(answer)
+      and last Journal.save(_, item, passed) returned _
+      and item == answer.item
+      and identical(passed, visit)
+  }
+
   var found = List<Id>()
   while workers.next_answer() is some(answer) {
     invariant are_in_step(state, workers) and state.continues(old state)
