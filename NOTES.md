@@ -1,7 +1,7 @@
 # Notes
 
 ## Open questions about the spec
-- A power cut during a run can leave a gap among the entries that hadn't reached the disk, and keep later ones. That's an unreadable entry before the last, so the journal is refused until the user cuts it off at the line that's named. Should it be cut off there automatically?
+- If the new visit to an item named by `--again` fails, as when its document has been removed, that run shows the failure. Failures aren't saved and a saved result is never lost, so later runs show the old result again. Should such a failure drop the saved result instead?
 
 ## Rules that must always hold
 1. Each item has one result, however many workers discover it.
@@ -14,11 +14,12 @@
 8. Each item gets exactly one line of output, and the exit code is 0 only if every item within the limit has a result.
 9. Asking for more workers than the system allows never changes the output or the exit code, so long as one can run. The rules above hold however few there are.
 10. A failed start never loses an item, uses up a try or leaves the run waiting for ever.
-11. A run with a journal prints exactly what a run without one would, if its workers gave the saved replies for the saved items. That's so however often earlier runs were killed, and wherever. The rules above hold with a journal too.
-12. A saved result is never lost, replaced, asked for again or given to another item, whatever its name or size.
+11. A run with a journal prints exactly what a run without one would, if its workers gave the saved replies for the saved items that `--again` doesn't name. That's so however often earlier runs were killed, and wherever. The rules above hold with a journal too.
+12. A saved result is never lost or given to another item, whatever its name or size. It's only replaced by a new result for an item that `--again` names, and a saved item that isn't named is never given to a worker.
 13. Even SIGKILL loses at most one finished visit for each worker, and a journal that's cut off at any byte loses only its incomplete entry.
 14. Saved results need no worker, and never wait for one.
 15. A run whose journal is refused prints nothing, visits nothing and leaves the file as it was.
+16. Once a named item's new result is saved, later runs show that result and follow only its new references, until it's named again.
 
 ## Other rules
 - A worker is a child process that answers one line of JSON with another: the built-in one, or any that the user names.
@@ -41,11 +42,14 @@
 - SIGTERM and SIGHUP act as Ctrl-C does, and the program then ends by that signal.
 - A journal isn't written to until there's a result to save. So one that has never had a result is empty, and any worker or root may use it. So may one that's cut off before the end of the line that names them.
 - A journal's last entry is dropped if it's damaged, just as if it were incomplete. It stays in the file until the next result takes its place.
+- `--again` doesn't make an item a starting point, or bring it within the depth limit. A named item that the run doesn't get a result for keeps its saved one, and has to be named again.
+- A run never follows a named item's old references, even if the new visit fails or no worker can run.
+- A new result is added to the journal, and the one that it replaces stays in the file. So if the new entry is cut off or dropped, the old result counts again.
 - A worker of the user's has no root, so its journal may be taken up from any folder.
 - A run waits for the disk once, at its end, so only a run that has ended is safe from a power cut. If the disk fails then, that's a failure to save, and the journal goes back to what it held before the run.
 - Moving, removing, cutting or adding to the journal during a run is a failure to save.
 - Ctrl-C doesn't interrupt taking up a journal, so all that it reaches is still printed. A signal ends the program in the same way whether or not saving has failed.
-- For the built-in worker, a starting point can't be an absolute path, and a link that begins with / starts from the root. A link's query and fragment are ignored, and so is a link that has nothing else.
+- For the built-in worker, neither a starting point nor an item for `--again` can be an absolute path, and a link that begins with / starts from the root. A link's query and fragment are ignored, and so is a link that has nothing else.
 - A base is read from its page's own place: `v2/` and `v2/start.html` both mean the folder v2, and `..` is the folder above. It doesn't move the root. As in a browser, a `data:` or `javascript:` base counts as the page itself. No `<base>` is a link.
 - A file is read as Markdown if its name ends in .md or .markdown, and as HTML for .html or .htm, in either case. Any other file has only a size.
 - Documents are read as UTF-8, and Markdown's lines end with LF or CR LF.
