@@ -82,10 +82,10 @@ fn check_source(line: [u8], source: Source) -> Bool {
   true
 }
 
-// Returns false if the line is unreadable. An item's first result is never replaced.
+// Returns false if the line is unreadable. An item's later entry replaces its earlier one.
 fn add_result(edit saved: Saved, line: [u8]) -> Bool {
   Entry { item, result, next } = unwrap<Entry>(line) else return false
-  if not saved.has(item) { saved[item] = Visit { outcome: :result(result), next } }
+  saved[item] = Visit { outcome: :result(result), next }
   true
 }
 

@@ -25,15 +25,15 @@ test "a journal from this version can always be read" {
 
 data Reply { item: Text, result: json.Sample, next: List<Text> }
 
-test "any names and results read back, and an item keeps its first" (
+test "any names and results read back, and an item keeps its last" (
   source: Source,
   replies: List<Reply>,
 ) {
   var written = encode_header(source), expected = Map<Text, Visit>()
-  for reply in replies + replies.map(reply => Reply { ..reply, next: ["again"] }) {
+  for reply in replies.map(reply => Reply { ..reply, next: ["earlier"] }) + replies {
     result = json.encode_raw(reply.result.tree())
     written.add(encode(reply.item, result, reply.next))
-    _ = expected.get_or_insert(reply.item, Visit { outcome: :result(result), next: reply.next })
+    expected[reply.item] = Visit { outcome: :result(result), next: reply.next }
   }
 
   expect decode(written, source) == Contents { saved: expected, end: written.size }
@@ -67,6 +67,17 @@ test "a journal that's cut off at any byte loses only its incomplete entry" {
       expect contents.saved.keys().join("") == "abc"[..max(whole_parts - 1, 0)]
     }
   }
+}
+
+test "an item keeps its old result and references until its new entry is whole" {
+  before = sample().join("")
+  result = json.encode_raw("mended")
+  whole = before + encode("b", result, ["d"])
+  var expected = decode(before, docs).saved
+  for size in before.size..whole.size { expect decode(whole[..size], docs).saved == expected }
+
+  expected["b"] = Visit { outcome: :result(result), next: ["d"] }
+  expect decode(whole, docs).saved == expected
 }
 
 test "any damaged byte is refused, unless it's in the last entry, which is dropped" {
