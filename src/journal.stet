@@ -5,7 +5,7 @@ import ./crawl { Saved, Visit }
 import ./entries { Source }
 
 pub type Journal {
-  pub readonly saved: Saved = Map(),      // what it held when the run began
+  pub readonly saved: Saved = Map(),      // what it held when the run began, less what's set aside
   pub readonly has_failed: Bool = false,  // saving has failed, and been given up
   file: JournalFile? = none,
 }
@@ -61,6 +61,16 @@ fn describe(refusal: entries.Refusal) -> LogLine {
     :damaged(line) => "line {line} is unreadable"
     :written_for(:worker(program)) => "it was written for the worker {program}"
     :written_for(:root(root)) => "it was written for the built-in worker, with the root {root}"
+  }
+}
+
+// Has this run treat these items as if they had never been saved. Their entries stay in the file,
+// and count for later runs unless new ones are saved.
+pub fn Journal.set_aside(edit self, items: [Text]) {
+  for item in Set.of(items) {
+    if @saved.swap_remove(item) is none {
+      Log.line("ripple: ignoring --again {item}, as it has no saved result")
+    }
   }
 }
 

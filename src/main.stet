@@ -30,7 +30,10 @@ data CrawlOptions {
   root: cli.File?,          // the folder that has the documents (default: the current one)
   worker: cli.Setting?,     // a program to run in place of the built-in worker
   journal: cli.File?,       // a file to save results in, and to take up those saved earlier from
-} where root is none or worker is none, "--root is only for the built-in worker"
+  again: List<Text>,        // an item to visit again, in place of its saved result
+}
+  where root is none or worker is none, "--root is only for the built-in worker",
+    again.is_empty() or journal is not none, "--again needs --journal"
 
 data WorkerOptions {
   root: cli.File?,  // the folder that has the documents (default: the current one)
@@ -45,6 +48,7 @@ CrawlOptions is cli.Cli {
   root as "--root FOLDER"
   worker as "-w --worker PROGRAM"
   journal as "--journal FILE"
+  again as "--again ITEM"
 }
 
 WorkerOptions is cli.Cli { root as "--root FOLDER" }
@@ -60,7 +64,9 @@ fn open_journal(options: CrawlOptions) -> Journal {
     none => :root(io.real_path(root_path(options.root)))
   }
 
-  Journal.open(file.path(), source)
+  var kept = Journal.open(file.path(), source)
+  kept.set_aside(options.again)
+  kept
 }
 
 fn run_crawl(starts: [Text], command: exec.Command, options: CrawlOptions) -> u8 {
@@ -128,12 +134,17 @@ fn crawl_documents(starts: [Text], options: CrawlOptions) -> u8 {
     return cli.report(cli.invalid("ripple", "START has to be a path from the root folder"))
   }
 
+  if options.again.any(item => item.starts_with("/")) {
+    return cli.report(cli.invalid("ripple", "--again takes a path from the root folder"))
+  }
+
   // Otherwise each worker would find a missing root for itself.
   root = root_path(options.root)
   _ = io.Folder.open_to_read(root) catch e { return io.report(2, "ripple: {e}") }
 
   command: exec.Command = "/proc/self/exe worker --root={exec.any_argument(root)}"
-  run_crawl(starts.map(start => names.normalize(start)), command, options)
+  again = options.again.map(item => names.normalize(item))
+  run_crawl(starts.map(start => names.normalize(start)), command, CrawlOptions { ..options, again })
 }
 
 fn run_worker(options: WorkerOptions) -> u8 {

@@ -895,3 +895,96 @@ test "removing the journal during a run is a failure to save" with scenarios {
     expect process.wait_for_exit(1m) == 3 and process.stderr().count(not_saving) == 1
   })
 }
+
+test "a mended document is visited again, and later runs have its new result" with scenarios {
+  with_documents(() => {
+    write_file("index.md", "# Home\n[guide](guide.md) [faq](faq.md)\n")
+    write_file("guide.md", "# Guide\n[setup](setpu.md)\n")
+    write_file("faq.md", "# FAQ\n")
+    write_file("setup.md", "# Setup\n")
+    check_run(
+      "--journal run.log index.md",
+      1,
+      "3 visited, 1 failed, 0 too deep, 0 unfinished, 0 from the journal",
+      [
+        `{"item":"index.md","status":"visited","depth":0,"chain":["index.md"],"result":{"title":"Home","bytes":39}}`,
+        `{"item":"faq.md","status":"visited","depth":1,"chain":["index.md","faq.md"],"result":{"title":"FAQ","bytes":6}}`,
+        `{"item":"guide.md","status":"visited","depth":1,"chain":["index.md","guide.md"],"result":{"title":"Guide","bytes":26}}`,
+        `{"item":"setpu.md","status":"failed","depth":2,"chain":["index.md","guide.md","setpu.md"],"error":"setpu.md: no such file or folder"}`,
+      ],
+    )
+
+    // Only the named item is read again, and its old link isn't followed.
+    write_file("guide.md", "# The guide\n[setup](setup.md)\n")
+    write_file("faq.md", "# Questions\n[setup](setup.md)\n")
+    mended: [Str] = [
+      `{"item":"index.md","status":"visited","depth":0,"chain":["index.md"],"result":{"title":"Home","bytes":39}}`,
+      `{"item":"faq.md","status":"visited","depth":1,"chain":["index.md","faq.md"],"result":{"title":"FAQ","bytes":6}}`,
+      `{"item":"guide.md","status":"visited","depth":1,"chain":["index.md","guide.md"],"result":{"title":"The guide","bytes":30}}`,
+      `{"item":"setup.md","status":"visited","depth":2,"chain":["index.md","guide.md","setup.md"],"result":{"title":"Setup","bytes":8}}`,
+    ]
+    check_run(
+      "--journal run.log --again guide.md index.md",
+      0,
+      "4 visited, 0 failed, 0 too deep, 0 unfinished, 2 from the journal",
+      mended,
+    )
+
+    // The new result is saved.
+    write_file("guide.md", "# User's guide\n[tuning](tuning.md)\n")
+    write_file("tuning.md", "# Tuning\n")
+    check_run(
+      "--journal run.log index.md",
+      0,
+      "4 visited, 0 failed, 0 too deep, 0 unfinished, 4 from the journal",
+      mended,
+    )
+
+    // A slip in typing changes nothing.
+    check_run(
+      "--journal run.log --again gide.md index.md",
+      0,
+      "ignoring --again gide.md, as it has no saved result\n"
+        + "ripple: 4 visited, 0 failed, 0 too deep, 0 unfinished, 4 from the journal",
+      mended,
+    )
+
+    // A name is read as a starting point is, and what it refers to still comes from the journal.
+    write_file("setup.md", "# Setting up\n")
+    revised: [Str] = [
+      `{"item":"index.md","status":"visited","depth":0,"chain":["index.md"],"result":{"title":"Home","bytes":39}}`,
+      `{"item":"faq.md","status":"visited","depth":1,"chain":["index.md","faq.md"],"result":{"title":"Questions","bytes":30}}`,
+      `{"item":"guide.md","status":"visited","depth":1,"chain":["index.md","guide.md"],"result":{"title":"User's guide","bytes":35}}`,
+      `{"item":"setup.md","status":"visited","depth":2,"chain":["index.md","faq.md","setup.md"],"result":{"title":"Setup","bytes":8}}`,
+      `{"item":"tuning.md","status":"visited","depth":2,"chain":["index.md","guide.md","tuning.md"],"result":{"title":"Tuning","bytes":9}}`,
+    ]
+    check_run(
+      "--journal run.log --again ./faq.md --again guide.md --again guide.md index.md",
+      0,
+      "5 visited, 0 failed, 0 too deep, 0 unfinished, 2 from the journal",
+      revised,
+    )
+
+    // An item's latest result counts.
+    check_run(
+      "--journal run.log index.md",
+      0,
+      "5 visited, 0 failed, 0 too deep, 0 unfinished, 5 from the journal",
+      revised,
+    )
+  })
+}
+
+test "--again needs a journal, and a path from the root" with scenarios {
+  with_documents(() => {
+    write_file("index.md", "# Home\n")
+    (arguments, why) = each(
+      ("--again index.md", "--again needs --journal"),
+      ("--again index.md --worker numbers", "--again needs --journal"),
+      ("--again /index.md --journal run.log", "--again takes a path from the root folder"),
+    )
+    run = run_command("crawl {arguments} index.md")
+    expect run.exit_code == 2 and run.stdout == "" and run.stderr.contains(why)
+    expect read_file("run.log") is none
+  })
+}
