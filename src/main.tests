@@ -988,3 +988,122 @@ test "--again needs a journal, and a path from the root" with scenarios {
     expect read_file("run.log") is none
   })
 }
+
+test "for a worker of the user's, --again takes the exact name" with scenarios {
+  with_numbers(() => {
+    command = "crawl --journal run.log --worker numbers --depth 0 ./a /a a"
+    first = run_command(command)
+    (name, is_saved) = each(("./a", true), ("/a", true), ("a/", false), ("A", false))
+    run = run_command("{command} --again {name} --again {name}")
+    expect run.stdout == first.stdout and run.exit_code == 0
+
+    summary = "ripple: 3 visited, 0 failed, 1 too deep, 0 unfinished"
+    expect run.stderr
+      == if is_saved {
+        "{summary}, 2 from the journal\n"
+      } else {
+        "ripple: ignoring --again {name}, as it has no saved result\n{summary}, 3 from the journal\n"
+      }
+  })
+}
+
+test "a named item keeps its saved result if the run gets no new one" with scenarios {
+  with_numbers(() => {
+    command = "crawl --journal run.log --worker numbers"
+    first = run_command("{command} --depth 2 1")
+    before = journal_bytes()
+    failure = `{"item":"2","error":"no"}`
+    (script, arguments, counts) = each(
+      (exec.Script { is_main: true }, "--depth 0 1", "1 visited, 0 failed, 2 too deep, 0"),
+      (exec.Script { is_main: true }, "--depth 1 3", "3 visited, 0 failed, 4 too deep, 0"),
+      (exec.Script { runnable: false }, "--depth 2 1", "4 visited, 0 failed, 4 too deep, 1"),
+      (exec.Script { code: 1 }, "--depth 2 1", "4 visited, 1 failed, 4 too deep, 0"),
+      (
+        exec.Script { steps: [:read_until("\n"), :stdout(failure)] },
+        "--depth 2 1",
+        "4 visited, 1 failed, 4 too deep, 0",
+      ),
+    )
+    Exec.register("numbers", script)
+    run = run_command("{command} --again 2 {arguments}")
+    expect run.stderr.contains("ripple: {counts} unfinished") and journal_bytes() == before
+
+    // Its old references weren't followed.
+    expect not parse_output(run).any(line => line.item is "4" | "5")
+
+    started = Exec.calls.size
+    expect run_command("{command} --depth 2 1").stdout == first.stdout
+    expect Exec.calls.size == started
+  })
+}
+
+// Replies with what's in the item's file.
+fn scripted_worker() -> u8 {
+  io.each_stdin_line(line => {
+    item = json.parse(line).at("item").text()
+    _ = Tallies.is_fatal(item, 0)
+    io.write_stdout(io.read("replies/{item}"))
+  }) catch _ {
+    return 1
+  }
+
+  0
+}
+
+fn with_scripted_worker(scene: fn()) {
+  scenarios.run(main, autostart: false, other_programs: _ => scripted_worker(), scene)
+}
+
+// With no result, it's a failure.
+fn set_reply(item: Str, result: Int?, next: [Text]) {
+  start = json.object().text("item", item).texts("next", next)
+  reply = if result is some(n) { start.int("result", n) } else { start.text("error", "no") }
+  write_file("replies/{item}", reply.finish() + "\n")
+}
+
+type Page = a | b | c | d | e
+type Limit = Int where 0 <= it <= 3
+data Draft { links: [Page?; 2], is_broken: Bool }
+data Round { drafts: [Draft; 5], start: Page, again: [Page?; 3], limit: Limit?, jobs: Jobs }
+
+fn names_of(pages: [Page?]) -> List<Text> { pages.filter_map(page => copy (try page).name) }
+
+test "each run is like a plain one that gets the latest saved reply for each unnamed item" (
+  rounds: [Round; 4],
+) with scenarios, Tallies = Tally {} {
+  set_time_limit(120s)
+  with_scripted_worker(() => {
+    // A result is the number of the round that it came from.
+    var saved = Map<Text, Int>()
+    for now, round in rounds {
+      named = names_of(round.again)
+      reused = saved.filter((item, _) => not named.has(item))
+      depth = if round.limit is some(limit) { "--depth {limit}" } else { "" }
+      command = "crawl --worker scripted --jobs {round.jobs} {depth} {round.start.name}"
+
+      for page in Page.all { set_draft(rounds, page, reused.get(page.name) else now) }
+      plain = run_command(command)
+      expected_tries = Tallies.take_all().tries.filter((item, _) => not reused.has(item))
+
+      for page in Page.all { set_draft(rounds, page, now) }
+      options = named.map(item => "--again {item}").join(" ")
+      run = run_command("{command} --journal run.log {options}")
+      expect run.stdout == plain.stdout and run.exit_code == plain.exit_code
+      expect Tallies.take_all().tries == expected_tries
+
+      unknown = Set.of(named).keys().filter(item => not saved.has(item))
+      taken = parse_output(plain).count(line => line.result is some(from) and from < now)
+      notes = unknown.map(item => "ripple: ignoring --again {item}, as it has no saved result\n")
+      expect run.stderr == notes.join("") + "{plain.stderr.trim()}, {taken} from the journal\n"
+
+      for line in parse_output(plain) {
+        if line.result is some(from) { saved[line.item] = from }
+      }
+    }
+  })
+}
+
+fn set_draft(rounds: [Round], page: Page, number: Int) {
+  draft = rounds[number].drafts[Int(page)]
+  set_reply(page.name, if draft.is_broken { none } else { number }, names_of(draft.links))
+}
