@@ -828,6 +828,18 @@ test "however often runs are stopped, each loses at most one visit for each work
   })
 }
 
+// A power cut may leave zeros among the entries that weren't synced. If that isn't in the last, the
+// journal is refused until it's cut off there.
+fn cut_off_at_hole(arguments: Str) {
+  left = journal_bytes()
+  if left.find(0) is some(hole)
+      and (left[hole..left.size - 1].has('\n') or left[hole..].has(0x1e)) {
+    line = left[..hole].count(byte => byte == '\n') + 1
+    check_refused(arguments, "line {line} is unreadable")
+    write_file("run.log", left[..hole])
+  }
+}
+
 test "whatever fails in a run, what was saved before it is kept"
     with scenarios, Tallies = Tally {} {
   with_steady_worker(() => {
@@ -837,16 +849,7 @@ test "whatever fails in a run, what was saved before it is kept"
     main_host().run_function(() => io.sync("run.log"))
 
     run = simulate(() => run_command("{steady_crawl} --journal run.log"))
-
-    // A power cut may leave zeros among the entries that weren't synced. If that isn't in the last,
-    // the journal is refused until it's cut off there.
-    left = journal_bytes()
-    if left.find(0) is some(hole)
-        and (left[hole..left.size - 1].has('\n') or left[hole..].has(0x1e)) {
-      line = left[..hole].count(byte => byte == '\n') + 1
-      check_refused("--worker planned 1", "line {line} is unreadable")
-      write_file("run.log", left[..hole])
-    }
+    cut_off_at_hole("--worker planned 1")
 
     saved = check_takes_up(plain)
     expect saved >= 2
@@ -1106,4 +1109,57 @@ test "each run is like a plain one that gets the latest saved reply for each unn
 fn set_draft(rounds: [Round], page: Page, number: Int) {
   draft = rounds[number].drafts[Int(page)]
   set_reply(page.name, if draft.is_broken { none } else { number }, names_of(draft.links))
+}
+
+// Saves a chain from a to d, and then changes every reply, so that b leads to d by way of e.
+// Returns the outputs that a later run may have, before and after b's new result is saved.
+fn mend_chain(command: Str) -> (Text, Text) {
+  for (item, next) in [("a", "b"), ("b", "c"), ("c", "d"), ("d", "a")] {
+    set_reply(item, 1, [next])
+  }
+
+  stale = run_command("{command} --journal run.log").stdout
+  set_reply("b", 2, ["e"])
+  set_reply("e", 2, ["d"])
+  mended = run_command(command).stdout
+  for item in ["a", "c", "d"] { set_reply(item, 2, []) }
+  _ = Tallies.take_all()
+  (stale, mended)
+}
+
+test "a new entry that's cut off at any byte leaves the old result, until it's named again"
+    with scenarios, Tallies = Tally {} {
+  set_time_limit(120s)
+  with_scripted_worker(() => {
+    (stale, mended) = mend_chain("crawl --worker scripted a")
+    command = "crawl --worker scripted --journal run.log a"
+    before = journal_bytes()
+    expect run_command("{command} --again b").stdout == mended
+    whole = journal_bytes()
+    expect whole.starts_with(before)
+    for size in before.size..=whole.size {
+      write_file("run.log", whole[..size])
+      is_saved = whole[before.size..size].has('\n')
+      expect run_command(command).stdout == if is_saved { mended } else { stale }
+      expect run_command("{command} --again b").stdout == mended
+      expect run_command(command).stdout == mended
+    }
+
+    expect Tallies.take_all().tries.keys() == ["b", "e"]
+  })
+}
+
+test "whatever fails in a run, a named item has its old result or its new one"
+    with scenarios, Tallies = Tally {} {
+  with_scripted_worker(() => {
+    (stale, mended) = mend_chain("crawl --worker scripted a")
+    command = "crawl --worker scripted --journal run.log a"
+    run = simulate(() => run_command("{command} --again b"))
+    cut_off_at_hole("--worker scripted a")
+
+    later = run_command(command)
+    expect later.exit_code == 0
+    expect later.stdout == mended or (later.stdout == stale and run.exit_code != 0)
+    expect Tallies.take_all().tries.all((item, _) => item is "b" | "e")
+  })
 }

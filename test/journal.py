@@ -6,8 +6,8 @@ import subprocess
 import zlib
 
 from helpers import (
-    CRAWL, crawl_with_few_files, is_gone, lowest_limit_on_files, run_tests, start_crawl, wait_until,
-    worker,
+    CRAWL, crawl, crawl_with_few_files, is_gone, lowest_limit_on_files, run_tests, start_crawl,
+    wait_until, worker,
 )
 
 
@@ -37,6 +37,29 @@ def test_each_kill_loses_at_most_one_visit_for_each_worker():
     run = crawl_with_journal("killed.log", *arguments)
     assert run.returncode == 0 and run.stdout == plain.stdout
     assert 3000 <= len(open("asked").read().split()) <= 3000 + 8 * 4
+
+
+def test_a_new_result_outlives_a_kill():
+    option = worker(
+        """
+        if item == "stuck" and not os.path.exists("is stuck"):
+            open("is stuck", "w").close()
+            sys.stdin.read()
+            sys.exit()
+        is_mended = os.path.exists("is mended")
+        reply(is_mended, [] if item != "a" else ["stuck"] if is_mended else ["old"])
+        """
+    )
+    assert set(crawl("--journal=mended.log", option, "a")) == {"a", "old"}
+    open("is mended", "w").close()
+    process = start_crawl("--journal=mended.log", "--again=a", option, "a")
+    wait_until(lambda: os.path.exists("is stuck"))
+    process.kill()
+    process.communicate(timeout=30)
+
+    os.remove("is mended")
+    later = crawl("--journal=mended.log", option, "a")
+    assert set(later) == {"a", "stuck"} and later["a"]["result"] is True
 
 
 def test_a_journal_is_locked_by_its_run_and_not_by_the_workers():
@@ -85,6 +108,10 @@ def test_odd_names_and_huge_results_are_taken_up():
     assert first.returncode == again.returncode == 0 and first.stdout == again.stdout
     assert os.path.getsize("odd visits") == 12
 
+    named = ["", " ", "a\n", "\x1e", "\ufeffa", "\xe9"]
+    run = crawl_with_journal("odd.log", option, *(f"--again={name}" for name in named), "a")
+    assert run.stdout == first.stdout and os.path.getsize("odd visits") == 12 + len(named)
+
 
 def test_roots_whose_names_are_not_utf8_are_told_apart():
     for root in [b"root\xfe", b"root\xff"]:
@@ -122,23 +149,37 @@ def test_saving_needs_no_files_that_the_workers_may_have_taken():
         assert run.returncode == 0, (limit, run.stderr)
 
 
-def test_a_million_saved_items_are_taken_up_without_a_worker():
+def write_large_journal(name, program, count):
     def entry(body):
         return b"\x1e%08x %s\n" % (zlib.crc32(body), body)
 
-    count = 1_000_000
-    with open("million.log", "wb") as file:
-        file.write(b"\x1eripple journal 1\n" + entry(b'{"worker":"./nowhere"}'))
+    with open(name, "wb") as file:
+        file.write(b"\x1eripple journal 1\n" + entry(b'{"worker":"%s"}' % program))
         for n in range(count):
             targets = tuple((n * 4 + k) % count for k in range(4))
             body = b'{"item":"%d","result":0,"next":["%d","%d","%d","%d"]}' % (n, *targets)
             file.write(entry(body))
 
+
+def test_a_million_saved_items_are_taken_up_without_a_worker():
+    count = 1_000_000
+    write_large_journal("million.log", b"./nowhere", count)
     size = os.path.getsize("million.log")
     run = crawl_with_journal("million.log", "--worker=./nowhere", "0")
     assert run.returncode == 0 and run.stdout.count(b"\n") == count
     assert run.stderr.endswith(b" 1000000 from the journal\n")
     assert os.path.getsize("million.log") == size
+
+
+def test_ten_thousand_of_a_million_saved_items_are_visited_again():
+    count = 1_000_000
+    option = worker(f"reply(1, [str((int(item) * 4 + k) % {count}) for k in range(4)])")
+    write_large_journal("million.log", b"./worker", count)
+    named = (f"--again={n}" for n in range(0, count, 100))
+    run = crawl_with_journal("million.log", option, *named, "0")
+    assert run.returncode == 0 and run.stdout.count(b"\n") == count
+    assert run.stdout.count(b'"result":1}') == 10_000
+    assert run.stderr.endswith(b" 990000 from the journal\n")
 
 
 run_tests(globals())
