@@ -84,6 +84,19 @@ fn check_source(line: [u8], source: Source) -> Bool {
 
 // Returns false if the line is unreadable. An item's later entry replaces its earlier one.
 fn add_result(edit saved: Saved, line: [u8]) -> Bool {
+  claim if unwrap<Entry>(line) is some(entry) {
+    result
+      and saved.get(entry.item) is some(visit)
+      and visit.outcome is :result(value)
+      and identical(value, entry.result)
+      and visit.next == entry.next
+      and every other: Text {
+        other == entry.item or identical(saved.get(other), (old saved).get(other))
+      }
+  } else {
+    not result and identical(saved, old saved)
+  }
+
   Entry { item, result, next } = unwrap<Entry>(line) else return false
   saved[item] = Visit { outcome: :result(result), next }
   true

@@ -64,9 +64,20 @@ fn describe(refusal: entries.Refusal) -> LogLine {
   }
 }
 
+// The named items are gone from `rest`, and every other has just what it has in `all`.
+pub spec fn is_all_but(rest: Saved, all: Saved, named: [Text]) -> Bool {
+  every item: Text {
+    if named.has(item) { not rest.has(item) } else { identical(rest.get(item), all.get(item)) }
+  }
+}
+
 // Has this run treat these items as if they had never been saved. Their entries stay in the file,
 // and count for later runs unless new ones are saved.
 pub fn Journal.set_aside(edit self, items: [Text]) {
+  claim is_all_but(@saved, old @saved, items)
+  claim identical(self, Journal { ..old self, saved: @saved })
+  claim never uses files
+
   for item in Set.of(items) {
     if @saved.swap_remove(item) is none {
       Log.line("ripple: ignoring --again {item}, as it has no saved result")

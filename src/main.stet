@@ -9,7 +9,7 @@ import ./crawl { Crawl }
 import ./entries
 import ./journal { Journal }
 import ./names
-import ./pool
+import ./pool { Pool }
 import ./replay
 import ./report
 import ./runner
@@ -58,6 +58,13 @@ fn root_path(root: cli.File?) -> Path {
 }
 
 fn open_journal(options: CrawlOptions) -> Journal {
+  // The run takes up all that the journal holds, apart from the items that are named.
+  claim if succeeds and options.journal is not none {
+    any Journal.open(_, _) returned whole {
+      journal.is_all_but(result.saved, whole.saved, options.again)
+    }
+  }
+
   file = options.journal else return Journal.new()
   source: entries.Source = match options.worker {
     some(program) => :worker(program.text())
@@ -86,6 +93,12 @@ fn run_crawl(starts: [Text], command: exec.Command, options: CrawlOptions) -> u8
   // It has the saved results of the journal that was opened.
   claim before print_report(shown, _) {
     any open_journal(_) returned opened { replay.has_taken_up(shown, opened.saved) }
+  }
+
+  // A saved item is only given to a worker if it's named.
+  claim before Pool.assign(_, _, item) {
+    any Journal.open(_, _) returned whole { options.again.has(item) or not whole.saved.has(item) }
+      or options.journal is none
   }
 
   var state = Crawl.new(starts, options.depth), kept = Journal.new()
