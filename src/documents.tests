@@ -115,6 +115,15 @@ table Passage    | text: Str {
   rule_then_link | "* * *\n[this](HERE)"
 }
 
+fn nest(text: Str, nestings: [Nesting]) -> Text {
+  var nested: Text = text
+  for nesting in nestings.first_items(4) {
+    nested = nesting.first + nested.replace("\n", "\n{nesting.others}")
+  }
+
+  nested
+}
+
 data Section { nestings: List<Nesting>, passage: Passage }
 
 test "just the links that were written are found, however they're nested" (
@@ -122,11 +131,7 @@ test "just the links that were written are found, however they're nested" (
 ) {
   var document = "", expected = List<Text>()
   for number, section in sections {
-    var text = section.passage.text.replace("HERE", "{number}.md")
-    for nesting in section.nestings.first_items(4) {
-      text = nesting.first + text.replace("\n", "\n{nesting.others}")
-    }
-
+    text = nest(section.passage.text.replace("HERE", "{number}.md"), section.nestings)
     document.add("{text}\n\nAnd then:\n\n")
     if section.passage.text.contains("HERE") { expected.push("{number}.md") }
   }
@@ -166,4 +171,93 @@ test "just the links that were written are found, however a paragraph is wrapped
   }
 
   expect links_in(wrapped) == expected
+}
+
+// In each, CommonMark with GitHub's tables leaves LINK outside code, whichever mark is put for @.
+table StrayInBlock | text: Str {
+  comment          | "<!-- @\n@\n\nLINK @ -->"
+  after_comment    | "a @\n<!-- @ -->\nLINK @"
+  preformatted     | "<PRE>\n\n@\nLINK @\n</pre>"
+  script           | "<script src=a>\n\n@\nLINK @</script>"
+  instruction      | "<?php\n\n@\nLINK @ ?>"
+  declaration      | "<!DOCTYPE\n\n@\nLINK @>"
+  character_data   | "<![CDATA[ >\n\n@\nLINK @ ]]>"
+  block_tag        | "a\n<div>b\n@\nLINK @"
+  lone_tag         | "<my-tag a='b' c>\n@\nLINK @"
+  tag_in_span      | "a `b\n<my-tag>\n<!-x\nc` LINK `d`"
+  cells            | "| a | b | c |\n|-|:-:|-|\n| @ | LINK | @ |"
+  header           | "a @\nb @ | LINK | @\n--|--|--"
+  rows             | "a\n:-\nb @\nLINK @"
+  bar_in_cell      | "| a |\n|-|\n| `b \\| c` LINK `d` |"
+  bar_in_span      | "a `b\n| c` LINK `d`"
+  not_a_table      | "a `b | c\n|-|\nd` LINK `e`"
+  number_in_span   | "a `b\n2) c` LINK `d`"
+  long_number      | "1234567890. a `b\n2) c` LINK `d`"
+  bullet_in_span   | "a `b\n+\nc` LINK `d`"
+  signs_in_span    | "a `b\n= = =\n####### c` LINK `d`"
+  indented_in_span | "a `b\n    - - -\n    # c` LINK `d`"
+  feed_in_span     | "a `b\n\u{c}\nc` LINK `d`"
+  indented_mark    | "a\n    @\n    LINK"
+  after_indented   | "a\n\n    b @\nLINK @"
+  after_underline  | "a @\n=\nb @\n--\nLINK @"
+  lazy_underline   | "> a `b\n===\nc` LINK `d`"
+  after_empty_item | "a\n\n-\n\n  ```\n```\nLINK"
+}
+
+table StrayInLine  | text: Str {
+  comment          | "a <!-- @ > --> LINK @"
+  instruction      | "a <? @ > ?> LINK @"
+  declaration      | "a <!A @> LINK @"
+  character_data   | "a <![CDATA[ > @ ]]> LINK @"
+  attribute        | "a <b c=\"@ >\"\nd='@'/> LINK @"
+  address          | "a <https://b/@> LINK @"
+  email            | "<a@b%c.org> LINK @"
+  not_a_tag        | "a <b `c> d` LINK `e`"
+  tag_in_span      | "a `<b c='` LINK `'>`"
+  title            | "[a](https://b '@') LINK @"
+  not_a_title      | "a](https://b '`') c` LINK `d`"
+  link_in_link     | "[[a](https://b)](https://c '`') d` LINK `e`"
+  picture_in_link  | "[![a](https://b)](https://c '@') LINK @"
+  reference_inside | "[A]: https://b\n\n[[a]](https://c '`') d` LINK `e`"
+  label            | "[a][É @] LINK @\n\n[é  @]: https://b"
+  unknown_label    | "[a][`] b` LINK `c`"
+  definition       | "[^a]: https://b '@'\nLINK @"
+  not_a_definition | "a\n[b]: https://c '`'\nd` LINK `e`"
+}
+
+table Mark    | text: Str {
+  tick        | "`"
+  two_ticks   | "``"
+  three_ticks | "```"
+  tildes      | "~~~"
+}
+
+table LineEnding | text: Str {
+  unix           | "\n"
+  windows        | "\r\n"
+  old_mac        | "\r"
+}
+
+// The text is followed by real code, which still has to hide what's in it. A % stands for an @.
+fn check_stray(stray: Str, mark: Mark, nestings: [Nesting], ending: LineEnding) {
+  text = stray.replace("@", mark.text).replace("%", "@").replace("LINK", "[this](a.md)")
+  document = "{nest(text, nestings)}\n\n`[no](no.md)`\n~~~\n[no](no.md)\n~~~\n[last](z.md)"
+  found = links_in(document.replace("\n", ending.text))
+  expect found.filter(link => not link.starts_with("https:")) == ["a.md", "z.md"]
+}
+
+test "whatever block a backtick or a tilde is in, it hides a link only if it makes code" (
+  mark: Mark,
+  nestings: List<Nesting>,
+  ending: LineEnding,
+) {
+  for stray in StrayInBlock.all { check_stray(stray.text, mark, nestings, ending) }
+}
+
+test "whatever is around it in its line, a backtick hides a link only if it makes code" (
+  mark: Mark,
+  nestings: List<Nesting>,
+  ending: LineEnding,
+) {
+  for stray in StrayInLine.all { check_stray(stray.text, mark, nestings, ending) }
 }
