@@ -1,6 +1,7 @@
 // Finds the title and the links of a Markdown or an HTML document.
 import html
 import ./blocks
+import ./links
 
 // The base and each link are URLs, whose escapes haven't been decoded.
 pub data Document { title: Text? = none, base: Text? = none, links: List<Text> = [] }
@@ -60,147 +61,8 @@ fn parse_markdown(text: Str) -> Document {
       if paragraph.text.strip_prefix("# ") is some(heading) { document.title = heading.trim() }
     }
 
-    add_links(paragraph.text, edit document.links)
+    document.links.append(links.find(paragraph.text))
   }
 
   document
-}
-
-// A link's target, and where the text that was read for it ends.
-data Link { target: Text, end: Size }
-
-// Finds each definition and each `[text](target)` that's outside a span of code.
-fn add_links(text: Str, edit links: List<Text>) {
-  last_runs = find_last_runs(text)
-  var at = 0
-  while at < text.size {
-    if text[at] == '\\' {
-      at += 2
-    } else if text[at] == '`' {
-      at = end_of_code(text, at, last_runs)
-    } else if (read_inline_link(text, at) else read_definition(text, at)) is some(link) {
-      links.push(link.target)
-      at = link.end
-    } else {
-      at += 1
-    }
-  }
-}
-
-// Reads `](target "title")`.
-fn read_inline_link(text: Str, start: Size) -> Link? {
-  if not text.bytes[start..].starts_with("](") { return none }
-  link = try read_target(text, start + 2)
-  close = text.skip(end_of_title(text, link.end) else link.end, space)
-  if text.get(close) == ')' { Link { ..link, end: close + 1 } } else { none }
-}
-
-// Reads `[label]: target "title"`, which has its lines to itself. With `[^` it's a footnote.
-fn read_definition(text: Str, start: Size) -> Link? {
-  if text[start] != '[' or text.get(start + 1) == '^' { return none }
-  if start > 0 and text[start - 1] != '\n' { return none }
-  close = try find_unescaped(text, start + 1, brackets)
-  if not text.bytes[close..].starts_with("]:") { return none }
-
-  // If a whole link follows the colon, that's the one that was meant.
-  link = try read_target(text, close + 2)
-  if link.target.is_empty() or link.target.contains("](") { return none }
-  if end_of_title(text, link.end) is some(end) and ends_line(text, end) {
-    return Link { ..link, end }
-  }
-
-  if ends_line(text, link.end) { link } else { none }
-}
-
-fn ends_line(text: Str, at: Size) -> Bool { text.get(at) is none | some('\n') }
-
-// A span of code ends at the next run of as many backticks. With no such run, they're plain text.
-fn end_of_code(text: Str, start: Size, last_runs: Map<Int, Size>) -> Size {
-  opened = text.skip(start, "`")
-  if not (last_runs.get(opened - start) is some(last) and last > start) { return opened }
-
-  var at = opened
-  loop {
-    (run, end) = next_run(text, at) else panic("a run of this length is still to come")
-    if end - run == opened - start { return end }
-    at = end
-  }
-}
-
-// Where the last run of backticks of each length begins. It saves a search for one that isn't
-// there.
-fn find_last_runs(text: Str) -> Map<Int, Size> {
-  var last_runs = Map<Int, Size>(), at = 0
-  while next_run(text, at) is some((run, end)) {
-    last_runs[end - run] = run
-    at = end
-  }
-
-  last_runs
-}
-
-fn next_run(text: Str, from: Size) -> (Size, Size)? {
-  run = from + try text[from..].find('`')
-  (run, text.skip(run, "`"))
-}
-
-const space = ascii_set(" \t\n")
-const brackets = ascii_set("[]")
-const parentheses = ascii_set("()")
-const punctuation = ascii_set_where(c => c is '!'..='/' | ':'..='@' | '['..='`' | '{'..='~')
-
-// CommonMark allows a limit. Without one, each `](` of many would be read to the end of them all.
-const max_parentheses = 32
-
-// Reads `<a target>`, or a word whose parentheses are balanced.
-fn read_target(text: Str, from: Size) -> Link? {
-  start = text.skip(from, space)
-  is_bracketed = text.get(start) == '<'
-  var target = List<u8>(), depth = 0, at = if is_bracketed { start + 1 } else { start }
-  while text.get(at) is some(byte) {
-    if byte == '\\' and text.get(at + 1) is some(escaped) and punctuation.has(escaped) {
-      at += 1
-    } else if is_bracketed {
-      if byte is '<' | '>' | '\n' { break }
-    } else if space.has(byte) or (byte == ')' and depth == 0) or depth > max_parentheses {
-      break
-    } else if byte == '(' {
-      depth += 1
-    } else if byte == ')' {
-      depth -= 1
-    }
-
-    target.push(text[at])
-    at += 1
-  }
-
-  if depth > 0 or (is_bracketed and text.get(at) != '>') { return none }
-  Link {
-    target: html.unescape_attribute(target.utf8() else panic("only ASCII was left out")),
-    end: if is_bracketed { at + 1 } else { at },
-  }
-}
-
-// A title comes after a space, in quotes or in parentheses.
-fn end_of_title(text: Str, from: Size) -> Size? {
-  start = text.skip(from, space)
-  if start == from { return none }
-  close = try match try text.get(start) {
-    '"' => find_unescaped(text, start + 1, "\"")
-    '\'' => find_unescaped(text, start + 1, "'")
-    '(' => find_unescaped(text, start + 1, parentheses)
-    else => none
-  }
-
-  if text[close] == '(' { none } else { close + 1 }
-}
-
-fn find_unescaped(text: Str, from: Size, wanted: AsciiSet) -> Size? {
-  var at = from
-  while text.get(at) is some(byte) {
-    if wanted.has(byte) { return at }
-    at += if byte == '\\' { 2 } else { 1 }
-  }
-
-  none
 }
