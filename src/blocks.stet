@@ -1,115 +1,217 @@
-// Splits Markdown into paragraphs, and leaves out its fenced code. It has to follow quotes and
-// lists as CommonMark does, since a fence may open after their markers, and ends when they do.
+// Splits Markdown into blocks as CommonMark does, and leaves out its fenced code. Where a block
+// begins and ends decides which backticks and tildes make code, so a slip here can hide a link.
+import ./links
 
-// Its lines have no markers or indentation. A heading or a table's row is a paragraph of its own.
-pub data Paragraph { text: Text, is_nested: Bool }
+// Its lines have no markers or indentation.
+pub data Block { kind: Kind, place: Place, text: Text }
 
-// What a line can be inside. Indented code counts as one more level, since some dialects keep prose
-// and fences there.
-type Container = quote | indented(width: Size)
+// An underlined heading doesn't include its underline. Like a paragraph, it may begin with
+// definitions.
+pub type Kind = paragraph | heading | underlined(sign: u8)
+
+pub type Place = top | nested | indented_code
+
+// What a line can be inside. Indented code is split like any other text, since some dialects keep
+// prose and fences there.
+type Container = quote | item(width: Size) | indented_code
+
+// What the last line left open, in the innermost container.
+type Leaf =
+  | nothing
+  | empty_item
+  | paragraph(min_depth: Size)  // its later lines only have to be inside this many containers
+  | fence(opener: Text)
 
 // An indentation of this many columns makes code.
 const code_indent = 4
 
-// Markers beyond this depth are read as text, which bounds the work for each line.
-const max_nesting = 100
+const blank = ascii_set(" \t")
 
 type Splitter {
-  paragraphs: List<Paragraph> = [],
+  blocks: List<Block> = [],
   containers: List<Container> = [],  // outermost first
-  fence: Text? = none,               // what opened the code that's being skipped
-  is_in_paragraph: Bool = false,     // whether the last paragraph can have more lines
+  quotes: List<Size> = [],           // which of those are quotes
+  leaf: Leaf = :nothing,
 }
 
-pub fn paragraphs(text: Str) -> List<Paragraph> {
+pub fn split(text: Str) -> List<Block> {
   var splitter = Splitter {}
-  for line in text.lines() { splitter.add_line(expand_leading_tabs(line)) }
+  for line in text.lines() {
+    for part in line.split('\r') {
+      splitter.add_line(expand_leading_tabs(part.trim_end_chars(blank)))
+    }
+  }
 
-  take splitter.paragraphs
+  take splitter.blocks
 }
 
 fn Splitter.add_line(edit self, line: Str) {
-  var rest = line, depth = 0
-  while @containers.get(depth) is some(container) and inside(container, rest) is some(inner) {
-    rest = inner
-    depth += 1
+  (kept, unmarked) = @match_containers(line)
+  var depth = kept, rest = unmarked
+  if depth == @containers.size and @add_to_leaf(rest) { return }
+  match @leaf {
+    :paragraph(min_depth) => if depth < min_depth { @leaf = :nothing }
+    :empty_item => {
+      if rest.is_empty() { depth = min(depth, @containers.size - 1) }
+      @leaf = :nothing
+    }
+    :nothing | :fence(_) => @leaf = :nothing
   }
 
-  if depth == @containers.size and @fence is some(opener) {
-    if closes_fence(rest, opener) { @fence = none }
-    return
-  }
+  room = room_for_rule(rest)
+  while open_container(rest, room) is some((opened, inner)) {
+    if @leaf is :paragraph(_) and not ends_paragraph(opened, rest, depth == @containers.size) {
+      break
+    }
 
-  while depth < max_nesting and open_container(rest, @is_in_paragraph) is some((opened, inner)) {
-    @containers.truncate(depth)
+    @close_containers(depth)
+    if opened is :quote { @quotes.push(depth) }
     @containers.push(opened)
-    @is_in_paragraph = false
+    @leaf = if opened is :item(_) and inner.is_empty() { :empty_item } else { :nothing }
     rest = inner
     depth += 1
   }
 
-  content = rest.trim()
-  @fence = fence_of(content)
-  is_prose = not content.is_empty() and @fence is none and not is_rule(content)
-  may_wrap = is_prose and not is_heading(content) and not content.starts_with("|")
+  if @leaf is not :empty_item { @add_content(rest, depth) }
+}
 
-  // A paragraph's later lines may leave out the markers of its containers.
-  if may_wrap and @is_in_paragraph {
-    @paragraphs[@paragraphs.size - 1].text.add("\n{content}")
-    return
+// Returns how many containers the line is inside, and the part of it that's inside them.
+fn Splitter.match_containers(self, line: Str) -> (Size, Str) {
+  from line
+
+  var rest = line
+  for depth, container in @containers {
+    // Only a quote ends at a blank line. Going straight to it keeps deep nesting from being slow.
+    if rest.is_empty() {
+      return (@quotes.first_where(at => at >= depth) else @containers.size, rest)
+    }
+
+    rest = inside(container, rest) else return (depth, rest)
   }
 
+  (@containers.size, rest)
+}
+
+fn Splitter.close_containers(edit self, depth: Size) {
   @containers.truncate(depth)
-  @is_in_paragraph = may_wrap
-  if is_prose {
-    @paragraphs.push(Paragraph { text: content, is_nested: depth > 0 })
+  while @quotes.last() is some(at) and at >= depth { @quotes.pop() }
+}
+
+// For a line that's inside every container. Returns false if it may begin something else.
+fn Splitter.add_to_leaf(edit self, line: Str) -> Bool {
+  match @leaf {
+    :fence(opener) => if closes_fence(line, opener) { @leaf = :nothing }
+    :paragraph(_) => {
+      sign = underline_of(line) else return false
+      edit block = @blocks[@blocks.size - 1]
+      if links.leading_definitions(block.text).1 == block.text.size { return false }
+      block.kind = :underlined(sign)
+      @leaf = :nothing
+    }
+    :nothing | :empty_item => return false
+  }
+
+  true
+}
+
+// Adds what's left of a line once all of its markers have been read.
+fn Splitter.add_content(edit self, line: Str, depth: Size) {
+  content = line.trim_start_chars(blank)
+  if indent_of(line) == code_indent {
+    @extend_block(content)  // Anywhere but in a paragraph, this would have opened a container.
+  } else if content.is_empty() or is_rule(content, room_for_rule(content)) {
+    @begin_leaf(:nothing, depth)
+  } else if fence_of(content) is some(opener) {
+    @begin_leaf(:fence(opener), depth)
+  } else if is_heading(content) {
+    @begin_leaf(:nothing, depth)
+    @add_block(:heading, content)
+  } else if @leaf is :paragraph(_) {
+    @extend_block(content)
+  } else {
+    // A paragraph's later lines may leave out their markers, but can't lead it out of code.
+    code = @containers[..depth].find_last_where(container => container is :indented_code)
+    @begin_leaf(:paragraph(if code is some(at) { at + 1 } else { 0 }), depth)
+    @add_block(:paragraph, content)
   }
 }
+
+fn Splitter.begin_leaf(edit self, take leaf: Leaf, depth: Size) {
+  @close_containers(depth)
+  @leaf = leaf
+}
+
+fn Splitter.add_block(edit self, kind: Kind, text: Str) {
+  place: Place = if @containers.has(:indented_code) {
+    :indented_code
+  } else if @containers.is_empty() {
+    :top
+  } else {
+    :nested
+  }
+
+  @blocks.push(Block { kind, place, text })
+}
+
+fn Splitter.extend_block(edit self, line: Str) { @blocks[@blocks.size - 1].text.add("\n{line}") }
+
+// It counts no further than `code_indent`.
+fn indent_of(line: Str) -> Size { line.first_bytes(code_indent).skip(0, " ") }
 
 // Returns the part of the line that's inside the container, or none if the line ends it.
 fn inside(container: Container, line: Str) -> Str? {
-  indent = line.skip(0, " ")
   match container {
-    :quote => if indent >= code_indent {
-      none
-    } else {
-      (try line[indent..].strip_prefix(">")).trim_prefix(" ")
-    }
-    :indented(width) => if indent >= min(width, line.size) {
-      line[min(width, indent)..]
+    :quote => if indent_of(line) < code_indent {
+      (try line[indent_of(line)..].strip_prefix(">")).trim_prefix(" ")
     } else {
       none
     }
+    :item(width) => strip_indent(line, width)
+    :indented_code => strip_indent(line, code_indent)
   }
 }
 
-// Returns the container that begins on this line, and the part of the line that's inside it.
-fn open_container(line: Str, is_in_paragraph: Bool) -> (Container, Str)? {
-  indent = line.skip(0, " ")
-  if indent == line.size or is_rule(line[indent..]) { return none }
-  if indent >= code_indent {
-    if is_in_paragraph and fence_of(line[indent..]) is none { return none }
-    return (:indented(code_indent), line[code_indent..])
-  }
+fn strip_indent(line: Str, width: Size) -> Str? {
+  if line.first_bytes(width).skip(0, " ") == width { line[width..] } else { none }
+}
 
+// Returns the container that begins on this line, and the part of the line that's inside it.
+fn open_container(line: Str, room_for_rule: Size) -> (Container, Str)? {
+  if inside(:indented_code, line) is some(inner) { return (:indented_code, inner) }
   if inside(:quote, line) is some(inner) { return (:quote, inner) }
-  marker_end = try end_of_list_marker(line, indent)
+  if is_rule(line, room_for_rule) { return none }
+  marker_end = try end_of_list_marker(line)
   text_start = line.skip(marker_end, " ")
-  if text_start == line.size { return (:indented(marker_end + 1), "") }
+  if text_start == line.size { return (:item(marker_end + 1), "") }
   if text_start == marker_end { return none }
 
   // An item that begins with indented code has just one space of its own.
   width = if text_start - marker_end > code_indent { marker_end + 1 } else { text_start }
-  (:indented(width), line[width..])
+  (:item(width), line[width..])
+}
+
+// Whether the container that this line would open does so after a line of a paragraph. An item
+// that's empty, or numbered from other than 1, can't do so in the paragraph's own container.
+fn ends_paragraph(opened: Container, line: Str, is_in_own_container: Bool) -> Bool {
+  match opened {
+    :quote => true
+    :indented_code => false
+    :item(width) => {
+      number = line[indent_of(line)..line.skip(indent_of(line), digits)]
+      not is_in_own_container or (width < line.size and (number.is_empty() or number.to_int() == 1))
+    }
+  }
 }
 
 const digits = ascii_set_where(c => c.is_digit())
+const max_digits = 9  // This limit is CommonMark's.
 
-fn end_of_list_marker(line: Str, start: Size) -> Size? {
+fn end_of_list_marker(line: Str) -> Size? {
+  start = indent_of(line)
   end = line.skip(start, digits)
   sign = try line.get(end)
   is_marker = if end == start { sign is '-' | '+' | '*' } else { sign is '.' | ')' }
-  if is_marker { end + 1 } else { none }
+  if is_marker and end - start <= max_digits { end + 1 } else { none }
 }
 
 // Returns the backticks or tildes at the start of a line that opens or closes a block of code.
@@ -120,21 +222,35 @@ pub fn fence_of(line: Str) -> Str? {
 }
 
 fn closes_fence(line: Str, opener: Str) -> Bool {
-  content = line.trim()
-  line.skip(0, " ") < code_indent and fence_of(content) == content and content.starts_with(opener)
+  content = line[indent_of(line)..]
+  indent_of(line) < code_indent and fence_of(content) == content and content.starts_with(opener)
 }
 
-// A line such as `* * *`, or a heading's underline.
-fn is_rule(line: Str) -> Bool {
-  line.get(0) is some(mark)
-    and mark is '-' | '*' | '_' | '='
-    and line.bytes.all(byte => byte == mark or byte == ' ')
-    and line.bytes.count(byte => byte == mark) >= 3
+// A line such as `* * *`.
+fn is_rule(line: Str, room: Size) -> Bool {
+  line.size <= room and line.bytes.count(byte => not blank.has(byte)) >= 3
+}
+
+// How much of the line's end is one of a rule's signs, and blanks. It's found once for a line, so
+// that each marker of many doesn't read all the rest.
+fn room_for_rule(line: Str) -> Size {
+  sign = line.bytes.last() else return 0
+  if sign is not '-' | '*' | '_' { return 0 }
+  other = line.bytes.find_last_where(byte => byte != sign and not blank.has(byte))
+  if other is some(at) { line.size - at - 1 } else { line.size }
 }
 
 fn is_heading(line: Str) -> Bool {
   level = line.skip(0, "#")
   1 <= level <= 6 and line.get(level) is none | some(' ' | '\t')
+}
+
+// Returns the sign of a line that's all `=` or all `-`.
+fn underline_of(line: Str) -> u8? {
+  if indent_of(line) == code_indent { return none }
+  content = line[indent_of(line)..]
+  sign = try content.get(0)
+  if sign is '=' | '-' and content.bytes.all(byte => byte == sign) { sign } else { none }
 }
 
 const marker_bytes = ascii_set(" \t>-+*0123456789.)")

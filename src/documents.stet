@@ -56,12 +56,12 @@ const tabs_and_breaks = ascii_set("\t\n\r")
 
 fn parse_markdown(text: Str) -> Document {
   var document = Document {}
-  for paragraph in blocks.paragraphs(text) {
-    if document.title is none and not paragraph.is_nested {
-      if paragraph.text.strip_prefix("# ") is some(heading) { document.title = heading.trim() }
+  for block in blocks.split(text) {
+    if document.title is none and block.place is :top and block.kind is :heading {
+      if block.text.strip_prefix("# ") is some(heading) { document.title = heading.trim() }
     }
 
-    document.links.append(links.find(paragraph.text))
+    document.links.append(links.find(block.text))
   }
 
   document

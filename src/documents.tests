@@ -261,3 +261,10 @@ test "whatever is around it in its line, a backtick hides a link only if it make
 ) {
   for stray in StrayInLine.all { check_stray(stray.text, mark, nestings, ending) }
 }
+
+test "code is told from prose however deep it's nested" {
+  markers = each("> ", "- ").repeat(300)
+  others = markers.replace("-", " ")
+  expect links_in("{markers}a `\n{others}\n{others}[a](a.md) `") == ["a.md"]
+  expect links_in("{markers}~~~\n{others}[no](no.md)\n[a](a.md)") == ["a.md"]
+}

@@ -13,7 +13,7 @@ pub fn find(text: Str) -> List<Text> {
       at += 2
     } else if text[at] == '`' {
       at = end_of_code(text, at, last_runs)
-    } else if (read_inline_link(text, at) else read_definition(text, at)) is some(link) {
+    } else if (read_inline_link(text, at) else read_intended_definition(text, at)) is some(link) {
       targets.push(link.target)
       at = link.end
     } else {
@@ -32,22 +32,50 @@ fn read_inline_link(text: Str, start: Size) -> Link? {
   if text.get(close) == ')' { Link { ..link, end: close + 1 } } else { none }
 }
 
-// Reads `[label]: target "title"`, which has its lines to itself. With `[^` it's a footnote.
-fn read_definition(text: Str, start: Size) -> Link? {
-  if text[start] != '[' or text.get(start + 1) == '^' { return none }
+// Reads a definition on any line of a paragraph, and not just at its start as CommonMark does.
+fn read_intended_definition(text: Str, start: Size) -> Link? {
   if start > 0 and text[start - 1] != '\n' { return none }
-  close = try find_unescaped(text, start + 1, brackets)
-  if not text.bytes[close..].starts_with("]:") { return none }
+  (label, link) = try read_definition(text, start)
 
-  // If a whole link follows the colon, that's the one that was meant.
-  link = try read_target(text, close + 2)
-  if link.target.is_empty() or link.target.contains("](") { return none }
-  if end_of_title(text, link.end) is some(end) and ends_line(text, end) {
-    return Link { ..link, end }
+  // With `[^` it's a footnote. If a whole link follows the colon, that's the one that was meant.
+  if label.starts_with("^") or link.target.is_empty() or link.target.contains("](") { return none }
+  link
+}
+
+// Returns the labels that a paragraph begins by defining, and where the rest of it begins.
+pub fn leading_definitions(text: Str) -> (List<Str>, Size) {
+  var labels = List<Str>(), at = 0
+  while read_definition(text, at) is some((label, link)) and is_label(label) {
+    labels.push(label)
+    at = text.skip(link.end, space)
   }
 
-  if ends_line(text, link.end) { link } else { none }
+  (labels, at)
 }
+
+// Reads `[label]: target "title"`, up to the end of a line.
+fn read_definition(text: Str, start: Size) -> (Str, Link)? {
+  label = try read_brackets(text, start)
+  colon = start + label.size + 2
+  if text.get(colon) != ':' or colon + 1 == text.size { return none }
+  link = try read_target(text, colon + 1)
+  if end_of_title(text, link.end) is some(end) and ends_line(text, end) {
+    return (label, Link { ..link, end })
+  }
+
+  if ends_line(text, link.end) { (label, link) } else { none }
+}
+
+// Reads `[text]` that has no other brackets in it, and returns the text.
+fn read_brackets(text: Str, start: Size) -> Str? {
+  if text.get(start) != '[' { return none }
+  close = try find_unescaped(text, start + 1, brackets)
+  if text[close] == ']' { text[start + 1..close] } else { none }
+}
+
+const max_label_chars = 999  // This limit is CommonMark's.
+
+fn is_label(text: Str) -> Bool { not text.is_blank() and text.char_count() <= max_label_chars }
 
 fn ends_line(text: Str, at: Size) -> Bool { text.get(at) is none | some('\n') }
 
