@@ -1,13 +1,14 @@
 // Splits Markdown into blocks as CommonMark does, and leaves out its fenced code. Where a block
 // begins and ends decides which backticks and tildes make code, so a slip here can hide a link.
 import ./links
+import ./raw_html
 
-// Its lines have no markers or indentation.
+// Its lines don't have the markers of the quotes and lists that it's in.
 pub data Block { kind: Kind, place: Place, text: Text }
 
 // An underlined heading doesn't include its underline. Like a paragraph, it may begin with
 // definitions.
-pub type Kind = paragraph | heading | underlined(sign: u8)
+pub type Kind = paragraph | heading | underlined(sign: u8) | html
 
 pub type Place = top | nested | indented_code
 
@@ -21,6 +22,7 @@ type Leaf =
   | empty_item
   | paragraph(min_depth: Size)  // its later lines only have to be inside this many containers
   | fence(opener: Text)
+  | html(raw_html.Ending)
 
 // An indentation of this many columns makes code.
 const code_indent = 4
@@ -55,7 +57,7 @@ fn Splitter.add_line(edit self, line: Str) {
       if rest.is_empty() { depth = min(depth, @containers.size - 1) }
       @leaf = :nothing
     }
-    :nothing | :fence(_) => @leaf = :nothing
+    :nothing | :fence(_) | :html(_) => @leaf = :nothing
   }
 
   room = room_for_rule(rest)
@@ -101,6 +103,10 @@ fn Splitter.close_containers(edit self, depth: Size) {
 fn Splitter.add_to_leaf(edit self, line: Str) -> Bool {
   match @leaf {
     :fence(opener) => if closes_fence(line, opener) { @leaf = :nothing }
+    :html(ending) => {
+      if ending.is_met_by(line) { @leaf = :nothing }
+      @extend_block(line)
+    }
     :paragraph(_) => {
       sign = underline_of(line) else return false
       edit block = @blocks[@blocks.size - 1]
@@ -126,6 +132,9 @@ fn Splitter.add_content(edit self, line: Str, depth: Size) {
   } else if is_heading(content) {
     @begin_leaf(:nothing, depth)
     @add_block(:heading, content)
+  } else if raw_html.open_block(content, @leaf is :paragraph(_)) is some(ending) {
+    @begin_leaf(if ending.is_met_by(content) { :nothing } else { :html(ending) }, depth)
+    @add_block(:html, content)
   } else if @leaf is :paragraph(_) {
     @extend_block(content)
   } else {
@@ -154,6 +163,21 @@ fn Splitter.add_block(edit self, kind: Kind, text: Str) {
 }
 
 fn Splitter.extend_block(edit self, line: Str) { @blocks[@blocks.size - 1].text.add("\n{line}") }
+
+// A block of HTML may hold Markdown, as a comment often does. Returns the paragraphs of that, with
+// no markers or indentation.
+pub fn paragraphs_in_html(text: Str) -> List<Text> {
+  lines = text.split('\n').map(line => without_markers(line))
+  lines.join("\n").split_text("\n\n").map(paragraph => copy paragraph)
+}
+
+fn without_markers(line: Str) -> Str {
+  room = room_for_rule(line)
+  var rest = line
+  while open_container(rest, room) is some((_, inner)) { rest = inner }
+
+  rest.trim_start_chars(blank)
+}
 
 // It counts no further than `code_indent`.
 fn indent_of(line: Str) -> Size { line.first_bytes(code_indent).skip(0, " ") }

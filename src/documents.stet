@@ -61,7 +61,13 @@ fn parse_markdown(text: Str) -> Document {
       if block.text.strip_prefix("# ") is some(heading) { document.title = heading.trim() }
     }
 
-    document.links.append(links.find(block.text))
+    if block.kind is :html {
+      for paragraph in blocks.paragraphs_in_html(block.text) {
+        document.links.append(links.find(paragraph, has_code: false))
+      }
+    } else {
+      document.links.append(links.find(block.text, has_code: true))
+    }
   }
 
   document

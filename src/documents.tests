@@ -59,6 +59,11 @@ test "a definition may be in a list or a quote" {
   expect links_in("> [a]: a.md\n\n- [b]: b.md") == ["a.md", "b.md"]
 }
 
+test "links and definitions in a comment are followed, even between backticks" {
+  expect links_in("<!--\n- [a]: a.md\n\n> [b](\n> b.md) `[c](c.md)`\n[Note]:\n\nold\n-->")
+    == ["a.md", "b.md", "c.md"]
+}
+
 test "a Markdown title is the first top heading outside code" {
   expect parse(:markdown, "```\n# comment\n```\n## Small\n# One \n# Two").title == "One"
   expect parse(:markdown, "\u{feff}# One").title == "One"

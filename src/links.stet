@@ -5,13 +5,13 @@ import html
 data Link { target: Text, end: Size }
 
 // Finds each definition and each `[text](target)` that's outside a span of code.
-pub fn find(text: Str) -> List<Text> {
+pub fn find(text: Str, has_code: Bool) -> List<Text> {
   last_runs = find_last_runs(text)
   var targets = List<Text>(), at = 0
   while at < text.size {
     if text[at] == '\\' {
       at += 2
-    } else if text[at] == '`' {
+    } else if text[at] == '`' and has_code {
       at = end_of_code(text, at, last_runs)
     } else if (read_inline_link(text, at) else read_intended_definition(text, at)) is some(link) {
       targets.push(link.target)
