@@ -1,6 +1,7 @@
 // Finds the title and the links of a Markdown or an HTML document.
 import html
 import ./blocks
+import ./code_spans
 import ./links
 
 // The base and each link are URLs, whose escapes haven't been decoded.
@@ -55,20 +56,35 @@ fn url_in(attribute: Str) -> Text {
 const tabs_and_breaks = ascii_set("\t\n\r")
 
 fn parse_markdown(text: Str) -> Document {
-  var document = Document {}
-  for block in blocks.split(text) {
+  parts = blocks.split(text)
+  var document = Document { links: find_links(parts) }
+  for block in parts {
     if document.title is none and block.place is :top and block.kind is :heading {
       if block.text.strip_prefix("# ") is some(heading) { document.title = heading.trim() }
-    }
-
-    if block.kind is :html {
-      for paragraph in blocks.paragraphs_in_html(block.text) {
-        document.links.append(links.find(paragraph, has_code: false))
-      }
-    } else {
-      document.links.append(links.find(block.text, has_code: true))
     }
   }
 
   document
+}
+
+fn find_links(parts: [blocks.Block]) -> List<Text> {
+  // CommonMark sees no definitions in indented code, so those mustn't count outside it.
+  var real_labels = links.Labels.new(), all_labels = links.Labels.new()
+  for block in parts {
+    if block.kind is not :paragraph | :underlined(_) { continue }
+    all_labels.add_from(block.text)
+    if block.place is not :indented_code { real_labels.add_from(block.text) }
+  }
+
+  var targets = List<Text>()
+  for block in parts {
+    if block.kind is :html {
+      for text in blocks.paragraphs_in_html(block.text) { targets.append(links.find(text, [])) }
+    } else {
+      labels = if block.place is :indented_code { all_labels } else { real_labels }
+      targets.append(links.find(block.text, code_spans.find(block, labels)))
+    }
+  }
+
+  targets
 }

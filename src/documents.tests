@@ -64,6 +64,10 @@ test "links and definitions in a comment are followed, even between backticks" {
     == ["a.md", "b.md", "c.md"]
 }
 
+test "a label that's defined in indented code doesn't count outside it" {
+  expect links_in("    [`]: a.md\n\n[b][`] c` [d](d.md) `e`") == ["a.md", "d.md"]
+}
+
 test "a Markdown title is the first top heading outside code" {
   expect parse(:markdown, "```\n# comment\n```\n## Small\n# One \n# Two").title == "One"
   expect parse(:markdown, "\u{feff}# One").title == "One"

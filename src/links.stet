@@ -1,18 +1,22 @@
 // Reads Markdown's links and definitions.
 import html
+import unicode
 
 // A link's target, and where the text that was read for it ends.
 data Link { target: Text, end: Size }
 
-// Finds each definition and each `[text](target)` that's outside a span of code.
-pub fn find(text: Str, has_code: Bool) -> List<Text> {
-  last_runs = find_last_runs(text)
-  var targets = List<Text>(), at = 0
+pub data Span { start: Size, end: Size }
+
+// Finds each definition and each `[text](target)` that's outside the spans of code, which are in
+// order.
+pub fn find(text: Str, code: [Span]) -> List<Text> {
+  var targets = List<Text>(), at = 0, passed = 0
   while at < text.size {
-    if text[at] == '\\' {
+    if code.get(passed) is some(span) and at >= span.start {
+      at = max(at, span.end)
+      passed += 1
+    } else if text[at] == '\\' {
       at += 2
-    } else if text[at] == '`' and has_code {
-      at = end_of_code(text, at, last_runs)
     } else if (read_inline_link(text, at) else read_intended_definition(text, at)) is some(link) {
       targets.push(link.target)
       at = link.end
@@ -22,6 +26,33 @@ pub fn find(text: Str, has_code: Bool) -> List<Text> {
   }
 
   targets
+}
+
+// The labels that a document defines. Case and spacing don't count.
+pub type Labels { keys: Set<Text> = Set() }
+
+pub fn Labels.new() -> Labels { Labels {} }
+
+pub fn Labels.add_from(edit self, paragraph: Str) {
+  for label in leading_definitions(paragraph).0 { @keys.add(key_of(label)) }
+}
+
+fn Labels.has(self, label: Str) -> Bool { is_label(label) and @keys.has(key_of(label)) }
+
+fn key_of(label: Str) -> Text { unicode.fold_full(label.words().list().join(" ")) }
+
+// If the brackets at `open` and `close` hold a link's text, returns where that link ends.
+pub fn end_of_link(text: Str, open: Size, close: Size, labels: Labels) -> Size? {
+  if read_inline_link(text, close) is some(link) { return link.end }
+  following = read_brackets(text, close + 1)
+  if following is some(label) and is_label(label) {
+    return if labels.has(label) { close + label.size + 3 } else { none }
+  }
+
+  // In `[text]` and `[text][]`, the text is the label.
+  own = try read_brackets(text, open)
+  if open + own.size + 1 != close or not labels.has(own) { return none }
+  if following == "" { close + 3 } else { close + 1 }
 }
 
 // Reads `](target "title")`.
@@ -78,36 +109,6 @@ const max_label_chars = 999  // This limit is CommonMark's.
 fn is_label(text: Str) -> Bool { not text.is_blank() and text.char_count() <= max_label_chars }
 
 fn ends_line(text: Str, at: Size) -> Bool { text.get(at) is none | some('\n') }
-
-// A span of code ends at the next run of as many backticks. With no such run, they're plain text.
-fn end_of_code(text: Str, start: Size, last_runs: Map<Int, Size>) -> Size {
-  opened = text.skip(start, "`")
-  if not (last_runs.get(opened - start) is some(last) and last > start) { return opened }
-
-  var at = opened
-  loop {
-    (run, end) = next_run(text, at) else panic("a run of this length is still to come")
-    if end - run == opened - start { return end }
-    at = end
-  }
-}
-
-// Where the last run of backticks of each length begins. It saves a search for one that isn't
-// there.
-fn find_last_runs(text: Str) -> Map<Int, Size> {
-  var last_runs = Map<Int, Size>(), at = 0
-  while next_run(text, at) is some((run, end)) {
-    last_runs[end - run] = run
-    at = end
-  }
-
-  last_runs
-}
-
-fn next_run(text: Str, from: Size) -> (Size, Size)? {
-  run = from + try text[from..].find('`')
-  (run, text.skip(run, "`"))
-}
 
 const space = ascii_set(" \t\n")
 const brackets = ascii_set("[]")

@@ -1,4 +1,4 @@
-// Recognizes HTML in Markdown, by CommonMark's rules. Nothing in it is code.
+// Recognizes HTML and autolinks in Markdown, by CommonMark's rules. Nothing in them is code.
 
 // The line that a block of HTML ends at.
 pub type Ending = blank_line | raw_end_tag | line_with(Text)
@@ -39,6 +39,17 @@ pub fn Ending.is_met_by(self, line: Str) -> Bool {
     }
     :line_with(closer) => line.contains(closer)
   }
+}
+
+// Reads the HTML or the autolink whose `<` is at `start`. `missing` has the closers that the rest
+// of the text is known to lack, so that each is only searched for once.
+pub fn end_of_inline(text: Str, start: Size, edit missing: Set<Text>) -> Size? {
+  if end_of_autolink(text, start) is some(end) { return end }
+  closer = closer_of(text[start..]) else return end_of_tag(text, start)
+  if missing.has(closer) { return none }
+  if text[start + 2..].find_bytes(closer) is some(at) { return start + 2 + at + closer.size }
+  missing.add(closer)
+  none
 }
 
 // If the text begins with a comment, an instruction or a declaration, returns what closes it.
@@ -84,4 +95,27 @@ fn end_of_attribute(text: Str, from: Size) -> Size? {
   first = try text.get(value)
   if first is '"' | '\'' { return value + 2 + try text.bytes[value + 1..].find(first) }
   if unquoted_end.has(first) { none } else { value + try text[value..].find_in(unquoted_end) }
+}
+
+const scheme = ascii_set_where(c => tag_name.has(c) or c is '+' | '.')
+const autolink_end = ascii_set_where(c => c <= ' ' or c is '<' | '>' | 0x7f)
+const mailbox = ascii_set_where(c => tag_name.has(c) or ".!#$%&'*+/=?^_`\{|}~".has(c))
+
+// Reads `<scheme:address>` or `<name@host>`.
+fn end_of_autolink(text: Str, start: Size) -> Size? {
+  close = start + 1 + try text[start + 1..].find_in(autolink_end)
+  address = text[start + 1..close]
+  if text[close] == '>' and (is_uri(address) or is_email(address)) { close + 1 } else { none }
+}
+
+fn is_uri(address: Str) -> Bool {
+  colon = address.skip(0, scheme)
+  2 <= colon <= 32 and address[0].is_letter() and address.get(colon) == ':'
+}
+
+fn is_email(address: Str) -> Bool {
+  at = address.skip(0, mailbox)
+  at > 0 and address.get(at) == '@' and address[at + 1..].split('.').all(part => {
+    1 <= part.size <= 63 and part.skip(0, tag_name) == part.size and part.trim_chars("-") == part
+  })
 }
