@@ -1,14 +1,15 @@
-// Splits Markdown into blocks as CommonMark does, and leaves out its fenced code. Where a block
-// begins and ends decides which backticks and tildes make code, so a slip here can hide a link.
+// Splits Markdown into blocks as CommonMark does, with GitHub's tables, and leaves out its fenced
+// code. The blocks decide which backticks and tildes make code, so a slip here can hide a link.
 import ./links
 import ./raw_html
+import ./tables
 
 // Its lines don't have the markers of the quotes and lists that it's in.
 pub data Block { kind: Kind, place: Place, text: Text }
 
 // An underlined heading doesn't include its underline. Like a paragraph, it may begin with
 // definitions.
-pub type Kind = paragraph | heading | underlined(sign: u8) | html
+pub type Kind = paragraph | heading | underlined(sign: u8) | html | row
 
 pub type Place = top | nested | indented_code
 
@@ -23,6 +24,7 @@ type Leaf =
   | paragraph(min_depth: Size)  // its later lines only have to be inside this many containers
   | fence(opener: Text)
   | html(raw_html.Ending)
+  | rows
 
 // An indentation of this many columns makes code.
 const code_indent = 4
@@ -57,6 +59,7 @@ fn Splitter.add_line(edit self, line: Str) {
       if rest.is_empty() { depth = min(depth, @containers.size - 1) }
       @leaf = :nothing
     }
+    :rows => if depth < @containers.size { @leaf = :nothing }
     :nothing | :fence(_) | :html(_) => @leaf = :nothing
   }
 
@@ -109,12 +112,12 @@ fn Splitter.add_to_leaf(edit self, line: Str) -> Bool {
     }
     :paragraph(_) => {
       sign = underline_of(line) else return false
-      edit block = @blocks[@blocks.size - 1]
+      edit block = @last_block()
       if links.leading_definitions(block.text).1 == block.text.size { return false }
       block.kind = :underlined(sign)
       @leaf = :nothing
     }
-    :nothing | :empty_item => return false
+    :nothing | :empty_item | :rows => return false
   }
 
   true
@@ -136,13 +139,28 @@ fn Splitter.add_content(edit self, line: Str, depth: Size) {
     @begin_leaf(if ending.is_met_by(content) { :nothing } else { :html(ending) }, depth)
     @add_block(:html, content)
   } else if @leaf is :paragraph(_) {
-    @extend_block(content)
+    if depth == @containers.size and tables.is_delimiter_for(@last_block().text, content) {
+      @begin_table()
+    } else {
+      @extend_block(content)
+    }
+  } else if @leaf is :rows and content != "|" {
+    @add_block(:row, content)
   } else {
     // A paragraph's later lines may leave out their markers, but can't lead it out of code.
     code = @containers[..depth].find_last_where(container => container is :indented_code)
     @begin_leaf(:paragraph(if code is some(at) { at + 1 } else { 0 }), depth)
     @add_block(:paragraph, content)
   }
+}
+
+// The last line of the paragraph becomes the table's first row.
+fn Splitter.begin_table(edit self) {
+  text = (@blocks.pop() else panic("a paragraph is open")).text
+  header = tables.start_of_header(text)
+  if header > 0 { @add_block(:paragraph, text[..header - 1]) }
+  @add_block(:row, text[header..])
+  @leaf = :rows
 }
 
 fn Splitter.begin_leaf(edit self, take leaf: Leaf, depth: Size) {
@@ -162,7 +180,9 @@ fn Splitter.add_block(edit self, kind: Kind, text: Str) {
   @blocks.push(Block { kind, place, text })
 }
 
-fn Splitter.extend_block(edit self, line: Str) { @blocks[@blocks.size - 1].text.add("\n{line}") }
+fn Splitter.extend_block(edit self, line: Str) { @last_block().text.add("\n{line}") }
+
+fn Splitter.last_block(self) -> edit Block { @blocks[@blocks.size - 1] }
 
 // A block of HTML may hold Markdown, as a comment often does. Returns the paragraphs of that, with
 // no markers or indentation.

@@ -3,6 +3,7 @@
 import ./blocks { Block }
 import ./links { Labels, Span }
 import ./raw_html
+import ./tables
 
 pub fn find(block: Block, labels: Labels) -> List<Span> {
   text = block.text
@@ -10,6 +11,7 @@ pub fn find(block: Block, labels: Labels) -> List<Span> {
   match block.kind {
     :paragraph | :underlined(_) => scan(text, links.leading_definitions(text).1, labels)
     :heading => scan(text, 0, labels)
+    :row => tables.cells(text).flat_map(cell => scan(text[..cell.end], cell.start, labels))
     :html => []
   }
 }

@@ -274,6 +274,19 @@ def test_no_repeated_markdown_stalls_the_worker():
         assert "a.md" in links_in("[a](a.md)\n\n" + pattern * (400_000 // len(pattern)) + "x")
 
 
+def test_no_repeated_html_table_or_nesting_stalls_the_worker():
+    pieces = ["<!--", "<?", "<!A", "<![CDATA[", "<a", " b=", "'", '"', "<a@", "![", "]", "[a]: a\n"]
+    pieces += ["|", "|-", "\n", "=", "    ", "* "]
+    for first, second in itertools.product(pieces, repeat=2):
+        pattern = first + second
+        assert "a.md" in links_in("[a](a.md)\n\n` " + pattern * (400_000 // len(pattern)) + "x")
+
+    deep = "- " * 200_000 + "x -\n"
+    for text in [deep + "\n" * 400_000, deep + "x\n" * 200_000, f"> {deep}" + ">\n" * 200_000,
+                 deep + " " * 400_000 + "x", "<div>\n" + deep, "-" + " " * 800_000 + "-"]:
+        assert links_in(text + "\n\n[a](a.md)") == ["a.md"]
+
+
 def test_the_demo_worker_follows_the_imports_of_os():
     assert "stat" in crawl(f"--worker={DEMO_WORKER}", "--depth=0", "os")
 
