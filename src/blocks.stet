@@ -42,7 +42,12 @@ pub fn split(text: Str) -> List<Block> {
   var splitter = Splitter {}
   for line in text.lines() {
     for part in line.split('\r') {
-      splitter.add_line(expand_leading_tabs(part.trim_end_chars(blank)))
+      trimmed = part.trim_end_chars(blank)
+      if has_leading_tab(trimmed) {
+        splitter.add_line(expand_leading_tabs(trimmed))
+      } else {
+        splitter.add_line(trimmed)
+      }
     }
   }
 
@@ -298,6 +303,8 @@ fn underline_of(line: Str) -> u8? {
 }
 
 const marker_bytes = ascii_set(" \t>-+*0123456789.)")
+
+fn has_leading_tab(line: Str) -> Bool { line[..line.skip(0, marker_bytes)].has('\t') }
 
 // A tab among the markers and indentation reaches the next multiple of four columns.
 fn expand_leading_tabs(line: Str) -> Text {

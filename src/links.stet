@@ -21,7 +21,7 @@ pub fn find(text: Str, code: [Span]) -> List<Text> {
       targets.push(link.target)
       at = link.end
     } else {
-      at += 1
+      at += 1 + (text.bytes[at + 1..].find_in(brackets_and_escapes) else break)
     }
   }
 
@@ -112,6 +112,8 @@ fn ends_line(text: Str, at: Size) -> Bool { text.get(at) is none | some('\n') }
 
 const space = ascii_set(" \t\n")
 const brackets = ascii_set("[]")
+const brackets_and_escapes = ascii_set("[]\\")
+const special_in_target = ascii_set(" \t\n()<>\\")
 const parentheses = ascii_set("()")
 const punctuation = ascii_set_where(c => c is '!'..='/' | ':'..='@' | '['..='`' | '{'..='~')
 
@@ -122,9 +124,10 @@ const max_parentheses = 32
 fn read_target(text: Str, from: Size) -> Link? {
   start = text.skip(from, space)
   is_bracketed = text.get(start) == '<'
-  var target = List<u8>(), depth = 0, at = if is_bracketed { start + 1 } else { start }
+  first = if is_bracketed { start + 1 } else { start }
+  var depth = 0, at = first
   while text.get(at) is some(byte) {
-    if byte == '\\' and text.get(at + 1) is some(escaped) and punctuation.has(escaped) {
+    if is_escape(text, at) {
       at += 1
     } else if is_bracketed {
       if byte is '<' | '>' | '\n' { break }
@@ -136,15 +139,31 @@ fn read_target(text: Str, from: Size) -> Link? {
       depth -= 1
     }
 
-    target.push(text[at])
     at += 1
+    at += text.bytes[at..].find_in(special_in_target) else text.size - at
   }
 
   if depth > 0 or (is_bracketed and text.get(at) != '>') { return none }
   Link {
-    target: html.unescape_attribute(target.utf8() else panic("only ASCII was left out")),
+    target: html.unescape_attribute(without_escapes(text[first..at])),
     end: if is_bracketed { at + 1 } else { at },
   }
+}
+
+fn is_escape(text: Str, at: Size) -> Bool {
+  text[at] == '\\' and text.get(at + 1) is some(escaped) and punctuation.has(escaped)
+}
+
+fn without_escapes(text: Str) -> Text {
+  var plain = "", rest = text
+  while rest.find('\\') is some(at) {
+    plain.add(rest[..at])
+    kept = if is_escape(rest, at) { at + 1 } else { at }
+    plain.add(rest[kept..kept + 1])
+    rest = rest[kept + 1..]
+  }
+
+  plain + rest
 }
 
 // A title comes after a space, in quotes or in parentheses.
