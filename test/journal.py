@@ -3,11 +3,12 @@
 import os
 import resource
 import subprocess
+import time
 import zlib
 
 from helpers import (
-    CRAWL, crawl, crawl_with_few_files, is_gone, lowest_limit_on_files, run_tests, start_crawl,
-    wait_until, worker,
+    CRAWL, crawl, crawl_with_few_files, is_gone, lowest_limit_on_files, parse, run_tests,
+    start_crawl, wait_until, worker,
 )
 
 
@@ -119,6 +120,27 @@ def test_roots_whose_names_are_not_utf8_are_told_apart():
     roots = [b"root\xfe", b"root\xff", b"./root\xfe/"]
     codes = [crawl_with_journal("roots.log", b"--root", root, ".").returncode for root in roots]
     assert codes == [0, 2, 0]
+
+
+def test_switching_the_roots_link_saves_nothing_from_the_other_folder():
+    # Most of the workers are only started once the large index has been read.
+    for version in ["v1", "v2"]:
+        os.mkdir(version)
+        for n in range(6):
+            with open(f"{version}/{n}.md", "w") as file:
+                file.write(f"# {version}\n")
+    with open("v1/index.md", "w") as file:
+        file.write("# v1\n" + "".join(f"[page]({n}.md)\n" for n in range(6)) + "\na\n" * 3_000_000)
+
+    os.symlink("v1", "current")
+    os.symlink("v2", "next")
+    process = start_crawl("--root=current", "--journal=switched.log", "--jobs=4", "index.md")
+    wait_until(lambda: os.path.exists("switched.log"))
+    time.sleep(0.1)
+    os.rename("next", "current")
+    first = parse(process.communicate(timeout=60)[0])
+    assert [line["result"]["title"] for line in first.values()] == ["v1"] * 7, first
+    assert crawl("--root=v1", "--journal=switched.log", "index.md") == first
 
 
 def test_a_journal_that_is_not_a_plain_file_is_refused_at_once():
