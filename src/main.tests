@@ -729,6 +729,58 @@ test "a root is the same however it's spelled, until a link leads somewhere else
   })
 }
 
+// A way to make the root lead somewhere else, or nowhere.
+type Switch = link_changed | link_removed | folder_moved | folder_replaced
+
+fn Switch.apply(self) {
+  match self {
+    :link_changed | :link_removed => io.remove("current")
+    :folder_moved | :folder_replaced => io.rename("v1", "moved")
+  }
+
+  if self is :link_changed { file_details.make_symlink("v2", "current") }
+  if self is :folder_replaced { io.rename("v2", "v1") }
+}
+
+table Root | text: Str {
+  link     | "current"
+  below    | "./current/docs/"
+  absolute | "/here/current/docs"
+}
+
+// A worker takes a second to start, so the switch can come before or after any of them.
+fn slow_main() -> u8 {
+  _ = tasks.sleep(1s)
+  main()
+}
+
+test "whenever its root is switched, a run is just like one in which it isn't" (
+  switch: Switch,
+  root: Root,
+  tenths: Tenths,
+  jobs: Jobs,
+  has_journal: Bool,
+) with scenarios {
+  scenarios.run(main, autostart: false, other_programs: _ => slow_main(), () => {
+    for folder in ["v1", "v1/docs", "v2", "v2/docs"] {
+      write_file("{folder}/index.md", "# {folder}\n[a](a.md) [b](b.md) [c](c.md) [gone](gone.md)")
+      for page in ["a", "b", "c"] { write_file("{folder}/{page}.md", "# {folder}") }
+    }
+
+    main_host().run_function(() => file_details.make_symlink("v1", "current"))
+    command = "crawl --root {root.text} --jobs {jobs} index.md"
+    steady_run = run_command("{command} {if has_journal { "--journal steady.log" } else { "" }}")
+    expect steady_run.stdout.contains("{root.text.trim_suffix("/")}/gone.md: no such file")
+
+    process = start_command("{command} {if has_journal { "--journal run.log" } else { "" }}")
+    scenarios.wait((tenths + 1) * 100ms)
+    main_host().run_function(() => switch.apply())
+    expect process.wait_for_exit(1m) == steady_run.exit_code
+    expect process.stdout() == steady_run.stdout and process.stderr() == steady_run.stderr
+    expect read_file("run.log")?.lines().sorted() == read_file("steady.log")?.lines().sorted()
+  })
+}
+
 test "a journal that's damaged, or can't be written, is refused" with scenarios {
   with_numbers(() => {
     expect run_command("crawl --journal run.log --worker numbers --depth 1 1").exit_code == 0
