@@ -1,7 +1,6 @@
 // ripple crawl [OPTIONS] START...
 // ripple worker [--root FOLDER]
 import cli
-import exec
 import io
 import sockets
 import unix
@@ -9,9 +8,10 @@ import ./crawl { Crawl }
 import ./entries
 import ./journal { Journal }
 import ./names
-import ./pool { Pool }
+import ./pool { Pool, Program }
 import ./replay
 import ./report
+import ./roots { Root }
 import ./runner
 import ./worker
 
@@ -36,7 +36,9 @@ data CrawlOptions {
     again.is_empty() or journal is not none, "--again needs --journal"
 
 data WorkerOptions {
-  root: cli.File?,  // the folder that has the documents (default: the current one)
+  root: cli.File?,      // the folder that has the documents (default: the current one)
+  id: Text?,            // set by a crawl: the device and inode that the folder must have
+  fallback: cli.File?,  // set by a crawl: where else to look for that folder
 }
 
 Ripple is cli.Cli
@@ -51,13 +53,15 @@ CrawlOptions is cli.Cli {
   again as "--again ITEM"
 }
 
-WorkerOptions is cli.Cli { root as "--root FOLDER" }
+WorkerOptions is cli.Cli {
+  root as "--root FOLDER", id as "--id ID", fallback as "--fallback FOLDER"
+}
 
 fn root_path(root: cli.File?) -> Path {
   if root is some(folder) { folder.path() } else { "." }
 }
 
-fn open_journal(options: CrawlOptions) -> Journal {
+fn open_journal(program: Program, options: CrawlOptions) -> Journal {
   // The run takes up all that the journal holds, apart from the items that are named.
   claim if succeeds and options.journal is not none {
     any Journal.open(_, _) returned whole {
@@ -66,9 +70,9 @@ fn open_journal(options: CrawlOptions) -> Journal {
   }
 
   file = options.journal else return Journal.new()
-  source: entries.Source = match options.worker {
-    some(program) => :worker(program.text())
-    none => :root(io.real_path(root_path(options.root)))
+  source: entries.Source = match program {
+    :given(_) => :worker((options.worker else panic("it was given by --worker")).text())
+    :built_in(root) => :root(root.real_path())
   }
 
   var kept = Journal.open(file.path(), source)
@@ -76,7 +80,7 @@ fn open_journal(options: CrawlOptions) -> Journal {
   kept
 }
 
-fn run_crawl(starts: [Text], command: exec.Command, options: CrawlOptions) -> u8 {
+fn run_crawl(starts: [Text], program: Program, options: CrawlOptions) -> u8 {
   // Unless the journal is refused, the report is printed once and the exit code is the report's.
   // Nothing else is printed.
   claim if open_journal failed _ {
@@ -92,7 +96,7 @@ fn run_crawl(starts: [Text], command: exec.Command, options: CrawlOptions) -> u8
 
   // It has the saved results of the journal that was opened.
   claim before print_report(shown, _) {
-    any open_journal(_) returned opened { replay.has_taken_up(shown, opened.saved) }
+    any open_journal(_, _) returned opened { replay.has_taken_up(shown, opened.saved) }
   }
 
   // A saved item is only given to a worker if it's named.
@@ -103,7 +107,7 @@ fn run_crawl(starts: [Text], command: exec.Command, options: CrawlOptions) -> u8
 
   var state = Crawl.new(starts, options.depth), kept = Journal.new()
   pool_options = pool.Options {
-    command,
+    program,
     max_workers: options.jobs else Process.cpu_count(),
     time_limit: options.timeout else forever,
     probe: if options.worker is none { worker.probe } else { none },
@@ -111,7 +115,7 @@ fn run_crawl(starts: [Text], command: exec.Command, options: CrawlOptions) -> u8
 
   // A signal stops the workers, and then what was found so far is still printed.
   (_, received) = sockets.until_signal([:int, :term, :hup], pool.grace * 5, () => {
-    kept = as_cleanup(() => open_journal(options))
+    kept = as_cleanup(() => open_journal(program, options))
     runner.run(edit state, pool_options, edit kept) catch e {
       Log.line("ripple: can't start a worker: {e.reason}")
     }
@@ -151,17 +155,21 @@ fn crawl_documents(starts: [Text], options: CrawlOptions) -> u8 {
     return cli.report(cli.invalid("ripple", "--again takes a path from the root folder"))
   }
 
-  // Otherwise each worker would find a missing root for itself.
-  root = root_path(options.root)
-  _ = io.Folder.open_to_read(root) catch e { return io.report(2, "ripple: {e}") }
+  root = Root.open(root_path(options.root)) catch e { return io.report(2, "ripple: {e}") }
 
-  command: exec.Command = "/proc/self/exe worker --root={exec.any_argument(root)}"
   again = options.again.map(item => names.normalize(item))
-  run_crawl(starts.map(start => names.normalize(start)), command, CrawlOptions { ..options, again })
+  items = starts.map(start => names.normalize(start))
+  run_crawl(items, :built_in(root), CrawlOptions { ..options, again })
+}
+
+fn open_root(options: WorkerOptions) -> io.Folder {
+  path = root_path(options.root)
+  id = options.id else return io.Folder.open_to_read(path)
+  roots.find(id, if options.fallback is some(other) { [path, other.path()] } else { [path] })
 }
 
 fn run_worker(options: WorkerOptions) -> u8 {
-  worker.serve(io.Folder.open_to_read(root_path(options.root))) catch e {
+  worker.serve(open_root(options), root_path(options.root).display()) catch e {
     return io.report(2, "ripple worker: {e}")
   }
 
@@ -177,7 +185,7 @@ fn main() -> u8 {
   command = cli.read<Ripple>("ripple") catch e { return cli.report(e) }
   match command {
     :crawl(starts, options) => if options.worker is some(program) {
-      run_crawl(starts, "{program.setting()}", options)
+      run_crawl(starts, :given("{program.setting()}"), options)
     } else {
       crawl_documents(starts, options)
     }

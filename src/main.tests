@@ -1,5 +1,6 @@
 // These tests run the real main on a simulated machine.
 import error
+import exec
 import file_details
 import json
 import tasks
@@ -742,10 +743,10 @@ fn Switch.apply(self) {
   if self is :folder_replaced { io.rename("v2", "v1") }
 }
 
-table Root | text: Str {
-  link     | "current"
-  below    | "./current/docs/"
-  absolute | "/here/current/docs"
+table Spelling | text: Str {
+  link         | "current"
+  below        | "./current/docs/"
+  absolute     | "/here/current/docs"
 }
 
 // A worker takes a second to start, so the switch can come before or after any of them.
@@ -756,7 +757,7 @@ fn slow_main() -> u8 {
 
 test "whenever its root is switched, a run is just like one in which it isn't" (
   switch: Switch,
-  root: Root,
+  root: Spelling,
   tenths: Tenths,
   jobs: Jobs,
   has_journal: Bool,
@@ -776,7 +777,12 @@ test "whenever its root is switched, a run is just like one in which it isn't" (
     scenarios.wait((tenths + 1) * 100ms)
     main_host().run_function(() => switch.apply())
     expect process.wait_for_exit(1m) == steady_run.exit_code
-    expect process.stdout() == steady_run.stdout and process.stderr() == steady_run.stderr
+    expect process.stdout() == steady_run.stdout
+
+    // A worker that's starting as the folder itself is moved says so, and is replaced.
+    missed = "ripple worker: the folder that the run began with can't be opened\n"
+    is_moved = switch is :folder_moved | :folder_replaced
+    expect process.stderr().trim_prefix(if is_moved { missed } else { "" }) == steady_run.stderr
     expect read_file("run.log")?.lines().sorted() == read_file("steady.log")?.lines().sorted()
   })
 }

@@ -8,6 +8,7 @@ import system
 import tasks
 import ./crawl { Visit }
 import ./protocol
+import ./roots { Root }
 import ./routes { Id }
 
 // How long a worker has to exit, once its input is closed or it's sent SIGTERM.
@@ -17,8 +18,11 @@ const unasked: Fault = :misbehaved("replied without being asked")
 
 pub type WorkerCount = Int where it >= 1
 
+// A worker of the user's, or the built-in one.
+pub type Program = given(exec.Command) | built_in(read Root)
+
 pub data Options {
-  command: exec.Command,
+  program: Program,
   max_workers: WorkerCount,
   time_limit: Duration,
   probe: Text? = none,  // an item that a new worker has to answer before it counts as started
@@ -303,6 +307,20 @@ fn Pool.start_worker(edit self) -> Int? {
 }
 
 fn launch(options: Options) -> exec.StartResult {
+  match options.program {
+    :given(command) => start_process(command, options.probe)
+    :built_in(root) => loop {
+      // If the folder is moved just then, the worker misses it, and another is told where it went.
+      place = root.place()
+      return start_process(root.worker_command(place), options.probe) catch e {
+        if root.place() == place { fail e }
+        continue
+      }
+    }
+  }
+}
+
+fn start_process(command: exec.Command, probe: Text?) -> exec.StartResult {
   start = exec.Start {
     input: :pipe,
     output: :pipe,
@@ -312,9 +330,9 @@ fn launch(options: Options) -> exec.StartResult {
     input_permit: exec.any_input(),
   }
 
-  started = exec.start(options.command, start)
+  started = exec.start(command, start)
   match started {
-    :started(child) => if options.probe is some(item) { check_is_ready(child, item) }
+    :started(child) => if probe is some(item) { check_is_ready(child, item) }
     :not_runnable => fail CannotStart { reason: "it isn't a program" }
     :failed(cause) => fail CannotStart { reason: "{cause}" }
   }

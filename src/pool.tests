@@ -11,7 +11,7 @@ fn reply(item: Str) -> ScriptStep { :stdout("\{\"item\":\"{item}\",\"result\":1}
 // Runs these items through a pool, and returns what was recorded for each, in order. Before each of
 // its first waits, the caller is busy for as long as `pauses` says.
 fn outcomes_of(items: [Str], max_workers: WorkerCount = 1, pauses: [Duration] = []) -> List<Text> {
-  var pool = Pool.new(Options { command: "helper", max_workers, time_limit: 2h })
+  var pool = Pool.new(Options { program: :given("helper"), max_workers, time_limit: 2h })
   var recorded = List<Text>(), assigned = 0, waits = 0
   while recorded.size < items.size {
     pool.send_retries()
@@ -162,7 +162,7 @@ test "a worker isn't started while another is idle" {
     steps: [request, reply("a"), request, reply("b"), :read_to_end],
   })
 
-  var pool = Pool.new(Options { command: "helper", max_workers: 8, time_limit: 2h })
+  var pool = Pool.new(Options { program: :given("helper"), max_workers: 8, time_limit: 2h })
   for id, item in ["a", "b"] {
     expect pool.make_room()
     pool.assign(id, item)

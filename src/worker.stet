@@ -17,13 +17,23 @@ const index_names: List<Text> = ["index.html", "index.md", "README.md"]
 pub const probe = ".."
 
 // Answers requests until standard input ends. Documents choose the names that are asked for, and a
-// Folder keeps those from reaching anything outside it.
-pub fn serve(root: io.Folder) {
+// Folder keeps those from reaching anything outside it. Errors call the root `root_name`, whichever
+// path it was opened by.
+pub fn serve(root: io.Folder, root_name: Str) {
   io.each_stdin_line(line => {
     name = protocol.decode_request(line)
-    visit = visit_path(root, name) catch e { Visit { outcome: :error(e.unquoted()) } }
+    visit = visit_path(root, name) catch e {
+      Visit { outcome: :error(describe(e, root, root_name)) }
+    }
+
     io.write_stdout(protocol.encode_reply(name, visit))
   })
+}
+
+fn describe(failure: io.Error, root: io.Folder, root_name: Str) -> Text {
+  if root.name == root_name { return failure.unquoted() }
+  below = failure.path.trim_prefix(root.name.trim_suffix("/"))
+  io.Error { ..failure, path: root_name.trim_suffix("/") + below }.unquoted()
 }
 
 fn visit_path(root: io.Folder, name: Str) -> Visit {

@@ -124,15 +124,16 @@ def test_roots_whose_names_are_not_utf8_are_told_apart():
 
 def test_switching_the_roots_link_saves_nothing_from_the_other_folder():
     # Most of the workers are only started once the large index has been read.
-    for version in ["v1", "v2"]:
-        os.mkdir(version)
+    v1 = os.fsdecode(b"v1\xfe")  # Its name isn't UTF-8, and still has to reach them.
+    for version, folder in [("v1", v1), ("v2", "v2")]:
+        os.mkdir(folder)
         for n in range(6):
-            with open(f"{version}/{n}.md", "w") as file:
+            with open(f"{folder}/{n}.md", "w") as file:
                 file.write(f"# {version}\n")
-    with open("v1/index.md", "w") as file:
+    with open(f"{v1}/index.md", "w") as file:
         file.write("# v1\n" + "".join(f"[page]({n}.md)\n" for n in range(6)) + "\na\n" * 3_000_000)
 
-    os.symlink("v1", "current")
+    os.symlink(v1, "current")
     os.symlink("v2", "next")
     process = start_crawl("--root=current", "--journal=switched.log", "--jobs=4", "index.md")
     wait_until(lambda: os.path.exists("switched.log"))
@@ -140,7 +141,7 @@ def test_switching_the_roots_link_saves_nothing_from_the_other_folder():
     os.rename("next", "current")
     first = parse(process.communicate(timeout=60)[0])
     assert [line["result"]["title"] for line in first.values()] == ["v1"] * 7, first
-    assert crawl("--root=v1", "--journal=switched.log", "index.md") == first
+    assert crawl(f"--root={v1}", "--journal=switched.log", "index.md") == first
 
 
 def test_a_journal_that_is_not_a_plain_file_is_refused_at_once():
