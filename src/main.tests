@@ -833,6 +833,22 @@ test "saved results need no worker, and don't grow the journal" with scenarios {
   })
 }
 
+test "Ctrl-C costs no line, however long the journal takes to read" with scenarios {
+  with_numbers(() => {
+    command = "crawl --journal run.log --worker numbers --depth 1 1"
+    first = run_command(command)
+    scenarios.set_disk_fault(:stalled("run.log"))
+    process = start_command(command)
+    scenarios.wait(500ms)
+    process.signal(:int)
+    scenarios.wait(1h)
+    scenarios.set_disk_fault(:ok)
+    expect process.wait_for_exit(1m) == 130 and process.stdout() == first.stdout
+    expect process.stderr()
+      == "ripple: 3 visited, 0 failed, 4 too deep, 0 unfinished, 3 from the journal\n"
+  })
+}
+
 test "what the last worker's reply leads to is taken up, though no other can start" with scenarios {
   with_numbers(() => {
     command = "crawl --journal run.log --worker numbers --jobs 1"

@@ -7,6 +7,7 @@ import subprocess
 import sys
 import textwrap
 import time
+import zlib
 
 CRAWL = [os.environ["PROGRAM"], "crawl"]
 STOP_SIGNALS = [signal.SIGINT, signal.SIGTERM, signal.SIGHUP]
@@ -55,14 +56,26 @@ def lowest_limit_on_files(option):
     return next(limit for limit, run in runs if run.returncode == 0)
 
 
-def start_crawl(*arguments):
+def start_crawl(*arguments, **options):
     # Under nohup, or in a shell's background job, it would inherit signals that are ignored.
     def reset_signals():
         for each in STOP_SIGNALS:
             signal.signal(each, signal.SIG_DFL)
 
     command = CRAWL + list(arguments)
-    return subprocess.Popen(command, stdout=subprocess.PIPE, preexec_fn=reset_signals)
+    return subprocess.Popen(command, stdout=subprocess.PIPE, preexec_fn=reset_signals, **options)
+
+
+def write_large_journal(name, program, count):
+    def entry(body):
+        return b"\x1e%08x %s\n" % (zlib.crc32(body), body)
+
+    with open(name, "wb") as file:
+        file.write(b"\x1eripple journal 1\n" + entry(b'{"worker":"%s"}' % program))
+        for n in range(count):
+            targets = tuple((n * 4 + k) % count for k in range(4))
+            body = b'{"item":"%d","result":0,"next":["%d","%d","%d","%d"]}' % (n, *targets)
+            file.write(entry(body))
 
 
 def wait_until(condition):

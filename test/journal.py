@@ -4,11 +4,10 @@ import os
 import resource
 import subprocess
 import time
-import zlib
 
 from helpers import (
     CRAWL, crawl, crawl_with_few_files, is_gone, lowest_limit_on_files, parse, run_tests,
-    start_crawl, wait_until, worker,
+    start_crawl, wait_until, worker, write_large_journal,
 )
 
 
@@ -170,18 +169,6 @@ def test_saving_needs_no_files_that_the_workers_may_have_taken():
     for limit in range(lowest, lowest + 6):
         run = crawl_with_few_files(limit, f"--journal=few{limit}.log", option, "--jobs=20", "a")
         assert run.returncode == 0, (limit, run.stderr)
-
-
-def write_large_journal(name, program, count):
-    def entry(body):
-        return b"\x1e%08x %s\n" % (zlib.crc32(body), body)
-
-    with open(name, "wb") as file:
-        file.write(b"\x1eripple journal 1\n" + entry(b'{"worker":"%s"}' % program))
-        for n in range(count):
-            targets = tuple((n * 4 + k) % count for k in range(4))
-            body = b'{"item":"%d","result":0,"next":["%d","%d","%d","%d"]}' % (n, *targets)
-            file.write(entry(body))
 
 
 def test_a_million_saved_items_are_taken_up_without_a_worker():
