@@ -91,6 +91,14 @@ fn run_crawl(starts: [Text], program: Program, options: CrawlOptions) -> u8 {
 
   claim never uses Stdout except [print_report]
 
+  // Signals are caught from before the journal is opened until the report has been printed, and
+  // none of them sets a time limit.
+  claim before open_journal(_, _) { Signals.catch called }
+  claim before print_report(_, _) { Signals.catch called and Signals.release never called }
+  claim before sockets.until_signal(caught, grace, _) {
+    caught.has(:int) and caught.has(:term) and caught.has(:hup) and grace == forever
+  }
+
   // It's a report on the run that was asked for.
   claim before print_report(shown, _) { shown.is_of(starts, options.depth) }
 

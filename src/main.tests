@@ -975,6 +975,43 @@ test "however often runs are stopped, each loses at most one visit for each work
   })
 }
 
+type Stop = int | term | hup
+
+test "whenever a signal comes, and however slow the disk is then, the whole report is printed" (
+  stop: Stop,
+  until_stall: Tenths,
+  until_signal: Tenths,
+) with scenarios, Tallies = Tally {} {
+  with_steady_worker(() => {
+    expect run_command("crawl --worker planned --depth 0 --journal run.log 1").exit_code == 0
+    if until_stall == 0 { scenarios.set_disk_fault(:stalled("run.log")) }
+    process = start_command("{steady_crawl} --journal run.log")
+    scenarios.wait(until_stall * 100ms)
+    scenarios.set_disk_fault(:stalled("run.log"))
+    scenarios.wait((until_signal + 1) * 100ms)
+    if process.exit_code() is not none { return }
+
+    (signal, exit_code): (unix.SignalKind, Int) = match stop {
+      :hup => (:hup, 129)
+      :int => (:int, 130)
+      :term => (:term, 143)
+    }
+
+    process.signal(signal)
+    scenarios.wait(1h)
+    scenarios.set_disk_fault(:ok)
+    expect process.wait_for_exit(1m) == exit_code
+
+    // Each saved item is shown with its result, and has led to two more.
+    saved = entries.decode(journal_bytes(), :worker("planned")).saved
+    output = process.stdout().lines().map(text => json.decode<OutputLine>(text))
+    expect output.size == 2 * saved.size + 1
+    expect output.all(line => (line.result is not none) == saved.has(line.item))
+    expect process.stderr().starts_with("ripple: {saved.size} visited, 0 failed, ")
+    expect process.stderr().ends_with(" unfinished, 1 from the journal\n")
+  })
+}
+
 // A power cut may leave zeros among the entries that weren't synced. If that isn't in the last, the
 // journal is refused until it's cut off there.
 fn cut_off_at_hole(arguments: Str) {
