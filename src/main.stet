@@ -3,6 +3,7 @@
 import cli
 import io
 import sockets
+import tasks
 import unix
 import ./crawl { Crawl }
 import ./entries
@@ -56,6 +57,8 @@ CrawlOptions is cli.Cli {
 WorkerOptions is cli.Cli {
   root as "--root FOLDER", id as "--id ID", fallback as "--fallback FOLDER"
 }
+
+const closed_pipe: u8 = 141  // what a shell shows for SIGPIPE
 
 fn root_path(root: cli.File?) -> Path {
   if root is some(folder) { folder.path() } else { "." }
@@ -113,7 +116,6 @@ fn run_crawl(starts: [Text], program: Program, options: CrawlOptions) -> u8 {
       or options.journal is none
   }
 
-  var state = Crawl.new(starts, options.depth), kept = Journal.new()
   pool_options = pool.Options {
     program,
     max_workers: options.jobs else Process.cpu_count(),
@@ -121,28 +123,46 @@ fn run_crawl(starts: [Text], program: Program, options: CrawlOptions) -> u8 {
     probe: if options.worker is none { worker.probe } else { none },
   }
 
-  // A signal stops the workers, and then what was found so far is still printed.
-  (_, received) = sockets.until_signal([:int, :term, :hup], pool.grace * 5, () => {
-    kept = as_cleanup(() => open_journal(program, options))
+  // A signal stops the workers, and nothing else. Only a second Ctrl-C cuts the rest short.
+  (exit_code, received) = sockets.until_signal([:int, :term, :hup], forever, () => {
+    var kept = tasks.uncanceled(forever, () => open_journal(program, options)) catch e {
+      return io.report(2, "ripple: can't use the journal: {e}")
+    }
+
+    var state = Crawl.new(starts, options.depth)
     runner.run(edit state, pool_options, edit kept) catch e {
       Log.line("ripple: can't start a worker: {e.reason}")
     }
-  }) catch e {
-    return io.report(2, "ripple: can't use the journal: {e}")
-  }
 
-  kept.sync()
-  exit_code = print_report(state, kept)
-  if received is some(signal) { Signals.exit_with_signal(signal) }
+    tasks.uncanceled(forever, () => {
+      kept.sync()
+      print_report(state, kept)
+    })
+  })
+
+  // While signals are being caught, a closed pipe doesn't end the program by itself.
+  ending: unix.SignalKind? = if exit_code == closed_pipe { :pipe } else { received }
+  if ending is some(signal) { Signals.exit_with_signal(signal) }
   exit_code
 }
 
 fn print_report(state: Crawl, kept: Journal) -> u8 {
   claim if result is 0 | 1 { state.is_finished() }
-  claim result == if report.print failed _ or kept.has_failed { 3 } else { report.exit_code(state) }
+  claim result
+    == if report.print failed io.Error { reason: :closed, .. } {
+      closed_pipe
+    } else if report.print failed _ or kept.has_failed {
+      3
+    } else {
+      report.exit_code(state)
+    }
+
   claim if report.print returned _ { io.printed() == report.listing(state) }
 
-  report.print(state) catch e { return io.report(3, "ripple: the output is incomplete: {e}") }
+  report.print(state) catch e {
+    if e.reason is :closed { return closed_pipe }
+    return io.report(3, "ripple: the output is incomplete: {e}")
+  }
 
   taken: LogLine = if kept.is_kept() {
     ", {replay.count_taken(state, kept.saved)} from the journal"

@@ -12,7 +12,7 @@ import ./roots { Root }
 import ./routes { Id }
 
 // How long a worker has to exit, once its input is closed or it's sent SIGTERM.
-pub const grace = 2s
+const grace = 2s
 
 const unasked: Fault = :misbehaved("replied without being asked")
 

@@ -213,7 +213,7 @@ def test_a_worker_may_clean_up_after_a_signal():
 
 
 def test_workers_that_ignore_a_signal_do_not_cost_the_output():
-    # If each had its 2 seconds in turn, the program's own time to clean up would run out.
+    # If each had its 2 seconds in turn, stopping them would take 16.
     option = worker(
         """
         open(f"stubborn/{os.getpid()}", "w").close()
@@ -225,7 +225,7 @@ def test_workers_that_ignore_a_signal_do_not_cost_the_output():
     process = start_crawl(option, "--jobs=8", *"abcdefgh")
     wait_until(lambda: len(os.listdir("stubborn")) == 8)
     process.send_signal(signal.SIGINT)
-    output = parse(process.communicate(timeout=30)[0])
+    output = parse(process.communicate(timeout=12)[0])
     assert process.returncode == -signal.SIGINT
     assert [line["status"] for line in output.values()] == ["unfinished"] * 8
     assert all(is_gone(pid) for pid in os.listdir("stubborn"))
