@@ -304,6 +304,39 @@ test "code beside HTML or in a table still hides its links" with scenarios {
   ])
 }
 
+test "a Markdown title may have closing signs, or be underlined" with scenarios {
+  files: [(Str, [u8])] = [
+    ("a.md", "# Guide #\n"),
+    ("b.md", "# Using C#\n"),
+    ("c.md", "Guide\n=====\n\n# Appendix\n"),
+    ("d.md", "The user's\nguide\n=\n"),
+    ("e.md", "Preface\n-------\n\n> Quoted\n> ======\n\n# Real\n"),
+  ]
+  check_crawl(files, "a.md b.md c.md d.md e.md", 0, [
+    `{"item":"a.md","status":"visited","depth":0,"chain":["a.md"],"result":{"title":"Guide","bytes":10}}`,
+    `{"item":"b.md","status":"visited","depth":0,"chain":["b.md"],"result":{"title":"Using C#","bytes":11}}`,
+    `{"item":"c.md","status":"visited","depth":0,"chain":["c.md"],"result":{"title":"Guide","bytes":24}}`,
+    `{"item":"d.md","status":"visited","depth":0,"chain":["d.md"],"result":{"title":"The user's guide","bytes":19}}`,
+    `{"item":"e.md","status":"visited","depth":0,"chain":["e.md"],"result":{"title":"Real","bytes":43}}`,
+  ])
+}
+
+test "a Markdown title isn't taken from front matter or a comment" with scenarios {
+  files: [(Str, [u8])] = [
+    ("a.md", "---\n# Copyright 2026\nsee: \"[x](missing.md)\"\n---\n# Real\n"),
+    ("b.md", "<!--\n\n# Old\n\n-->\n# Real\n"),
+    ("c.md", "---\n# Real\n"),
+    ("d.md", "---\nlayout: page\n---\nReal\n====\n"),
+  ]
+  check_crawl(files, "a.md b.md c.md d.md", 1, [
+    `{"item":"a.md","status":"visited","depth":0,"chain":["a.md"],"result":{"title":"Real","bytes":55}}`,
+    `{"item":"b.md","status":"visited","depth":0,"chain":["b.md"],"result":{"title":"Real","bytes":24}}`,
+    `{"item":"c.md","status":"visited","depth":0,"chain":["c.md"],"result":{"title":"Real","bytes":11}}`,
+    `{"item":"d.md","status":"visited","depth":0,"chain":["d.md"],"result":{"title":"Real","bytes":31}}`,
+    `{"item":"missing.md","status":"failed","depth":1,"chain":["a.md","missing.md"],"error":"missing.md: no such file or folder"}`,
+  ])
+}
+
 test "a wrong command line is refused before any work" with scenarios {
   with_documents(() => {
     run = run_command(
