@@ -277,3 +277,70 @@ test "code is told from prose however deep it's nested" {
   expect links_in("{markers}a `\n{others}\n{others}[a](a.md) `") == ["a.md"]
   expect links_in("{markers}~~~\n{others}[no](no.md)\n[a](a.md)") == ["a.md"]
 }
+
+table Heading | text: Str                          | title: Str {
+  plain       | "# A  title"                       | "A  title"
+  indented    | "   #   Title\t"                   | "Title"
+  closed      | "# Title  ###  "                   | "Title"
+  with_sign   | "# Using C#"                       | "Using C#"
+  closed_sign | "# C# #"                           | "C#"
+  inner_sign  | "# The # sign \\#"                 | "The # sign \\#"
+  underlined  | "Title #\n====="                   | "Title #"
+  wrapped     | " A long \n     title\n| here\n =" | "A long title | here"
+  defined     | "[a]: a.md\n'A'\nTitle\n=="        | "Title"
+  after_table | "a | b\n-|-\n# Title"              | "Title"
+  after_note  | "<!-- a -->\nTitle\n="             | "Title"
+}
+
+// None of these has a title.
+table Decoy    | text: Str {
+  small        | "## No\n\nNo\n--\n\n#No"
+  empty        | "#\n# ##"
+  listed       | "- # No\n\n  No\n  =="
+  quoted       | "> # No\n> No\n> ==\n> No\n=="
+  fenced       | "~~~\n# No\nNo\n==\n~~~"
+  indented     | "## No\n    # No\n    No\n    =="
+  preformatted | "<pre>\n\n# No\n\n</pre>"
+  comment      | "<!--\n# No\n\nNo\n==\n\n-->"
+  late_comment | "<div>\n<!-- a --> <!--\n\n# No\n\nNo\n==\n\n-->\n</div>"
+  no_comment   | "`<!--`\n\n<script>'<!--'</script>\n<a b='<!--'>"
+  not_a_line   | "No\n= =\n    ==\n\n=="
+  definition   | "[a]: a.md\n=="
+  row          | "a | b\n-|-\nNo\n=="
+  rules        | "***\n---\n\n---"
+}
+
+// Each is valid YAML, and the last three leave something open for a reader of Markdown.
+table FrontMatter | text: Str {
+  empty           | "---\n---\n"
+  comment         | "---\n# No\n\nsee: '[this](first.md)'\n---\n"
+  underline       | "---\na: |\n No\n ==\n ---\n---\n"
+  open_fence      | "---\nsee: '[this](first.md)'\na: |\n ```\n---\n"
+  open_comment    | "---\na: |\n <!--\n---\n"
+  open_tag        | "---\na: |\n <div>\n---\n"
+}
+
+test "the title is the first top heading that a reader sees, whatever comes before it" (
+  front_matter: FrontMatter?,
+  decoys: List<Decoy>,
+  headings: List<Heading>,
+  ending: LineEnding,
+) {
+  matter = front_matter?.text else ""
+  parts = decoys.map(decoy => decoy.text) + headings.map(heading => heading.text)
+  text = "{matter}{parts.join("\n\n")}\n\n[last](last.md)"
+  document = parse(:markdown, text.replace("\n", ending.text))
+  expect document.title == headings.first()?.title
+  expect document.links.has("last.md")
+  expect document.links.has("first.md") == matter.contains("first.md")
+}
+
+test "front matter needs a first line and a later one of just three dashes" {
+  text = each("---\n# A", "\n---\n# A\n---", "----\n# A\n---", "---\n# A\n--- x\n ---\n----")
+  expect parse(:markdown, text).title == "A"
+  expect parse(:markdown, "\u{feff}---\n# A\n---").title is none
+}
+
+test "what looks like front matter doesn't make code of prose" {
+  expect links_in("---\n```yaml\n---\n```\n[a](a.md)") == ["a.md"]
+}
