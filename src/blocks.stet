@@ -11,7 +11,7 @@ pub data Block { kind: Kind, place: Place, text: Text }
 // definitions.
 pub type Kind = paragraph | heading | underlined(sign: u8) | html | row
 
-pub type Place = top | nested | indented_code
+pub type Place = top | front_matter | nested | indented_code
 
 // What a line can be inside. Indented code is split like any other text, since some dialects keep
 // prose and fences there.
@@ -39,19 +39,38 @@ type Splitter {
 }
 
 pub fn split(text: Str) -> List<Block> {
+  var lines = text.lines()
+  if text.has('\r') { lines = lines.flat_map(line => line.split('\r').list()) }
+  body = end_of_front_matter(lines) else 0
+
   var splitter = Splitter {}
-  for line in text.lines() {
-    for part in line.split('\r') {
-      trimmed = part.trim_end_chars(blank)
-      if has_leading_tab(trimmed) {
-        splitter.add_line(expand_leading_tabs(trimmed))
-      } else {
-        splitter.add_line(trimmed)
-      }
-    }
+  splitter.add_lines(lines[..body])
+
+  // CommonMark knows no front matter, so a fence or HTML that's open there runs on into the body.
+  // The body is then read both ways, and a link that either finds is followed.
+  if splitter.leaf is not :nothing {
+    splitter.add_lines(lines[body..])
+    splitter.begin_leaf(:nothing, 0)
   }
 
+  for edit block in splitter.blocks {
+    if block.place is :top { block.place = :front_matter }
+  }
+
+  splitter.add_lines(lines[body..])
   take splitter.blocks
+}
+
+fn end_of_front_matter(lines: [Str]) -> Size? {
+  if lines.first() != "---" { return none }
+  2 + try lines[1..].find("---")
+}
+
+fn Splitter.add_lines(edit self, lines: [Str]) {
+  for whole in lines {
+    line = whole.trim_end_chars(blank)
+    if has_leading_tab(line) { @add_line(expand_leading_tabs(line)) } else { @add_line(line) }
+  }
 }
 
 fn Splitter.add_line(edit self, line: Str) {

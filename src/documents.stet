@@ -3,6 +3,7 @@ import html
 import ./blocks
 import ./code_spans
 import ./links
+import ./titles
 
 // The base and each link are URLs, whose escapes haven't been decoded.
 pub data Document { title: Text? = none, base: Text? = none, links: List<Text> = [] }
@@ -57,14 +58,7 @@ const tabs_and_breaks = ascii_set("\t\n\r")
 
 fn parse_markdown(text: Str) -> Document {
   parts = blocks.split(text)
-  var document = Document { links: find_links(parts) }
-  for block in parts {
-    if document.title is none and block.place is :top and block.kind is :heading {
-      if block.text.strip_prefix("# ") is some(heading) { document.title = heading.trim() }
-    }
-  }
-
-  document
+  Document { title: titles.find(parts), links: find_links(parts) }
 }
 
 fn find_links(parts: [blocks.Block]) -> List<Text> {

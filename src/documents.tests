@@ -296,13 +296,14 @@ table Heading | text: Str                          | title: Str {
 table Decoy    | text: Str {
   small        | "## No\n\nNo\n--\n\n#No"
   empty        | "#\n# ##"
-  listed       | "- # No\n\n  No\n  =="
+  listed       | "- # No\n\n  No\n  ==\n***"
   quoted       | "> # No\n> No\n> ==\n> No\n=="
   fenced       | "~~~\n# No\nNo\n==\n~~~"
   indented     | "## No\n    # No\n    No\n    =="
   preformatted | "<pre>\n\n# No\n\n</pre>"
   comment      | "<!--\n# No\n\nNo\n==\n\n-->"
   late_comment | "<div>\n<!-- a --> <!--\n\n# No\n\nNo\n==\n\n-->\n</div>"
+  list_comment | "<div><!--\n\n# No\n- a\n-->\n***"
   no_comment   | "`<!--`\n\n<script>'<!--'</script>\n<a b='<!--'>"
   not_a_line   | "No\n= =\n    ==\n\n=="
   definition   | "[a]: a.md\n=="
