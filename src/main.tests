@@ -482,6 +482,33 @@ test "a starting point doesn't wait for another's backlog, however few workers s
   })
 }
 
+// "r" refers to "slow" and "q0", and each q to the next, up to "q20". "slow" takes an hour and any
+// other a second, and a result is how many seconds had passed.
+fn chain_worker(began: MonotonicTime) -> u8 {
+  io.each_stdin_line(line => {
+    item = json.parse(line).at("item").text()
+    _ = tasks.sleep(if item == "slow" { 1h } else { 1s })
+    var next: List<Text> = if item == "r" { ["slow", "q0"] } else { [] }
+    if item.trim_prefix("q").to_int() is some(n) and n < 20 { next = ["q{n + 1}"] }
+    reply = json.object().text("item", item).int("result", (Clock.monotonic() - began).seconds())
+    io.write_stdout(reply.texts("next", next).finish() + "\n")
+  }) catch _ {
+    return 1
+  }
+
+  0
+}
+
+test "one slow item doesn't leave the other worker idle" with scenarios {
+  began = Clock.monotonic()
+  scenarios.run(main, autostart: false, other_programs: _ => chain_worker(began), () => {
+    output = parse_output(run_command("crawl --worker chain -j2 r"))
+    seconds = Map.of(output, line => (copy line.item, line.result))
+    expect seconds.size == 23 and seconds["slow"] == 3601
+    for n in 0..=20 { expect seconds["q{n}"] == n + 2 }
+  })
+}
+
 test "an item that takes too long fails, and the rest are still visited" with scenarios {
   with_numbers(() => {
     run = run_command("crawl --worker numbers --jobs 1 --depth 3 --timeout 2s slow 1")

@@ -17,6 +17,13 @@ spec fn are_in_step(state: Crawl, workers: Pool) -> Bool {
   }
 }
 
+// Every worker that can be had is busy, or else nothing is waiting for one.
+spec fn wastes_no_worker(state: Crawl, workers: Pool) -> Bool {
+  workers.is_full()
+    or (not workers.has_retries()
+      and every stage in state.schedule.stages { stage is not :waiting(_) })
+}
+
 // Runs until the crawl is finished or the task is canceled. Fails if no worker is left and none
 // can be started. However it ends, no worker is left running.
 pub fn run(edit state: Crawl, options: pool.Options, edit kept: Journal) {
@@ -59,6 +66,9 @@ fn visit_all(edit state: Crawl, edit workers: Pool, edit kept: Journal) {
   // It never gives up while it has a worker.
   claim if fails { workers.has_no_workers() }
 
+  // Every wait has to meet that function's rule.
+  claim never uses Pool.wait except [wait_for_news]
+
   // When it's finished, no worker owes a reply.
   claim if state.is_finished() { workers.holds_nothing() }
 
@@ -67,7 +77,7 @@ fn visit_all(edit state: Crawl, edit workers: Pool, edit kept: Journal) {
     invariant are_in_step(state, workers) and state.continues(old state)
 
     hand_out(edit state, edit workers, proof_only(kept.saved))
-    workers.wait()
+    wait_for_news(state, edit workers)
     found = record_answers(edit state, edit workers, edit kept)
     replay.catch_up(edit state, kept.saved, found)
   }
@@ -86,9 +96,7 @@ fn hand_out(edit state: Crawl, edit workers: Pool, saved: ProofOnly<Saved>) {
   claim before Pool.assign(_, _, item) { not saved.has(item) }
 
   // No item is left waiting while there's a worker for it.
-  claim if succeeds and not workers.is_full() {
-    not workers.has_retries() and every stage in state.schedule.stages { stage is not :waiting(_) }
-  }
+  claim if succeeds { wastes_no_worker(state, workers) }
 
   workers.send_retries()
   while state.schedule.has_waiting() and workers.make_room() {
@@ -105,6 +113,15 @@ fn hand_out(edit state: Crawl, edit workers: Pool, saved: ProofOnly<Saved>) {
   } by {
     pool.a_holder_owes_news(workers, id, state.routes.items[id].name)
   }
+}
+
+// The run never waits while there's both work to hand out and a worker to take it.
+fn wait_for_news(state: Crawl, edit workers: Pool) {
+  proved require wastes_no_worker(state, workers) and workers.expects_news()
+  claim workers.has_given_up(old workers, none)
+  claim Pool.wait.calls.size == 1
+
+  workers.wait()
 }
 
 // Each answer is saved before its worker gets another item, so a kill loses at most one for each
