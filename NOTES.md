@@ -1,7 +1,7 @@
 # Notes
 
 ## Open questions about the spec
-- If the new visit to an item named by `--again` fails, as when its document has been removed, that run shows the failure. Failures aren't saved and a saved result is never lost, so later runs show the old result again. Should such a failure drop the saved result instead?
+- Is a `# ` line a heading if it's inside a block of HTML, as it is straight after `<div>` with no blank line? CommonMark says that it isn't, so it's not taken as the title. Should it be?
 
 ## Rules that must always hold
 1. Each item has one result, however many workers discover it.
@@ -20,6 +20,10 @@
 14. Saved results need no worker, and never wait for one.
 15. A run whose journal is refused prints nothing, visits nothing and leaves the file as it was.
 16. Once a named item's new result is saved, later runs show that result and follow only its new references, until it's named again.
+17. A Markdown link outside code is never skipped as code. Code is what CommonMark, with GitHub's tables, makes code.
+18. A whole run uses the folder that its root led to when it began. Switching the root's link never puts another folder's results in its output or its journal.
+19. One Ctrl-C, SIGTERM or SIGHUP never costs a line of the output, or the summary.
+20. The run never waits with an item queued while a worker is idle, or while another can be started.
 
 ## Other rules
 - A worker is a child process that answers one line of JSON with another: the built-in one, or any that the user names.
@@ -39,7 +43,8 @@
 - A worker that writes a line when it owes nothing is stopped. A reply that arrives while a worker is being stopped for taking too long still counts, but that worker gets no more items.
 - At the end, a worker has 2 seconds to exit before SIGTERM, and 2 more before SIGKILL. Its exit code is then ignored. The processes that it started end with it.
 - A worker's standard error is this program's.
-- SIGTERM and SIGHUP act as Ctrl-C does, and the program then ends by that signal.
+- A Ctrl-C counts as the second if it comes 200 ms or more after any of the three signals. A sooner one is taken for a copy of the first. A further SIGTERM or SIGHUP doesn't end the program any sooner.
+- If the reader closes the pipe, the program ends quietly by SIGPIPE, even after another signal. If it was started with SIGPIPE ignored, it exits with 141.
 - A journal isn't written to until there's a result to save. So one that has never had a result is empty, and any worker or root may use it. So may one that's cut off before the end of the line that names them.
 - A journal's last entry is dropped if it's damaged, just as if it were incomplete. It stays in the file until the next result takes its place.
 - `--again` doesn't make an item a starting point, or bring it within the depth limit. A named item that the run doesn't get a result for keeps its saved one, and has to be named again.
@@ -51,6 +56,11 @@
 - Ctrl-C doesn't interrupt taking up a journal, so all that it reaches is still printed. A signal ends the program in the same way whether or not saving has failed.
 - For the built-in worker, neither a starting point nor an item for `--again` can be an absolute path, and a link that begins with / starts from the root. A link's query and fragment are ignored, and so is a link that has nothing else.
 - A base is read from its page's own place: `v2/` and `v2/start.html` both mean the folder v2, and `..` is the folder above. It doesn't move the root. As in a browser, a `data:` or `javascript:` base counts as the page itself. No `<base>` is a link.
+- Errors name a file by the root as it was typed, even once that leads somewhere else. If the run's folder is moved, workers are still started in it. If it's removed, no more can be.
 - A file is read as Markdown if its name ends in .md or .markdown, and as HTML for .html or .htm, in either case. Any other file has only a size.
-- Documents are read as UTF-8, and Markdown's lines end with LF or CR LF.
-- Markdown isn't fully parsed. Links in fenced blocks and spans of code are skipped, but those in indented code and comments are followed. So is every definition, used or not, and a `](target)` that no `[` opens. HTML tags in Markdown are ignored. The title is the first `# ` heading outside lists, quotes and code.
+- Documents are read as UTF-8, and Markdown's lines end with LF, CR LF or CR.
+- Markdown's links are read leniently. Those in indented code are followed, unless it has a fence or a span of code around them. So are those in HTML and comments, even between backticks, every definition, used or not, and a `](target)` that no `[` opens. HTML's own `href` and `src` are ignored there.
+- CommonMark means version 0.31. Its parsers differ over a line such as `2) b` that follows a paragraph in a quote or a list, but isn't inside it. Here that begins a list.
+- If front matter leaves a fence or HTML open, the body is read both with it and without it, and a link that either reading finds is followed.
+- A heading with no text isn't a title, and nor is one with a tab after its `#`. A title keeps any markup that's in it.
+- For titles, a comment counts if it opens in a block of HTML. One that opens partway through a paragraph's line can't hide a later heading, since CommonMark shows that.
