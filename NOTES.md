@@ -1,7 +1,7 @@
 # Notes
 
 ## Open questions about the spec
-- Is a `# ` line a heading if it's inside a block of HTML, as it is straight after `<div>` with no blank line? CommonMark says that it isn't, so it's not taken as the title. Should it be?
+There are none.
 
 ## Rules that must always hold
 1. Each item has one result, however many workers discover it.
@@ -62,5 +62,6 @@
 - Markdown's links are read leniently. Those in indented code are followed, unless it has a fence or a span of code around them. So are those in HTML and comments, even between backticks, every definition, used or not, and a `](target)` that no `[` opens. HTML's own `href` and `src` are ignored there.
 - CommonMark means version 0.31. Its parsers differ over a line such as `2) b` that follows a paragraph in a quote or a list, but isn't inside it. Here that begins a list.
 - If front matter leaves a fence or HTML open, the body is read both with it and without it, and a link that either reading finds is followed.
+- A `# ` line inside a block of HTML isn't a title, as when it comes straight after `<div>` with no blank line.
 - A heading with no text isn't a title, and nor is one with a tab after its `#`. A title keeps any markup that's in it.
 - For titles, a comment counts if it opens in a block of HTML. One that opens partway through a paragraph's line can't hide a later heading, since CommonMark shows that.
