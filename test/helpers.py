@@ -50,10 +50,24 @@ def crawl_with_few_files(limit, *arguments):
     )
 
 
-def lowest_limit_on_files(option):
-    """The fewest open files with which this worker can visit item 1."""
-    runs = ((n, crawl_with_few_files(n, option, "--depth=0", "1")) for n in range(8, 64))
-    return next(limit for limit, run in runs if run.returncode == 0)
+def lowest_limit_on_files():
+    """The fewest open files with which a worker can always be started.
+
+    A thread of the runtime opens two files as the run begins. On a busy machine the first worker
+    may take their place, and so run under a lower limit by luck. So this worker counts the run's
+    files on both of its tries, and they have to be as many as when there are plenty.
+    """
+    with open("counter", "w") as file:
+        file.write("#!/bin/sh\nsleep 0.3\n")
+        file.write("run=$(cut -d' ' -f4 /proc/$PPID/stat)\n")  # Its parent only watches it.
+        file.write("ls /proc/$run/fd | wc -l >&2\n")
+    os.chmod("counter", 0o755)
+
+    def counts(limit):
+        return crawl_with_few_files(limit, "--worker=./counter", "a").stderr
+
+    with_plenty = counts(1024)
+    return next(limit for limit in range(8, 64) if counts(limit) == with_plenty)
 
 
 def start_crawl(*arguments, **options):

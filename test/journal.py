@@ -165,7 +165,7 @@ def test_a_limit_on_file_size_only_stops_the_saving():
 
 def test_saving_needs_no_files_that_the_workers_may_have_taken():
     option = worker("time.sleep(0.01)\nreply(0, [str(n) for n in range(20)])")
-    lowest = lowest_limit_on_files(option) + 2  # The journal is open to read and to write.
+    lowest = lowest_limit_on_files() + 2  # The journal is open to read and to write.
     for limit in range(lowest, lowest + 6):
         run = crawl_with_few_files(limit, f"--journal=few{limit}.log", option, "--jobs=20", "a")
         assert run.returncode == 0, (limit, run.stderr)

@@ -120,7 +120,7 @@ def test_no_limit_on_files_changes_the_output_once_a_worker_can_run():
 
     expected = outcome(1024, "--jobs=8", "1")
     assert expected[0] == 1 and sum(expected[2].values()) == 14
-    lowest = lowest_limit_on_files(option)
+    lowest = lowest_limit_on_files()
     for limit in range(lowest, lowest + 12):
         assert outcome(limit, "--jobs=8", "1") == expected, limit
 
@@ -131,7 +131,7 @@ def test_no_limit_on_files_fails_items_for_workers_that_exit_after_each_reply():
     os.chmod("once", 0o755)
     arguments = ["--worker=./once", "--jobs=100", *map(str, range(100))]
     expected = crawl(*arguments)
-    lowest = lowest_limit_on_files("--worker=./once")
+    lowest = lowest_limit_on_files()
     for limit in range(lowest, lowest + 16):
         assert parse(crawl_with_few_files(limit, *arguments).stdout) == expected, limit
 
