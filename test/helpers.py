@@ -7,10 +7,53 @@ import subprocess
 import sys
 import textwrap
 import time
+import typing
 import zlib
 
-CRAWL = [os.environ["PROGRAM"], "crawl"]
 STOP_SIGNALS = [signal.SIGINT, signal.SIGTERM, signal.SIGHUP]
+ANY_CODE = object()
+
+
+class Ripple(subprocess.Popen):
+    """Starts the program. Its output and errors go to pipes, unless `streams` says otherwise."""
+
+    def __init__(self, *arguments, max_files=None, max_file_size=None, **streams):
+        def prepare():
+            # Under nohup, or in a shell's background job, it would inherit ignored signals.
+            for each in STOP_SIGNALS:
+                signal.signal(each, signal.SIG_DFL)
+            if max_files:
+                resource.setrlimit(resource.RLIMIT_NOFILE, (max_files, max_files))
+            if max_file_size:
+                resource.setrlimit(resource.RLIMIT_FSIZE, (max_file_size, max_file_size))
+
+        streams = dict(stdout=subprocess.PIPE, stderr=subprocess.PIPE) | streams
+        super().__init__([os.environ["PROGRAM"], *arguments], preexec_fn=prepare, **streams)
+
+    def finish(self, code=0, input=None, timeout=120):
+        """Waits for it to end with this code, which is negative for a signal.
+
+        It also waits for the pipes to close, and the workers share the one for errors. So to see
+        what they're doing at the moment that the program ends, start it with `stderr=None`.
+        """
+        try:
+            output, errors = self.communicate(input, timeout)
+        finally:
+            self.kill()
+        assert code in (ANY_CODE, self.returncode), (self.returncode, errors, self.args[:9])
+        return Finished(self.returncode, output, errors)
+
+
+class Finished(typing.NamedTuple):
+    code: int
+    output: bytes
+    errors: bytes
+
+    def by_item(self):
+        lines = [json.loads(line) for line in self.output.splitlines()]
+        by_item = {line["item"]: line for line in lines}
+        assert len(by_item) == len(lines), "an item is listed twice"
+        return by_item
 
 
 def worker(body, setup=""):
@@ -27,29 +70,6 @@ def worker(body, setup=""):
     return "--worker=./worker"
 
 
-def parse(output):
-    lines = [json.loads(line) for line in output.splitlines()]
-    by_item = {line["item"]: line for line in lines}
-    assert len(by_item) == len(lines), "an item is listed twice"
-    return by_item
-
-
-def crawl(*arguments, code=0):
-    run = subprocess.run(CRAWL + list(arguments), capture_output=True, timeout=120)
-    assert run.returncode == code, (run.returncode, run.stderr)
-    return parse(run.stdout)
-
-
-def crawl_with_few_files(limit, *arguments):
-    def set_limit():
-        resource.setrlimit(resource.RLIMIT_NOFILE, (limit, limit))
-
-    command = CRAWL + list(arguments)
-    return subprocess.run(
-        command, capture_output=True, text=True, timeout=120, preexec_fn=set_limit
-    )
-
-
 def lowest_limit_on_files():
     """The fewest open files with which a worker can always be started.
 
@@ -64,20 +84,10 @@ def lowest_limit_on_files():
     os.chmod("counter", 0o755)
 
     def counts(limit):
-        return crawl_with_few_files(limit, "--worker=./counter", "a").stderr
+        return Ripple("crawl", "--worker=./counter", "a", max_files=limit).finish(ANY_CODE).errors
 
     with_plenty = counts(1024)
     return next(limit for limit in range(8, 64) if counts(limit) == with_plenty)
-
-
-def start_crawl(*arguments, **options):
-    # Under nohup, or in a shell's background job, it would inherit signals that are ignored.
-    def reset_signals():
-        for each in STOP_SIGNALS:
-            signal.signal(each, signal.SIG_DFL)
-
-    command = CRAWL + list(arguments)
-    return subprocess.Popen(command, stdout=subprocess.PIPE, preexec_fn=reset_signals, **options)
 
 
 def write_large_journal(name, program, count):

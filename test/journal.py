@@ -1,19 +1,13 @@
 #!/usr/bin/env python3
 """Runs the built program, $PROGRAM, with a journal and real kills, in an empty folder."""
 import os
-import resource
-import subprocess
+import signal
 import time
 
 from helpers import (
-    CRAWL, crawl, crawl_with_few_files, is_gone, lowest_limit_on_files, parse, run_tests,
-    start_crawl, wait_until, worker, write_large_journal,
+    ANY_CODE, Ripple, is_gone, lowest_limit_on_files, run_tests, wait_until, worker,
+    write_large_journal,
 )
-
-
-def crawl_with_journal(name, *arguments, **options):
-    command = CRAWL + [f"--journal={name}", *arguments]
-    return subprocess.run(command, capture_output=True, timeout=120, **options)
 
 
 def test_each_kill_loses_at_most_one_visit_for_each_worker():
@@ -25,17 +19,16 @@ def test_each_kill_loses_at_most_one_visit_for_each_worker():
         """,
         setup="log = open('asked', 'a', buffering=1)",
     )
-    arguments = [option, "--jobs=4", "0"]
-    plain = subprocess.run(CRAWL + arguments, capture_output=True, timeout=120)
+    command = ["crawl", option, "--jobs=4", "0"]
+    plain = Ripple(*command).finish()
     os.truncate("asked", 0)
     for kill in range(1, 9):
-        process = start_crawl("--journal=killed.log", *arguments)
+        process = Ripple(*command, "--journal=killed.log", stderr=None)
         wait_until(lambda: os.path.getsize("asked") > kill * 1000)
         process.kill()
-        process.communicate(timeout=30)
+        process.finish(ANY_CODE, timeout=30)
 
-    run = crawl_with_journal("killed.log", *arguments)
-    assert run.returncode == 0 and run.stdout == plain.stdout
+    assert Ripple(*command, "--journal=killed.log").finish().output == plain.output
     assert 3000 <= len(open("asked").read().split()) <= 3000 + 8 * 4
 
 
@@ -50,15 +43,16 @@ def test_a_new_result_outlives_a_kill():
         reply(is_mended, [] if item != "a" else ["stuck"] if is_mended else ["old"])
         """
     )
-    assert set(crawl("--journal=mended.log", option, "a")) == {"a", "old"}
+    command = ["crawl", "--journal=mended.log", option, "a"]
+    assert set(Ripple(*command).finish().by_item()) == {"a", "old"}
     open("is mended", "w").close()
-    process = start_crawl("--journal=mended.log", "--again=a", option, "a")
+    process = Ripple(*command, "--again=a", stderr=None)
     wait_until(lambda: os.path.exists("is stuck"))
     process.kill()
-    process.communicate(timeout=30)
+    process.finish(-signal.SIGKILL, timeout=30)
 
     os.remove("is mended")
-    later = crawl("--journal=mended.log", option, "a")
+    later = Ripple(*command).finish().by_item()
     assert set(later) == {"a", "stuck"} and later["a"]["result"] is True
 
 
@@ -74,12 +68,13 @@ def test_a_journal_is_locked_by_its_run_and_not_by_the_workers():
         reply(0, ["stuck"])
         """
     )
-    process = start_crawl("--journal=locked.log", option, "a")
+    command = ["crawl", "--journal=locked.log", option, "a"]
+    process = Ripple(*command)
     wait_until(lambda: os.path.exists("lingering"))
     pids = [int(pid) for pid in open("lingering").read().split()]
     try:
-        refused = crawl_with_journal("locked.log", option, "a")
-        assert (refused.returncode, refused.stdout) == (2, b"") and b"another run" in refused.stderr
+        refused = Ripple(*command).finish(2)
+        assert refused.output == b"" and b"another run" in refused.errors
 
         for pid in pids:
             held = [os.path.realpath(entry.path) for entry in os.scandir(f"/proc/{pid}/fd")]
@@ -88,7 +83,7 @@ def test_a_journal_is_locked_by_its_run_and_not_by_the_workers():
         process.kill()
         process.wait(timeout=30)
 
-    assert crawl_with_journal("locked.log", option, "a").stderr.endswith(b" 1 from the journal\n")
+    assert Ripple(*command).finish().errors.endswith(b" 1 from the journal\n")
     wait_until(lambda: all(is_gone(pid) for pid in pids))
 
 
@@ -104,21 +99,21 @@ def test_odd_names_and_huge_results_are_taken_up():
         names += ["\\xe9", "e\\u0301", "z" * 10**6]
         """,
     )
-    first, again = (crawl_with_journal("odd.log", option, "a") for _ in range(2))
-    assert first.returncode == again.returncode == 0 and first.stdout == again.stdout
+    command = ["crawl", "--journal=odd.log", option, "a"]
+    first, again = (Ripple(*command).finish() for _ in range(2))
+    assert first.output == again.output
     assert os.path.getsize("odd visits") == 12
 
     named = ["", " ", "a\n", "\x1e", "\ufeffa", "\xe9"]
-    run = crawl_with_journal("odd.log", option, *(f"--again={name}" for name in named), "a")
-    assert run.stdout == first.stdout and os.path.getsize("odd visits") == 12 + len(named)
+    run = Ripple(*command, *(f"--again={name}" for name in named)).finish()
+    assert run.output == first.output and os.path.getsize("odd visits") == 12 + len(named)
 
 
 def test_roots_whose_names_are_not_utf8_are_told_apart():
     for root in [b"root\xfe", b"root\xff"]:
         os.mkdir(root)
-    roots = [b"root\xfe", b"root\xff", b"./root\xfe/"]
-    codes = [crawl_with_journal("roots.log", b"--root", root, ".").returncode for root in roots]
-    assert codes == [0, 2, 0]
+    for root, code in [(b"root\xfe", 0), (b"root\xff", 2), (b"./root\xfe/", 0)]:
+        Ripple("crawl", "--journal=roots.log", "--root", root, ".").finish(code)
 
 
 def test_switching_the_roots_link_saves_nothing_from_the_other_folder():
@@ -134,50 +129,49 @@ def test_switching_the_roots_link_saves_nothing_from_the_other_folder():
 
     os.symlink(v1, "current")
     os.symlink("v2", "next")
-    process = start_crawl("--root=current", "--journal=switched.log", "--jobs=4", "index.md")
+    command = ["crawl", "--journal=switched.log", "index.md"]
+    process = Ripple(*command, "--root=current", "--jobs=4")
     wait_until(lambda: os.path.exists("switched.log"))
     time.sleep(0.1)
     os.rename("next", "current")
-    first = parse(process.communicate(timeout=60)[0])
+    first = process.finish(timeout=60).by_item()
     assert [line["result"]["title"] for line in first.values()] == ["v1"] * 7, first
-    assert crawl(f"--root={v1}", "--journal=switched.log", "index.md") == first
+    assert Ripple(*command, f"--root={v1}").finish().by_item() == first
 
 
 def test_a_journal_that_is_not_a_plain_file_is_refused_at_once():
     os.mkfifo("pipe.log")
     for name in ["pipe.log", ".", "/dev/null", "nowhere/run.log"]:
-        run = crawl_with_journal(name, "a")
-        assert (run.returncode, run.stdout) == (2, b"") and b"journal" in run.stderr, name
+        run = Ripple("crawl", f"--journal={name}", "a").finish(2)
+        assert run.output == b"" and b"journal" in run.errors, name
 
 
 def test_a_limit_on_file_size_only_stops_the_saving():
-    def set_limit():
-        resource.setrlimit(resource.RLIMIT_FSIZE, (1000, 1000))
-
     option = worker("reply(0, [str(n) for n in range(100)] if item == 'a' else [])")
-    limited = crawl_with_journal("limited.log", option, "a", preexec_fn=set_limit)
-    assert limited.returncode == 3 and limited.stderr.count(b"nothing more is saved") == 1
+    command = ["crawl", "--journal=limited.log", option, "a"]
+    limited = Ripple(*command, max_file_size=1000).finish(3)
+    assert limited.errors.count(b"nothing more is saved") == 1
     saved = open("limited.log", "rb").read().count(b"\n") - 2
-    again = crawl_with_journal("limited.log", option, "a")
-    assert again.returncode == 0 and again.stdout == limited.stdout
-    assert saved > 0 and again.stderr.endswith(b" %d from the journal\n" % saved)
+    again = Ripple(*command).finish()
+    assert again.output == limited.output
+    assert saved > 0 and again.errors.endswith(b" %d from the journal\n" % saved)
 
 
 def test_saving_needs_no_files_that_the_workers_may_have_taken():
     option = worker("time.sleep(0.01)\nreply(0, [str(n) for n in range(20)])")
     lowest = lowest_limit_on_files() + 2  # The journal is open to read and to write.
     for limit in range(lowest, lowest + 6):
-        run = crawl_with_few_files(limit, f"--journal=few{limit}.log", option, "--jobs=20", "a")
-        assert run.returncode == 0, (limit, run.stderr)
+        command = ["crawl", f"--journal=few{limit}.log", option, "--jobs=20", "a"]
+        Ripple(*command, max_files=limit).finish(0)
 
 
 def test_a_million_saved_items_are_taken_up_without_a_worker():
     count = 1_000_000
     write_large_journal("million.log", b"./nowhere", count)
     size = os.path.getsize("million.log")
-    run = crawl_with_journal("million.log", "--worker=./nowhere", "0")
-    assert run.returncode == 0 and run.stdout.count(b"\n") == count
-    assert run.stderr.endswith(b" 1000000 from the journal\n")
+    run = Ripple("crawl", "--journal=million.log", "--worker=./nowhere", "0").finish()
+    assert run.output.count(b"\n") == count
+    assert run.errors.endswith(b" 1000000 from the journal\n")
     assert os.path.getsize("million.log") == size
 
 
@@ -186,10 +180,10 @@ def test_ten_thousand_of_a_million_saved_items_are_visited_again():
     option = worker(f"reply(1, [str((int(item) * 4 + k) % {count}) for k in range(4)])")
     write_large_journal("million.log", b"./worker", count)
     named = (f"--again={n}" for n in range(0, count, 100))
-    run = crawl_with_journal("million.log", option, *named, "0")
-    assert run.returncode == 0 and run.stdout.count(b"\n") == count
-    assert run.stdout.count(b'"result":1}') == 10_000
-    assert run.stderr.endswith(b" 990000 from the journal\n")
+    run = Ripple("crawl", "--journal=million.log", option, *named, "0").finish()
+    assert run.output.count(b"\n") == count
+    assert run.output.count(b'"result":1}') == 10_000
+    assert run.errors.endswith(b" 990000 from the journal\n")
 
 
 run_tests(globals())

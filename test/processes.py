@@ -10,8 +10,7 @@ import subprocess
 import sys
 
 from helpers import (
-    CRAWL, STOP_SIGNALS, crawl, crawl_with_few_files, is_gone, lowest_limit_on_files, parse,
-    run_tests, start_crawl, wait_until, worker,
+    ANY_CODE, STOP_SIGNALS, Ripple, is_gone, lowest_limit_on_files, run_tests, wait_until, worker,
 )
 
 DEMO_WORKER = os.path.join(os.path.dirname(os.path.abspath(__file__)), "../demo/imports.py")
@@ -39,7 +38,7 @@ def test_racing_workers_agree_with_a_plain_search():
         """,
         setup="graph, log = json.load(open('graph')), open('visits', 'a', buffering=1)",
     )
-    output = crawl(option, "--jobs=8", f"--depth={limit}", *starts)
+    output = Ripple("crawl", option, "--jobs=8", f"--depth={limit}", *starts).finish().by_item()
     assert {item: line["chain"] for item, line in output.items()} == chains
     within = sorted(item for item in chains if len(chains[item]) - 1 <= limit)
     assert sorted(open("visits").read().split()) == within
@@ -49,7 +48,7 @@ def test_racing_workers_agree_with_a_plain_search():
 def test_a_huge_backlog_does_not_jam_the_pipes():
     # Four workers at once each send megabytes, all naming the same items.
     option = worker("reply(0, [f'{n:040}' for n in range(100_000)] if len(item) == 1 else ['a'])")
-    output = crawl(option, "--jobs=4", "a", "b", "c", "d")
+    output = Ripple("crawl", option, "--jobs=4", "a", "b", "c", "d").finish().by_item()
     assert len(output) == 100_004
     assert all(line["status"] == "visited" for line in output.values())
 
@@ -65,7 +64,8 @@ def test_a_small_starting_point_is_not_stuck_behind_a_large_one():
         """,
         setup="turn = 0",
     )
-    assert crawl(option, "--jobs=1", "large", "small")["small+++++"]["result"] == 12
+    output = Ripple("crawl", option, "--jobs=1", "large", "small").finish().by_item()
+    assert output["small+++++"]["result"] == 12
 
 
 def test_a_crash_fails_only_its_own_item():
@@ -78,7 +78,7 @@ def test_a_crash_fails_only_its_own_item():
         reply(0, ["poison", "b", "c"])
         """
     )
-    output = crawl(option, "--jobs=1", "a", code=1)
+    output = Ripple("crawl", option, "--jobs=1", "a").finish(1).by_item()
     assert output.pop("poison")["error"] == "the worker was killed by signal 9"
     assert [line["status"] for line in output.values()] == ["visited"] * 3
 
@@ -90,12 +90,12 @@ def test_more_workers_than_there_are_files_for():
         reply(0, [str(n) for n in range(200)] if item == "a" else [])
         """
     )
-    run = crawl_with_few_files(64, option, "--jobs=400", "a")
-    assert run.stderr.splitlines() == [
+    run = Ripple("crawl", option, "--jobs=400", "a", max_files=64).finish()
+    assert run.errors.decode().splitlines() == [
         "ripple: carrying on with fewer workers, as one can't be started: too many files are open",
         "ripple: 201 visited, 0 failed, 0 too deep, 0 unfinished",
-    ], run.stderr
-    assert run.returncode == 0 and parse(run.stdout) == crawl(option, "--jobs=8", "a")
+    ], run.errors
+    assert run.by_item() == Ripple("crawl", option, "--jobs=8", "a").finish().by_item()
 
 
 def test_no_limit_on_files_changes_the_output_once_a_worker_can_run():
@@ -114,9 +114,9 @@ def test_no_limit_on_files_changes_the_output_once_a_worker_can_run():
     def outcome(limit, *arguments):
         shutil.rmtree("tries", ignore_errors=True)
         os.mkdir("tries")
-        run = crawl_with_few_files(limit, option, *arguments)
+        run = Ripple("crawl", option, *arguments, max_files=limit).finish(ANY_CODE)
         tries = {item: os.path.getsize(f"tries/{item}") for item in os.listdir("tries")}
-        return run.returncode, run.stdout, tries
+        return run.code, run.output, tries
 
     expected = outcome(1024, "--jobs=8", "1")
     assert expected[0] == 1 and sum(expected[2].values()) == 14
@@ -129,11 +129,11 @@ def test_no_limit_on_files_fails_items_for_workers_that_exit_after_each_reply():
     with open("once", "w") as file:
         file.write("""#!/bin/sh\nread -r request; echo "${request%?},\\"result\\":0}"\n""")
     os.chmod("once", 0o755)
-    arguments = ["--worker=./once", "--jobs=100", *map(str, range(100))]
-    expected = crawl(*arguments)
+    command = ["crawl", "--worker=./once", "--jobs=100", *map(str, range(100))]
+    expected = Ripple(*command).finish().by_item()
     lowest = lowest_limit_on_files()
     for limit in range(lowest, lowest + 16):
-        assert parse(crawl_with_few_files(limit, *arguments).stdout) == expected, limit
+        assert Ripple(*command, max_files=limit).finish().by_item() == expected, limit
 
 
 def test_a_reply_just_after_the_time_limit_does_not_cost_the_next_item():
@@ -147,7 +147,7 @@ def test_a_reply_just_after_the_time_limit_does_not_cost_the_next_item():
         reply("prompt")
         """
     )
-    output = crawl(option, "--jobs=1", "--timeout=3s", "a")
+    output = Ripple("crawl", option, "--jobs=1", "--timeout=3s", "a").finish().by_item()
     assert [line["result"] for line in output.values()] == ["late", "prompt"]
 
 
@@ -161,14 +161,14 @@ def test_a_worker_that_closes_its_input_and_lingers_is_treated_as_hung():
         reply(1)
         """
     )
-    output = crawl(option, "--jobs=1", "--timeout=3s", "a")
+    output = Ripple("crawl", option, "--jobs=1", "--timeout=3s", "a").finish().by_item()
     assert [line["result"] for line in output.values()] == [0, 1]
 
 
 def test_a_workers_standard_error_is_passed_on():
     option = worker("print('a warning', file=sys.stderr, flush=True)\nreply(0)")
-    run = subprocess.run(CRAWL + [option, "a"], capture_output=True, timeout=120)
-    assert run.stderr == b"a warning\nripple: 1 visited, 0 failed, 0 too deep, 0 unfinished\n"
+    run = Ripple("crawl", option, "a").finish()
+    assert run.errors == b"a warning\nripple: 1 visited, 0 failed, 0 too deep, 0 unfinished\n"
 
 
 def test_no_process_outlives_the_run():
@@ -184,11 +184,10 @@ def test_no_process_outlives_the_run():
         """
     )
     for sent in STOP_SIGNALS + [signal.SIGKILL]:
-        process = start_crawl(option, "a")
+        process = Ripple("crawl", option, "a")
         wait_until(lambda: os.path.exists("pids"))
         process.send_signal(sent)
-        output = parse(process.communicate(timeout=30)[0])
-        assert process.returncode == -sent
+        output = process.finish(-sent, timeout=30).by_item()
         statuses = [line["status"] for line in output.values()]
         assert statuses == ([] if sent == signal.SIGKILL else ["visited", "unfinished"])
         wait_until(lambda: all(is_gone(pid) for pid in open("pids").read().split()))
@@ -205,10 +204,10 @@ def test_a_worker_may_clean_up_after_a_signal():
         """,
         setup="signal.pthread_sigmask(signal.SIG_BLOCK, [signal.SIGTERM])",
     )
-    process = start_crawl(option, "a")
+    process = Ripple("crawl", option, "a", stderr=None)
     wait_until(lambda: os.path.exists("busy"))
     process.send_signal(signal.SIGINT)
-    process.communicate(timeout=30)
+    process.finish(-signal.SIGINT, timeout=30)
     assert os.path.exists("cleaned")
 
 
@@ -222,18 +221,17 @@ def test_workers_that_ignore_a_signal_do_not_cost_the_output():
         setup="signal.signal(signal.SIGTERM, signal.SIG_IGN)",
     )
     os.mkdir("stubborn")
-    process = start_crawl(option, "--jobs=8", *"abcdefgh")
+    process = Ripple("crawl", option, "--jobs=8", *"abcdefgh", stderr=None)
     wait_until(lambda: len(os.listdir("stubborn")) == 8)
     process.send_signal(signal.SIGINT)
-    output = parse(process.communicate(timeout=12)[0])
-    assert process.returncode == -signal.SIGINT
+    output = process.finish(-signal.SIGINT, timeout=12).by_item()
     assert [line["status"] for line in output.values()] == ["unfinished"] * 8
     assert all(is_gone(pid) for pid in os.listdir("stubborn"))
 
 
 def test_lost_output_is_an_error():
     with open("/dev/full", "w") as full:
-        assert subprocess.run(CRAWL + [worker("reply(0)"), "a"], stdout=full).returncode == 3
+        Ripple("crawl", worker("reply(0)"), "a", stdout=full).finish(3)
 
 
 def test_a_large_pile_of_documents():
@@ -244,7 +242,7 @@ def test_a_large_pile_of_documents():
             file.write(f"# Page {n}\n")
             file.writelines(f"[more](./{(n * 5 + k) % count}.md#top)\n" for k in range(5))
 
-    output = crawl("--root=pile", "0.md")
+    output = Ripple("crawl", "--root=pile", "0.md").finish().by_item()
     assert all(output[f"{n}.md"]["result"]["title"] == f"Page {n}" for n in range(count))
     assert len(output) == count
 
@@ -253,12 +251,12 @@ def links_in(markdown):
     """Asks the built-in worker, which needs well under a second for a megabyte."""
     with open("large.md", "w") as file:
         file.write(markdown)
-    command = [os.environ["PROGRAM"], "worker"]
+    process = Ripple("worker", stdin=subprocess.PIPE)
     try:
-        run = subprocess.run(command, input=b'{"item":"large.md"}', capture_output=True, timeout=20)
+        run = process.finish(input=b'{"item":"large.md"}', timeout=20)
     except subprocess.TimeoutExpired:
         raise AssertionError(f"too slow on {markdown[:40]!r}") from None
-    return json.loads(run.stdout)["next"]
+    return json.loads(run.output)["next"]
 
 
 def test_unmatched_backticks_do_not_stall_the_worker():
@@ -288,13 +286,14 @@ def test_no_repeated_html_table_or_nesting_stalls_the_worker():
 
 
 def test_the_demo_worker_follows_the_imports_of_os():
-    assert "stat" in crawl(f"--worker={DEMO_WORKER}", "--depth=0", "os")
+    run = Ripple("crawl", f"--worker={DEMO_WORKER}", "--depth=0", "os").finish()
+    assert "stat" in run.by_item()
 
 
 def test_the_demo_worker_reads_each_module_that_has_a_source_file():
     folder = os.path.dirname(os.__file__)
     modules = [name for name in sys.stdlib_module_names if os.path.isfile(f"{folder}/{name}.py")]
-    output = crawl(f"--worker={DEMO_WORKER}", "--depth=0", *modules)
+    output = Ripple("crawl", f"--worker={DEMO_WORKER}", "--depth=0", *modules).finish().by_item()
     for name in sorted(modules):
         with open(f"{folder}/{name}.py", "rb") as file:
             assert output[name]["result"]["lines"] == file.read().count(b"\n"), name

@@ -2,21 +2,17 @@
 """Sends signals to the built program, $PROGRAM, as it takes up a journal and as it prints."""
 import os
 import signal
-import subprocess
 import time
 
-from helpers import STOP_SIGNALS, run_tests, start_crawl, wait_until, write_large_journal
+from helpers import STOP_SIGNALS, Ripple, run_tests, wait_until, write_large_journal
 
 COUNT = 300_000
 SUMMARY = b"ripple: %d visited, 0 failed, 0 too deep, 0 unfinished, %d from the journal\n" % (
     COUNT, COUNT,
 )
+LARGE_CRAWL = ["crawl", "--journal=large.log", "--worker=./nowhere", "0"]
 
 write_large_journal("large.log", b"./nowhere", COUNT)
-
-
-def start():
-    return start_crawl("--journal=large.log", "--worker=./nowhere", "0", stderr=subprocess.PIPE)
 
 
 def wait_for_journal(process):
@@ -38,13 +34,13 @@ def read_start(process, size=1):
 
 
 def check_finishes(process, sent, start=b""):
-    rest, errors = process.communicate(timeout=120)
-    lines = (start + rest).count(b"\n")
-    assert (lines, errors, process.returncode) == (COUNT, SUMMARY, -sent), (lines, errors)
+    run = process.finish(-sent)
+    lines = (start + run.output).count(b"\n")
+    assert (lines, run.errors) == (COUNT, SUMMARY), (lines, run.errors)
 
 
 def test_ctrl_c_as_printing_begins_costs_no_line():
-    process = start()
+    process = Ripple(*LARGE_CRAWL)
     begun = read_start(process)
     process.send_signal(signal.SIGINT)
     check_finishes(process, signal.SIGINT, begun)
@@ -53,20 +49,20 @@ def test_ctrl_c_as_printing_begins_costs_no_line():
 def test_no_signal_costs_a_line_whenever_it_comes():
     for sent in STOP_SIGNALS:
         for seconds in [0, 0.15, 0.3, 0.6]:
-            process = start()
+            process = Ripple(*LARGE_CRAWL)
             wait_for_journal(process)
             time.sleep(seconds)
             process.send_signal(sent)
             check_finishes(process, sent)
 
-        process = start()
+        process = Ripple(*LARGE_CRAWL)
         begun = read_start(process, 10_000_000)
         process.send_signal(sent)
         check_finishes(process, sent, begun)
 
 
 def test_a_signal_sets_no_time_limit_for_the_reader():
-    process = start()
+    process = Ripple(*LARGE_CRAWL)
     wait_for_journal(process)
     process.send_signal(signal.SIGTERM)
     begun = read_start(process)
@@ -75,7 +71,7 @@ def test_a_signal_sets_no_time_limit_for_the_reader():
 
 
 def test_a_second_ctrl_c_ends_it_though_nobody_is_reading():
-    process = start()
+    process = Ripple(*LARGE_CRAWL)
     wait_for_journal(process)
     process.send_signal(signal.SIGINT)
     read_start(process)
@@ -87,7 +83,7 @@ def test_a_second_ctrl_c_ends_it_though_nobody_is_reading():
 
 def test_a_closed_pipe_ends_it_quietly_with_or_without_a_signal():
     for sent in [None] + STOP_SIGNALS:
-        process = start()
+        process = Ripple(*LARGE_CRAWL)
         wait_for_journal(process)
         if sent:
             process.send_signal(sent)
