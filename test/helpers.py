@@ -1,4 +1,4 @@
-"""What the scripts share, to run the built program, $PROGRAM, with real workers."""
+"""What the scripts share. Each starts in an empty folder, with the built program in $PROGRAM."""
 import json
 import os
 import resource

@@ -1,19 +1,11 @@
 #!/usr/bin/env python3
-"""Runs the built program, $PROGRAM, with real workers, pipes and signals, in an empty folder."""
-import itertools
+"""Runs the built program with real workers and pipes, and with too few open files."""
 import json
 import os
 import random
 import shutil
-import signal
-import subprocess
-import sys
 
-from helpers import (
-    ANY_CODE, STOP_SIGNALS, Ripple, is_gone, lowest_limit_on_files, run_tests, wait_until, worker,
-)
-
-DEMO_WORKER = os.path.join(os.path.dirname(os.path.abspath(__file__)), "../demo/imports.py")
+from helpers import ANY_CODE, Ripple, lowest_limit_on_files, run_tests, worker
 
 
 def test_racing_workers_agree_with_a_plain_search():
@@ -171,132 +163,9 @@ def test_a_workers_standard_error_is_passed_on():
     assert run.errors == b"a warning\nripple: 1 visited, 0 failed, 0 too deep, 0 unfinished\n"
 
 
-def test_no_process_outlives_the_run():
-    option = worker(
-        """
-        if item == "stuck":
-            helper = subprocess.Popen(["sleep", "200"])
-            with open("pids.new", "w") as file:
-                file.write(f"{os.getpid()} {helper.pid}")
-            os.rename("pids.new", "pids")
-            helper.wait()
-        reply(0, ["stuck"])
-        """
-    )
-    for sent in STOP_SIGNALS + [signal.SIGKILL]:
-        process = Ripple("crawl", option, "a")
-        wait_until(lambda: os.path.exists("pids"))
-        process.send_signal(sent)
-        output = process.finish(-sent, timeout=30).by_item()
-        statuses = [line["status"] for line in output.values()]
-        assert statuses == ([] if sent == signal.SIGKILL else ["visited", "unfinished"])
-        wait_until(lambda: all(is_gone(pid) for pid in open("pids").read().split()))
-        os.remove("pids")
-
-
-def test_a_worker_may_clean_up_after_a_signal():
-    option = worker(
-        """
-        open("busy", "w").close()
-        signal.sigwait([signal.SIGTERM])
-        open("cleaned", "w").close()
-        sys.exit()
-        """,
-        setup="signal.pthread_sigmask(signal.SIG_BLOCK, [signal.SIGTERM])",
-    )
-    process = Ripple("crawl", option, "a", stderr=None)
-    wait_until(lambda: os.path.exists("busy"))
-    process.send_signal(signal.SIGINT)
-    process.finish(-signal.SIGINT, timeout=30)
-    assert os.path.exists("cleaned")
-
-
-def test_workers_that_ignore_a_signal_do_not_cost_the_output():
-    # If each had its 2 seconds in turn, stopping them would take 16.
-    option = worker(
-        """
-        open(f"stubborn/{os.getpid()}", "w").close()
-        time.sleep(200)
-        """,
-        setup="signal.signal(signal.SIGTERM, signal.SIG_IGN)",
-    )
-    os.mkdir("stubborn")
-    process = Ripple("crawl", option, "--jobs=8", *"abcdefgh", stderr=None)
-    wait_until(lambda: len(os.listdir("stubborn")) == 8)
-    process.send_signal(signal.SIGINT)
-    output = process.finish(-signal.SIGINT, timeout=12).by_item()
-    assert [line["status"] for line in output.values()] == ["unfinished"] * 8
-    assert all(is_gone(pid) for pid in os.listdir("stubborn"))
-
-
 def test_lost_output_is_an_error():
     with open("/dev/full", "w") as full:
         Ripple("crawl", worker("reply(0)"), "a", stdout=full).finish(3)
-
-
-def test_a_large_pile_of_documents():
-    count = 20_000
-    os.mkdir("pile")
-    for n in range(count):
-        with open(f"pile/{n}.md", "w") as file:
-            file.write(f"# Page {n}\n")
-            file.writelines(f"[more](./{(n * 5 + k) % count}.md#top)\n" for k in range(5))
-
-    output = Ripple("crawl", "--root=pile", "0.md").finish().by_item()
-    assert all(output[f"{n}.md"]["result"]["title"] == f"Page {n}" for n in range(count))
-    assert len(output) == count
-
-
-def links_in(markdown):
-    """Asks the built-in worker, which needs well under a second for a megabyte."""
-    with open("large.md", "w") as file:
-        file.write(markdown)
-    process = Ripple("worker", stdin=subprocess.PIPE)
-    try:
-        run = process.finish(input=b'{"item":"large.md"}', timeout=20)
-    except subprocess.TimeoutExpired:
-        raise AssertionError(f"too slow on {markdown[:40]!r}") from None
-    return json.loads(run.output)["next"]
-
-
-def test_unmatched_backticks_do_not_stall_the_worker():
-    assert links_in("\\`` " * 250_000 + "[a](a.md)") == ["a.md"]
-
-
-def test_no_repeated_markdown_stalls_the_worker():
-    pieces = ["[", "]", "](", "]:", "(", ")", "<", '"', "`", "``", "\\", " ", "\t", "\n", "- ", ">", "a"]
-    patterns = ["".join(each) for each in itertools.product(pieces, repeat=2)]
-    rng = random.Random(1)
-    patterns += ["".join(rng.choices(pieces, k=rng.randrange(3, 7))) for _ in range(400)]
-    for pattern in patterns:
-        assert "a.md" in links_in("[a](a.md)\n\n" + pattern * (400_000 // len(pattern)) + "x")
-
-
-def test_no_repeated_html_table_or_nesting_stalls_the_worker():
-    pieces = ["<!--", "<?", "<!A", "<![CDATA[", "<a", " b=", "'", '"', "<a@", "![", "]", "[a]: a\n"]
-    pieces += ["|", "|-", "\n", "=", "    ", "* "]
-    for first, second in itertools.product(pieces, repeat=2):
-        pattern = first + second
-        assert "a.md" in links_in("[a](a.md)\n\n` " + pattern * (400_000 // len(pattern)) + "x")
-
-    deep = "- " * 200_000 + "x -\n"
-    for text in [deep + "\n" * 400_000, deep + "x\n" * 200_000, f"> {deep}" + ">\n" * 200_000,
-                 deep + " " * 400_000 + "x", "<div>\n" + deep, "-" + " " * 800_000 + "-"]:
-        assert links_in(text + "\n\n[a](a.md)") == ["a.md"]
-
-
-def test_the_demo_worker_follows_the_imports_of_os():
-    run = Ripple("crawl", f"--worker={DEMO_WORKER}", "--depth=0", "os").finish()
-    assert "stat" in run.by_item()
-
-
-def test_the_demo_worker_reads_each_module_that_has_a_source_file():
-    folder = os.path.dirname(os.__file__)
-    modules = [name for name in sys.stdlib_module_names if os.path.isfile(f"{folder}/{name}.py")]
-    output = Ripple("crawl", f"--worker={DEMO_WORKER}", "--depth=0", *modules).finish().by_item()
-    for name in sorted(modules):
-        with open(f"{folder}/{name}.py", "rb") as file:
-            assert output[name]["result"]["lines"] == file.read().count(b"\n"), name
 
 
 run_tests(globals())

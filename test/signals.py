@@ -1,10 +1,12 @@
 #!/usr/bin/env python3
-"""Sends signals to the built program, $PROGRAM, as it takes up a journal and as it prints."""
+"""Signals the built program while its workers are busy, as it reads a journal and as it prints."""
 import os
 import signal
 import time
 
-from helpers import STOP_SIGNALS, Ripple, run_tests, wait_until, write_large_journal
+from helpers import (
+    STOP_SIGNALS, Ripple, is_gone, run_tests, wait_until, worker, write_large_journal,
+)
 
 COUNT = 300_000
 SUMMARY = b"ripple: %d visited, 0 failed, 0 too deep, 0 unfinished, %d from the journal\n" % (
@@ -37,6 +39,64 @@ def check_finishes(process, sent, start=b""):
     run = process.finish(-sent)
     lines = (start + run.output).count(b"\n")
     assert (lines, run.errors) == (COUNT, SUMMARY), (lines, run.errors)
+
+
+def test_no_process_outlives_the_run():
+    option = worker(
+        """
+        if item == "stuck":
+            helper = subprocess.Popen(["sleep", "200"])
+            with open("pids.new", "w") as file:
+                file.write(f"{os.getpid()} {helper.pid}")
+            os.rename("pids.new", "pids")
+            helper.wait()
+        reply(0, ["stuck"])
+        """
+    )
+    for sent in STOP_SIGNALS + [signal.SIGKILL]:
+        process = Ripple("crawl", option, "a")
+        wait_until(lambda: os.path.exists("pids"))
+        process.send_signal(sent)
+        output = process.finish(-sent, timeout=30).by_item()
+        statuses = [line["status"] for line in output.values()]
+        assert statuses == ([] if sent == signal.SIGKILL else ["visited", "unfinished"])
+        wait_until(lambda: all(is_gone(pid) for pid in open("pids").read().split()))
+        os.remove("pids")
+
+
+def test_a_worker_may_clean_up_after_a_signal():
+    option = worker(
+        """
+        open("busy", "w").close()
+        signal.sigwait([signal.SIGTERM])
+        open("cleaned", "w").close()
+        sys.exit()
+        """,
+        setup="signal.pthread_sigmask(signal.SIG_BLOCK, [signal.SIGTERM])",
+    )
+    process = Ripple("crawl", option, "a", stderr=None)
+    wait_until(lambda: os.path.exists("busy"))
+    process.send_signal(signal.SIGINT)
+    process.finish(-signal.SIGINT, timeout=30)
+    assert os.path.exists("cleaned")
+
+
+def test_workers_that_ignore_a_signal_do_not_cost_the_output():
+    # If each had its 2 seconds in turn, stopping them would take 16.
+    option = worker(
+        """
+        open(f"stubborn/{os.getpid()}", "w").close()
+        time.sleep(200)
+        """,
+        setup="signal.signal(signal.SIGTERM, signal.SIG_IGN)",
+    )
+    os.mkdir("stubborn")
+    process = Ripple("crawl", option, "--jobs=8", *"abcdefgh", stderr=None)
+    wait_until(lambda: len(os.listdir("stubborn")) == 8)
+    process.send_signal(signal.SIGINT)
+    output = process.finish(-signal.SIGINT, timeout=12).by_item()
+    assert [line["status"] for line in output.values()] == ["unfinished"] * 8
+    assert all(is_gone(pid) for pid in os.listdir("stubborn"))
 
 
 def test_ctrl_c_as_printing_begins_costs_no_line():

@@ -1,5 +1,5 @@
 #!/bin/sh
-# Runs the built program, $PROGRAM, on real files. It starts in an empty folder.
+# Gives the built-in worker a real symbolic link and a named pipe. It starts in an empty folder.
 set -eu
 
 mkdir docs
