@@ -17,11 +17,13 @@ ANY_CODE = object()
 class Ripple(subprocess.Popen):
     """Starts the program. Its output and errors go to pipes, unless `streams` says otherwise."""
 
-    def __init__(self, *arguments, max_files=None, max_file_size=None, **streams):
+    def __init__(self, *arguments, ignoring=None, max_files=None, max_file_size=None, **streams):
         def prepare():
             # Under nohup, or in a shell's background job, it would inherit ignored signals.
             for each in STOP_SIGNALS:
                 signal.signal(each, signal.SIG_DFL)
+            if ignoring:
+                signal.signal(ignoring, signal.SIG_IGN)
             if max_files:
                 resource.setrlimit(resource.RLIMIT_NOFILE, (max_files, max_files))
             if max_file_size:

@@ -141,15 +141,23 @@ def test_a_second_ctrl_c_ends_it_though_nobody_is_reading():
     assert process.wait(timeout=3) == -signal.SIGINT
 
 
-def test_a_closed_pipe_ends_it_quietly_with_or_without_a_signal():
+def check_closed_pipe(code, ignoring=None):
     for sent in [None] + STOP_SIGNALS:
-        process = Ripple(*LARGE_CRAWL)
+        process = Ripple(*LARGE_CRAWL, ignoring=ignoring)
         wait_for_journal(process)
         if sent:
             process.send_signal(sent)
         read_start(process)
         process.stdout.close()
-        assert (process.wait(timeout=30), process.stderr.read()) == (-signal.SIGPIPE, b""), sent
+        assert (process.wait(timeout=30), process.stderr.read()) == (code, b""), sent
+
+
+def test_a_closed_pipe_ends_it_quietly_with_or_without_a_signal():
+    check_closed_pipe(-signal.SIGPIPE)
+
+
+def test_a_closed_pipe_gives_the_exit_code_141_if_sigpipe_was_ignored():
+    check_closed_pipe(141, ignoring=signal.SIGPIPE)
 
 
 run_tests(globals())
