@@ -1,5 +1,4 @@
 // These tests run the real main on a simulated machine.
-import error
 import exec
 import file_details
 import json
@@ -7,6 +6,7 @@ import tasks
 import server/scenarios {
   CommandResult, main_host, read_file, read_file_bytes, run_command, start_command, write_file,
 }
+import ./end_to_end/fake_workers { Plan, Seconds, Tallies, Tally }
 
 fn with_documents(scene: fn()) {
   files: [(Str, [u8])] = [
@@ -354,24 +354,8 @@ test "a wrong command line is refused before any work" with scenarios {
   })
 }
 
-// A worker of the user's. Item n refers to 2n and 2n + 1, and takes a second. The item "slow" takes
-// a minute, and refers to 8.
-fn numbers_worker() -> u8 {
-  io.each_stdin_line(line => {
-    item = json.parse(line).at("item").text()
-    _ = tasks.sleep(if item == "slow" { 1m } else { 1s })
-    next: List<Text> = if item.to_int() is some(n) { ["{2 * n}", "{2 * n + 1}"] } else { ["8"] }
-    reply = json.object().text("item", item).int("result", item.size).texts("next", next)
-    io.write_stdout(reply.finish() + "\n")
-  }) catch _ {
-    return 1
-  }
-
-  0
-}
-
 fn with_numbers(scene: fn()) {
-  scenarios.run(main, autostart: false, other_programs: _ => numbers_worker(), scene)
+  scenarios.run(main, autostart: false, other_programs: _ => fake_workers.numbers(), scene)
 }
 
 test "the run waits for the last reply, whose shorter route brings more work" with scenarios {
@@ -387,7 +371,7 @@ test "the run waits for the last reply, whose shorter route brings more work" wi
 }
 
 test "by default there's a worker for each CPU, and no time limit" with scenarios {
-  scenarios.run(main, autostart: false, other_programs: _ => patient_worker(), () => {
+  scenarios.run(main, autostart: false, other_programs: _ => fake_workers.patient(), () => {
     began = Clock.monotonic()
     run = run_command("crawl --worker patient a b c d e f g h i j k l")
     expect run.stderr == "ripple: 12 visited, 0 failed, 0 too deep, 0 unfinished\n"
@@ -396,19 +380,6 @@ test "by default there's a worker for each CPU, and no time limit" with scenario
     expect Exec.calls.count(call => call.has("patient")) == 4
     expect 21h <= Clock.monotonic() - began < 22h
   })
-}
-
-// Takes seven hours over each item.
-fn patient_worker() -> u8 {
-  io.each_stdin_line(line => {
-    _ = tasks.sleep(7h)
-    reply = json.object().text("item", json.parse(line).at("item").text()).int("result", 0)
-    io.write_stdout(reply.finish() + "\n")
-  }) catch _ {
-    return 1
-  }
-
-  0
 }
 
 test "the run ends if no worker can be started" with scenarios {
@@ -446,29 +417,10 @@ test "the run carries on with the workers that it could start" with scenarios {
   })
 }
 
-// "large" refers to 60 items, and "small" begins a chain of four. Each item takes a minute, and its
-// result is when it was done.
-fn lopsided_worker(began: MonotonicTime) -> u8 {
-  io.each_stdin_line(line => {
-    item = json.parse(line).at("item").text()
-    _ = tasks.sleep(1m)
-    var next = List<Text>()
-    if item == "large" { next = List.filled_by(60, n => "{n}") }
-    if item.starts_with("small") and item != "small+++" { next = ["{item}+"] }
-    minutes = (Clock.monotonic() - began).seconds() / 60
-    reply = json.object().text("item", item).int("result", minutes).texts("next", next)
-    io.write_stdout(reply.finish() + "\n")
-  }) catch _ {
-    return 1
-  }
-
-  0
-}
-
 test "a starting point doesn't wait for another's backlog, however few workers start"
     with scenarios {
   began = Clock.monotonic()
-  scenarios.run(main, autostart: false, other_programs: _ => lopsided_worker(began), () => {
+  scenarios.run(main, autostart: false, other_programs: _ => fake_workers.lopsided(began), () => {
     // With one worker the two take turns, and with more the small one has its own.
     (workers, minutes) = each((1, 8), (2, 4), (5, 4))
     for _ in 0..workers {
@@ -482,26 +434,9 @@ test "a starting point doesn't wait for another's backlog, however few workers s
   })
 }
 
-// "r" refers to "slow" and "q0", and each q to the next, up to "q20". "slow" takes an hour and any
-// other a second, and a result is how many seconds had passed.
-fn chain_worker(began: MonotonicTime) -> u8 {
-  io.each_stdin_line(line => {
-    item = json.parse(line).at("item").text()
-    _ = tasks.sleep(if item == "slow" { 1h } else { 1s })
-    var next: List<Text> = if item == "r" { ["slow", "q0"] } else { [] }
-    if item.trim_prefix("q").to_int() is some(n) and n < 20 { next = ["q{n + 1}"] }
-    reply = json.object().text("item", item).int("result", (Clock.monotonic() - began).seconds())
-    io.write_stdout(reply.texts("next", next).finish() + "\n")
-  }) catch _ {
-    return 1
-  }
-
-  0
-}
-
 test "one slow item doesn't leave the other worker idle" with scenarios {
   began = Clock.monotonic()
-  scenarios.run(main, autostart: false, other_programs: _ => chain_worker(began), () => {
+  scenarios.run(main, autostart: false, other_programs: _ => fake_workers.chain(began), () => {
     output = parse_output(run_command("crawl --worker chain -j2 r"))
     seconds = Map.of(output, line => (copy line.item, line.result))
     expect seconds.size == 23 and seconds["slow"] == 3601
@@ -554,45 +489,7 @@ test "killing workers changes nothing, unless one item loses two of them" with s
   })
 }
 
-// How often each item has been asked for, and how many workers have started and died.
-type Tally { tries: Map<Text, Int> = Map(), started: Int = 0, died: Int = 0 }
-
-shared port Tallies = Tally { note_start, is_fatal, take_all }
-
-fn Tally.note_start(edit self) { @started += 1 }
-
-// Counts a try, and says whether it's one of the item's first `deaths`.
-fn Tally.is_fatal(edit self, item: Str, deaths: Int) -> Bool {
-  @tries.increment(item)
-  if @tries[item] > deaths { return false }
-  @died += 1
-  true
-}
-
-fn Tally.take_all(edit self) -> Tally { replace(edit self, Tally {}) }
-
-type Deaths = Int where 0 <= it <= 2
-type Seconds = Int where 0 <= it <= 3
 type Jobs = Int where 1 <= it <= 5
-data Plan { deaths: Deaths, seconds: Seconds }
-
-// Item n refers to 2n and 2n + 1, and its plan says how long it takes and how many workers it
-// kills.
-fn planned_worker(plans: [Plan; 7]) -> u8 {
-  Tallies.note_start()
-  io.each_stdin_line(line => {
-    item = json.parse(line).at("item").text()
-    n = item.to_int() else panic("each item is a number")
-    _ = tasks.sleep(plans[n - 1].seconds * 1s)
-    if Tallies.is_fatal(item, plans[n - 1].deaths) { fail error.other("it dies") }
-    reply = json.object().text("item", item).int("result", n)
-    io.write_stdout(reply.texts("next", ["{2 * n}", "{2 * n + 1}"]).finish() + "\n")
-  }) catch _ {
-    return 1
-  }
-
-  0
-}
 
 test "failed starts change nothing, unless no worker is left" (
   plans: [Plan; 7],
@@ -600,7 +497,7 @@ test "failed starts change nothing, unless no worker is left" (
   can_start: List<Bool>,
   can_start_later: Bool,
 ) with scenarios, Tallies = Tally {} {
-  scenarios.run(main, autostart: false, other_programs: _ => planned_worker(plans), () => {
+  scenarios.run(main, autostart: false, other_programs: _ => fake_workers.planned(plans), () => {
     enough = run_command("crawl --worker unlimited --jobs {jobs} --depth 1 1 2 3")
     expected_tries = Tallies.take_all().tries
     for runnable in can_start {
@@ -935,7 +832,7 @@ test "a later run asks again for just the items that failed, with both tries" (
   plans: [Plan; 7],
   jobs: Jobs,
 ) with scenarios, Tallies = Tally {} {
-  scenarios.run(main, autostart: false, other_programs: _ => planned_worker(plans), () => {
+  scenarios.run(main, autostart: false, other_programs: _ => fake_workers.planned(plans), () => {
     command = "crawl --worker planned --jobs {jobs} --depth 1 1 2 3"
     plain = run_command(command)
     tries = Tallies.take_all().tries
@@ -963,7 +860,7 @@ const steady: [Plan; 7] = [Plan { deaths: 0, seconds: 1 }; 7]
 const steady_crawl = "crawl --worker planned --jobs 2 --depth 2 1"
 
 fn with_steady_worker(scene: fn()) {
-  scenarios.run(main, autostart: false, other_programs: _ => planned_worker(steady), scene)
+  scenarios.run(main, autostart: false, other_programs: _ => fake_workers.planned(steady), scene)
 }
 
 // Finishes the run, which has to ask once for each item that wasn't saved. Returns how many were.
@@ -1284,28 +1181,13 @@ test "a named item keeps its saved result if the run gets no new one" with scena
   })
 }
 
-// Replies with what's in the item's file.
-fn scripted_worker() -> u8 {
-  io.each_stdin_line(line => {
-    item = json.parse(line).at("item").text()
-    _ = Tallies.is_fatal(item, 0)
-    io.write_stdout(io.read("replies/{item}"))
-  }) catch _ {
-    return 1
-  }
-
-  0
-}
-
 fn with_scripted_worker(scene: fn()) {
-  scenarios.run(main, autostart: false, other_programs: _ => scripted_worker(), scene)
+  scenarios.run(main, autostart: false, other_programs: _ => fake_workers.scripted(), scene)
 }
 
 // With no result, it's a failure.
 fn set_reply(item: Str, result: Int?, next: [Text]) {
-  start = json.object().text("item", item).texts("next", next)
-  reply = if result is some(n) { start.int("result", n) } else { start.text("error", "no") }
-  write_file("replies/{item}", reply.finish() + "\n")
+  write_file("replies/{item}", fake_workers.reply(item, result, next))
 }
 
 type Page = a | b | c | d | e
