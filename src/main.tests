@@ -1,22 +1,16 @@
 // These tests run the real main on a simulated machine.
 import exec
 import file_details
-import json
 import tasks
 import server/scenarios {
   CommandResult, main_host, read_file, read_file_bytes, run_command, start_command, write_file,
 }
 import ./end_to_end/fake_workers { Plan, Seconds, Tallies, Tally }
-
-fn with_documents(scene: fn()) {
-  files: [(Str, [u8])] = [
-    ("secret.md", "# Secret"),
-    ("docs/README.md", "# Home\n[a](guide/a.md) [again](./guide/a.md#top) [web](https://x.org)"),
-    ("docs/guide/a.md", "[home](..) [logo](/logo.png) [gone](gone.md) [out](../../secret.md)"),
-    ("docs/logo.png", "[not](a-link.md)"),
-  ]
-  scenarios.run(main, autostart: false, files: files, other_programs: _ => main(), scene)
+import ./end_to_end/helpers {
+  Jobs, Stop, Tenths, check_crawl, check_journal_is_refused, journal_bytes, parse_output,
+  with_documents, with_files, with_numbers, with_worker,
 }
+import ./pool { carrying_on }
 
 // Returns the built-in worker's reply to one request.
 fn reply_to(item: Str) -> Text {
@@ -77,8 +71,6 @@ test "a crawl follows the documents' references, with any number of workers" wit
   })
 }
 
-const carrying_on = "ripple: carrying on with fewer workers, as one can't be started: "
-
 // At the limit on processes, the built-in worker may be run and then be refused a thread.
 test "a built-in worker that exits before it's ready has failed to start" with scenarios {
   with_documents(() => {
@@ -120,22 +112,17 @@ test "items beyond the depth limit aren't visited, and aren't a failure" with sc
   })
 }
 
-fn check_crawl(files: [(Str, [u8])], arguments: Str, exit_code: Int, output: [Str]) {
-  scenarios.run(main, autostart: false, files: files, other_programs: _ => main(), () => {
-    run = run_command("crawl {arguments}")
-    expect run.stdout.lines() == output and run.exit_code == exit_code
-  })
-}
-
 test "a page's links are relative to its base" with scenarios {
   files: [(Str, [u8])] = [
     ("guide/a.html", "<base href=\"../\"><title>Guide</title><a href=\"faq.html\">FAQ</a>\n"),
     ("faq.html", "<title>FAQ</title>\n"),
   ]
-  check_crawl(files, "guide/a.html", 0, [
-    `{"item":"guide/a.html","status":"visited","depth":0,"chain":["guide/a.html"],"result":{"title":"Guide","bytes":64}}`,
-    `{"item":"faq.html","status":"visited","depth":1,"chain":["guide/a.html","faq.html"],"result":{"title":"FAQ","bytes":19}}`,
-  ])
+  with_files(files, () => {
+    check_crawl("guide/a.html", 0, "2 visited, 0 failed, 0 too deep, 0 unfinished", [
+      `{"item":"guide/a.html","status":"visited","depth":0,"chain":["guide/a.html"],"result":{"title":"Guide","bytes":64}}`,
+      `{"item":"faq.html","status":"visited","depth":1,"chain":["guide/a.html","faq.html"],"result":{"title":"FAQ","bytes":19}}`,
+    ])
+  })
 }
 
 test "the first base with an href counts for all of a page's links, and for no other page's"
@@ -151,13 +138,15 @@ test "the first base with an href counts for all of a page's links, and for no o
     ("top.html", "<a href=\"a.html\">A</a>\n"),
     ("a.html", "<title>Plain</title>\n"),
   ]
-  check_crawl(files, "index.html", 0, [
-    `{"item":"index.html","status":"visited","depth":0,"chain":["index.html"],"result":{"bytes":125}}`,
-    `{"item":"top.html","status":"visited","depth":1,"chain":["index.html","top.html"],"result":{"bytes":23}}`,
-    `{"item":"v2/a.html","status":"visited","depth":1,"chain":["index.html","v2/a.html"],"result":{"title":"Two","bytes":19}}`,
-    `{"item":"v2/s.css","status":"visited","depth":1,"chain":["index.html","v2/s.css"],"result":{"bytes":5}}`,
-    `{"item":"a.html","status":"visited","depth":2,"chain":["index.html","top.html","a.html"],"result":{"title":"Plain","bytes":21}}`,
-  ])
+  with_files(files, () => {
+    check_crawl("index.html", 0, "5 visited, 0 failed, 0 too deep, 0 unfinished", [
+      `{"item":"index.html","status":"visited","depth":0,"chain":["index.html"],"result":{"bytes":125}}`,
+      `{"item":"top.html","status":"visited","depth":1,"chain":["index.html","top.html"],"result":{"bytes":23}}`,
+      `{"item":"v2/a.html","status":"visited","depth":1,"chain":["index.html","v2/a.html"],"result":{"title":"Two","bytes":19}}`,
+      `{"item":"v2/s.css","status":"visited","depth":1,"chain":["index.html","v2/s.css"],"result":{"bytes":5}}`,
+      `{"item":"a.html","status":"visited","depth":2,"chain":["index.html","top.html","a.html"],"result":{"title":"Plain","bytes":21}}`,
+    ])
+  })
 }
 
 test "a base is read from the page's own place" with scenarios {
@@ -170,11 +159,13 @@ test "a base is read from the page's own place" with scenarios {
     ("v2/i.png", "png"),
     ("v2/start.html", "<title>Start</title>\n"),
   ]
-  check_crawl(files, "doc/old/p.html", 0, [
-    `{"item":"doc/old/p.html","status":"visited","depth":0,"chain":["doc/old/p.html"],"result":{"bytes":62}}`,
-    `{"item":"doc/q.html","status":"visited","depth":1,"chain":["doc/old/p.html","doc/q.html"],"result":{"bytes":78}}`,
-    `{"item":"v2/i.png","status":"visited","depth":2,"chain":["doc/old/p.html","doc/q.html","v2/i.png"],"result":{"bytes":3}}`,
-  ])
+  with_files(files, () => {
+    check_crawl("doc/old/p.html", 0, "3 visited, 0 failed, 0 too deep, 0 unfinished", [
+      `{"item":"doc/old/p.html","status":"visited","depth":0,"chain":["doc/old/p.html"],"result":{"bytes":62}}`,
+      `{"item":"doc/q.html","status":"visited","depth":1,"chain":["doc/old/p.html","doc/q.html"],"result":{"bytes":78}}`,
+      `{"item":"v2/i.png","status":"visited","depth":2,"chain":["doc/old/p.html","doc/q.html","v2/i.png"],"result":{"bytes":3}}`,
+    ])
+  })
 }
 
 test "no link is followed if the base is on another site" with scenarios {
@@ -185,9 +176,11 @@ test "no link is followed if the base is on another site" with scenarios {
     ),
     ("a.html", "<title>A</title>\n"),
   ]
-  check_crawl(files, "index.html", 0, [
-    `{"item":"index.html","status":"visited","depth":0,"chain":["index.html"],"result":{"bytes":86}}`,
-  ])
+  with_files(files, () => {
+    check_crawl("index.html", 0, "1 visited, 0 failed, 0 too deep, 0 unfinished", [
+      `{"item":"index.html","status":"visited","depth":0,"chain":["index.html"],"result":{"bytes":86}}`,
+    ])
+  })
 }
 
 test "a base doesn't lead a link out of the root" with scenarios {
@@ -196,10 +189,12 @@ test "a base doesn't lead a link out of the root" with scenarios {
     ("site/a.html", "in\n"),
     ("a.html", "out\n"),
   ]
-  check_crawl(files, "--root site index.html", 1, [
-    `{"item":"index.html","status":"visited","depth":0,"chain":["index.html"],"result":{"bytes":40}}`,
-    `{"item":"../a.html","status":"failed","depth":1,"chain":["index.html","../a.html"],"error":"it's outside the root"}`,
-  ])
+  with_files(files, () => {
+    check_crawl("--root site index.html", 1, "1 visited, 1 failed, 0 too deep, 0 unfinished", [
+      `{"item":"index.html","status":"visited","depth":0,"chain":["index.html"],"result":{"bytes":40}}`,
+      `{"item":"../a.html","status":"failed","depth":1,"chain":["index.html","../a.html"],"error":"it's outside the root"}`,
+    ])
+  })
 }
 
 test "an HTML link may have backslashes, tabs and line breaks" with scenarios {
@@ -212,12 +207,14 @@ test "an HTML link may have backslashes, tabs and line breaks" with scenarios {
     ("faq.html", "<title>FAQ</title>\n"),
     (`odd\name.txt`, "odd\n"),
   ]
-  check_crawl(files, "index.html", 0, [
-    `{"item":"index.html","status":"visited","depth":0,"chain":["index.html"],"result":{"bytes":132}}`,
-    `{"item":"faq.html","status":"visited","depth":1,"chain":["index.html","faq.html"],"result":{"title":"FAQ","bytes":19}}`,
-    `{"item":"guide/a.html","status":"visited","depth":1,"chain":["index.html","guide/a.html"],"result":{"title":"A","bytes":17}}`,
-    `{"item":"odd\\name.txt","status":"visited","depth":1,"chain":["index.html","odd\\name.txt"],"result":{"bytes":4}}`,
-  ])
+  with_files(files, () => {
+    check_crawl("index.html", 0, "4 visited, 0 failed, 0 too deep, 0 unfinished", [
+      `{"item":"index.html","status":"visited","depth":0,"chain":["index.html"],"result":{"bytes":132}}`,
+      `{"item":"faq.html","status":"visited","depth":1,"chain":["index.html","faq.html"],"result":{"title":"FAQ","bytes":19}}`,
+      `{"item":"guide/a.html","status":"visited","depth":1,"chain":["index.html","guide/a.html"],"result":{"title":"A","bytes":17}}`,
+      `{"item":"odd\\name.txt","status":"visited","depth":1,"chain":["index.html","odd\\name.txt"],"result":{"bytes":4}}`,
+    ])
+  })
 }
 
 test "Markdown has no base, and keeps its backslashes" with scenarios {
@@ -225,10 +222,12 @@ test "Markdown has no base, and keeps its backslashes" with scenarios {
     ("a.md", "<base href=\"v2/\">\n\nSee [this](odd\\name.txt).\n"),
     (`odd\name.txt`, "odd\n"),
   ]
-  check_crawl(files, "a.md", 0, [
-    `{"item":"a.md","status":"visited","depth":0,"chain":["a.md"],"result":{"bytes":45}}`,
-    `{"item":"odd\\name.txt","status":"visited","depth":1,"chain":["a.md","odd\\name.txt"],"result":{"bytes":4}}`,
-  ])
+  with_files(files, () => {
+    check_crawl("a.md", 0, "2 visited, 0 failed, 0 too deep, 0 unfinished", [
+      `{"item":"a.md","status":"visited","depth":0,"chain":["a.md"],"result":{"bytes":45}}`,
+      `{"item":"odd\\name.txt","status":"visited","depth":1,"chain":["a.md","odd\\name.txt"],"result":{"bytes":4}}`,
+    ])
+  })
 }
 
 test "a fence that's commented out hides no link" with scenarios {
@@ -238,10 +237,12 @@ test "a fence that's commented out hides no link" with scenarios {
       "# Guide\n\n<!-- ```sh\nmake old\n``` -->\n\nSee [setup](missing.md).\n\n```\n[x](sample.md)\n```\n",
     ),
   ]
-  check_crawl(files, "a.md", 1, [
-    `{"item":"a.md","status":"visited","depth":0,"chain":["a.md"],"result":{"title":"Guide","bytes":87}}`,
-    `{"item":"missing.md","status":"failed","depth":1,"chain":["a.md","missing.md"],"error":"missing.md: no such file or folder"}`,
-  ])
+  with_files(files, () => {
+    check_crawl("a.md", 1, "1 visited, 1 failed, 0 too deep, 0 unfinished", [
+      `{"item":"a.md","status":"visited","depth":0,"chain":["a.md"],"result":{"title":"Guide","bytes":87}}`,
+      `{"item":"missing.md","status":"failed","depth":1,"chain":["a.md","missing.md"],"error":"missing.md: no such file or folder"}`,
+    ])
+  })
 }
 
 test "tildes and backticks in HTML hide no link" with scenarios {
@@ -250,14 +251,16 @@ test "tildes and backticks in HTML hide no link" with scenarios {
     ("b.md", "<!-- don`t edit -->\nSee [setup](m2.md) and run `make`.\n"),
     ("c.md", "<!-- [old](m3.md) -->\n"),
   ]
-  check_crawl(files, "a.md b.md c.md", 1, [
-    `{"item":"a.md","status":"visited","depth":0,"chain":["a.md"],"result":{"bytes":44}}`,
-    `{"item":"b.md","status":"visited","depth":0,"chain":["b.md"],"result":{"bytes":55}}`,
-    `{"item":"c.md","status":"visited","depth":0,"chain":["c.md"],"result":{"bytes":22}}`,
-    `{"item":"m1.md","status":"failed","depth":1,"chain":["a.md","m1.md"],"error":"m1.md: no such file or folder"}`,
-    `{"item":"m2.md","status":"failed","depth":1,"chain":["b.md","m2.md"],"error":"m2.md: no such file or folder"}`,
-    `{"item":"m3.md","status":"failed","depth":1,"chain":["c.md","m3.md"],"error":"m3.md: no such file or folder"}`,
-  ])
+  with_files(files, () => {
+    check_crawl("a.md b.md c.md", 1, "3 visited, 3 failed, 0 too deep, 0 unfinished", [
+      `{"item":"a.md","status":"visited","depth":0,"chain":["a.md"],"result":{"bytes":44}}`,
+      `{"item":"b.md","status":"visited","depth":0,"chain":["b.md"],"result":{"bytes":55}}`,
+      `{"item":"c.md","status":"visited","depth":0,"chain":["c.md"],"result":{"bytes":22}}`,
+      `{"item":"m1.md","status":"failed","depth":1,"chain":["a.md","m1.md"],"error":"m1.md: no such file or folder"}`,
+      `{"item":"m2.md","status":"failed","depth":1,"chain":["b.md","m2.md"],"error":"m2.md: no such file or folder"}`,
+      `{"item":"m3.md","status":"failed","depth":1,"chain":["c.md","m3.md"],"error":"m3.md: no such file or folder"}`,
+    ])
+  })
 }
 
 test "a span of code doesn't cross a table's cells" with scenarios {
@@ -266,14 +269,16 @@ test "a span of code doesn't cross a table's cells" with scenarios {
     ("b.md", "| Key | Page | Command |\n|-|-|-|\n| <kbd>`</kbd> | [console](m2.md) | `toggle` |\n"),
     ("c.md", "Key | Page\n--|--\n` | [console](m3.md)\n`F1` | help\n"),
   ]
-  check_crawl(files, "a.md b.md c.md", 1, [
-    `{"item":"a.md","status":"visited","depth":0,"chain":["a.md"],"result":{"bytes":69}}`,
-    `{"item":"b.md","status":"visited","depth":0,"chain":["b.md"],"result":{"bytes":80}}`,
-    `{"item":"c.md","status":"visited","depth":0,"chain":["c.md"],"result":{"bytes":50}}`,
-    `{"item":"m1.md","status":"failed","depth":1,"chain":["a.md","m1.md"],"error":"m1.md: no such file or folder"}`,
-    `{"item":"m2.md","status":"failed","depth":1,"chain":["b.md","m2.md"],"error":"m2.md: no such file or folder"}`,
-    `{"item":"m3.md","status":"failed","depth":1,"chain":["c.md","m3.md"],"error":"m3.md: no such file or folder"}`,
-  ])
+  with_files(files, () => {
+    check_crawl("a.md b.md c.md", 1, "3 visited, 3 failed, 0 too deep, 0 unfinished", [
+      `{"item":"a.md","status":"visited","depth":0,"chain":["a.md"],"result":{"bytes":69}}`,
+      `{"item":"b.md","status":"visited","depth":0,"chain":["b.md"],"result":{"bytes":80}}`,
+      `{"item":"c.md","status":"visited","depth":0,"chain":["c.md"],"result":{"bytes":50}}`,
+      `{"item":"m1.md","status":"failed","depth":1,"chain":["a.md","m1.md"],"error":"m1.md: no such file or folder"}`,
+      `{"item":"m2.md","status":"failed","depth":1,"chain":["b.md","m2.md"],"error":"m2.md: no such file or folder"}`,
+      `{"item":"m3.md","status":"failed","depth":1,"chain":["c.md","m3.md"],"error":"m3.md: no such file or folder"}`,
+    ])
+  })
 }
 
 test "a span of code may be wrapped before a bar or a number" with scenarios {
@@ -281,12 +286,14 @@ test "a span of code may be wrapped before a bar or a number" with scenarios {
     ("a.md", "Run `ls\n| wc` as [setup](m1.md) says, then `make`.\n"),
     ("b.md", "Run `(make || exit\n2) &` as [setup](m2.md) says, then `wait`.\n"),
   ]
-  check_crawl(files, "a.md b.md", 1, [
-    `{"item":"a.md","status":"visited","depth":0,"chain":["a.md"],"result":{"bytes":51}}`,
-    `{"item":"b.md","status":"visited","depth":0,"chain":["b.md"],"result":{"bytes":62}}`,
-    `{"item":"m1.md","status":"failed","depth":1,"chain":["a.md","m1.md"],"error":"m1.md: no such file or folder"}`,
-    `{"item":"m2.md","status":"failed","depth":1,"chain":["b.md","m2.md"],"error":"m2.md: no such file or folder"}`,
-  ])
+  with_files(files, () => {
+    check_crawl("a.md b.md", 1, "2 visited, 2 failed, 0 too deep, 0 unfinished", [
+      `{"item":"a.md","status":"visited","depth":0,"chain":["a.md"],"result":{"bytes":51}}`,
+      `{"item":"b.md","status":"visited","depth":0,"chain":["b.md"],"result":{"bytes":62}}`,
+      `{"item":"m1.md","status":"failed","depth":1,"chain":["a.md","m1.md"],"error":"m1.md: no such file or folder"}`,
+      `{"item":"m2.md","status":"failed","depth":1,"chain":["b.md","m2.md"],"error":"m2.md: no such file or folder"}`,
+    ])
+  })
 }
 
 test "code beside HTML or in a table still hides its links" with scenarios {
@@ -296,12 +303,14 @@ test "code beside HTML or in a table still hides its links" with scenarios {
     ("c.md", "| Form | Use |\n|-|-|\n| `a \\| [x](sample.md)` | either |\n"),
     ("d.md", "Write `a | [x](sample.md)` in a row.\n"),
   ]
-  check_crawl(files, "a.md b.md c.md d.md", 0, [
-    `{"item":"a.md","status":"visited","depth":0,"chain":["a.md"],"result":{"bytes":39}}`,
-    `{"item":"b.md","status":"visited","depth":0,"chain":["b.md"],"result":{"bytes":46}}`,
-    `{"item":"c.md","status":"visited","depth":0,"chain":["c.md"],"result":{"bytes":56}}`,
-    `{"item":"d.md","status":"visited","depth":0,"chain":["d.md"],"result":{"bytes":37}}`,
-  ])
+  with_files(files, () => {
+    check_crawl("a.md b.md c.md d.md", 0, "4 visited, 0 failed, 0 too deep, 0 unfinished", [
+      `{"item":"a.md","status":"visited","depth":0,"chain":["a.md"],"result":{"bytes":39}}`,
+      `{"item":"b.md","status":"visited","depth":0,"chain":["b.md"],"result":{"bytes":46}}`,
+      `{"item":"c.md","status":"visited","depth":0,"chain":["c.md"],"result":{"bytes":56}}`,
+      `{"item":"d.md","status":"visited","depth":0,"chain":["d.md"],"result":{"bytes":37}}`,
+    ])
+  })
 }
 
 test "a Markdown title may have closing signs, or be underlined" with scenarios {
@@ -312,13 +321,15 @@ test "a Markdown title may have closing signs, or be underlined" with scenarios 
     ("d.md", "The user's\nguide\n=\n"),
     ("e.md", "Preface\n-------\n\n> Quoted\n> ======\n\n# Real\n"),
   ]
-  check_crawl(files, "a.md b.md c.md d.md e.md", 0, [
-    `{"item":"a.md","status":"visited","depth":0,"chain":["a.md"],"result":{"title":"Guide","bytes":10}}`,
-    `{"item":"b.md","status":"visited","depth":0,"chain":["b.md"],"result":{"title":"Using C#","bytes":11}}`,
-    `{"item":"c.md","status":"visited","depth":0,"chain":["c.md"],"result":{"title":"Guide","bytes":24}}`,
-    `{"item":"d.md","status":"visited","depth":0,"chain":["d.md"],"result":{"title":"The user's guide","bytes":19}}`,
-    `{"item":"e.md","status":"visited","depth":0,"chain":["e.md"],"result":{"title":"Real","bytes":43}}`,
-  ])
+  with_files(files, () => {
+    check_crawl("a.md b.md c.md d.md e.md", 0, "5 visited, 0 failed, 0 too deep, 0 unfinished", [
+      `{"item":"a.md","status":"visited","depth":0,"chain":["a.md"],"result":{"title":"Guide","bytes":10}}`,
+      `{"item":"b.md","status":"visited","depth":0,"chain":["b.md"],"result":{"title":"Using C#","bytes":11}}`,
+      `{"item":"c.md","status":"visited","depth":0,"chain":["c.md"],"result":{"title":"Guide","bytes":24}}`,
+      `{"item":"d.md","status":"visited","depth":0,"chain":["d.md"],"result":{"title":"The user's guide","bytes":19}}`,
+      `{"item":"e.md","status":"visited","depth":0,"chain":["e.md"],"result":{"title":"Real","bytes":43}}`,
+    ])
+  })
 }
 
 test "a Markdown title isn't taken from front matter or a comment" with scenarios {
@@ -328,13 +339,15 @@ test "a Markdown title isn't taken from front matter or a comment" with scenario
     ("c.md", "---\n# Real\n"),
     ("d.md", "---\nlayout: page\n---\nReal\n====\n"),
   ]
-  check_crawl(files, "a.md b.md c.md d.md", 1, [
-    `{"item":"a.md","status":"visited","depth":0,"chain":["a.md"],"result":{"title":"Real","bytes":55}}`,
-    `{"item":"b.md","status":"visited","depth":0,"chain":["b.md"],"result":{"title":"Real","bytes":24}}`,
-    `{"item":"c.md","status":"visited","depth":0,"chain":["c.md"],"result":{"title":"Real","bytes":11}}`,
-    `{"item":"d.md","status":"visited","depth":0,"chain":["d.md"],"result":{"title":"Real","bytes":31}}`,
-    `{"item":"missing.md","status":"failed","depth":1,"chain":["a.md","missing.md"],"error":"missing.md: no such file or folder"}`,
-  ])
+  with_files(files, () => {
+    check_crawl("a.md b.md c.md d.md", 1, "4 visited, 1 failed, 0 too deep, 0 unfinished", [
+      `{"item":"a.md","status":"visited","depth":0,"chain":["a.md"],"result":{"title":"Real","bytes":55}}`,
+      `{"item":"b.md","status":"visited","depth":0,"chain":["b.md"],"result":{"title":"Real","bytes":24}}`,
+      `{"item":"c.md","status":"visited","depth":0,"chain":["c.md"],"result":{"title":"Real","bytes":11}}`,
+      `{"item":"d.md","status":"visited","depth":0,"chain":["d.md"],"result":{"title":"Real","bytes":31}}`,
+      `{"item":"missing.md","status":"failed","depth":1,"chain":["a.md","missing.md"],"error":"missing.md: no such file or folder"}`,
+    ])
+  })
 }
 
 test "a wrong command line is refused before any work" with scenarios {
@@ -354,10 +367,6 @@ test "a wrong command line is refused before any work" with scenarios {
   })
 }
 
-fn with_numbers(scene: fn()) {
-  scenarios.run(main, autostart: false, other_programs: _ => fake_workers.numbers(), scene)
-}
-
 test "the run waits for the last reply, whose shorter route brings more work" with scenarios {
   with_numbers(() => {
     run = run_command("crawl --worker numbers --jobs {each(1, 2, 5)} --depth 3 slow 1")
@@ -371,38 +380,34 @@ test "the run waits for the last reply, whose shorter route brings more work" wi
 }
 
 test "by default there's a worker for each CPU, and no time limit" with scenarios {
-  scenarios.run(main, autostart: false, other_programs: _ => fake_workers.patient(), () => {
-    began = Clock.monotonic()
-    run = run_command("crawl --worker patient a b c d e f g h i j k l")
-    expect run.stderr == "ripple: 12 visited, 0 failed, 0 too deep, 0 unfinished\n"
+  with_worker(
+    () => fake_workers.patient(),
+    () => {
+      began = Clock.monotonic()
+      run = run_command("crawl --worker patient a b c d e f g h i j k l")
+      expect run.stderr == "ripple: 12 visited, 0 failed, 0 too deep, 0 unfinished\n"
 
-    // The simulated machine has four CPUs, so that's three rounds.
-    expect Exec.calls.count(call => call.has("patient")) == 4
-    expect 21h <= Clock.monotonic() - began < 22h
-  })
+      // The simulated machine has four CPUs, so that's three rounds.
+      expect Exec.calls.count(call => call.has("patient")) == 4
+      expect 21h <= Clock.monotonic() - began < 22h
+    },
+  )
 }
 
-test "the run ends if no worker can be started" with scenarios {
+test "the run ends if no worker can be started, and doesn't say that it's carrying on"
+    with scenarios {
   with_numbers(() => {
     Exec.only_scripts = true
-    expect run_command("crawl --worker nothing a") == CommandResult {
+    a = `{"item":"a","status":"unfinished","depth":0,"chain":["a"]}` + "\n"
+    b = `{"item":"b","status":"unfinished","depth":0,"chain":["b"]}` + "\n"
+    (arguments, stdout, count) =
+      each(("--worker nothing a", a, 1), ("--jobs 4 --worker ./nowhere a b", a + b, 2))
+    expect run_command("crawl {arguments}") == CommandResult {
       exit_code: 2,
-      stdout: `{"item":"a","status":"unfinished","depth":0,"chain":["a"]}` + "\n",
+      stdout,
       stderr: "ripple: can't start a worker: no such file or folder\n"
-        + "ripple: 0 visited, 0 failed, 0 too deep, 1 unfinished\n",
+        + "ripple: 0 visited, 0 failed, 0 too deep, {count} unfinished\n",
     }
-  })
-}
-
-test "with no worker at all, it doesn't say that it's carrying on" with scenarios {
-  with_numbers(() => {
-    Exec.only_scripts = true
-    run = run_command("crawl --jobs 4 --worker ./nowhere a b")
-    expect run.exit_code == 2 and run.stderr.count("start") == 1
-    expect run.stdout.lines() == [
-      `{"item":"a","status":"unfinished","depth":0,"chain":["a"]}`,
-      `{"item":"b","status":"unfinished","depth":0,"chain":["b"]}`,
-    ]
   })
 }
 
@@ -420,28 +425,34 @@ test "the run carries on with the workers that it could start" with scenarios {
 test "a starting point doesn't wait for another's backlog, however few workers start"
     with scenarios {
   began = Clock.monotonic()
-  scenarios.run(main, autostart: false, other_programs: _ => fake_workers.lopsided(began), () => {
-    // With one worker the two take turns, and with more the small one has its own.
-    (workers, minutes) = each((1, 8), (2, 4), (5, 4))
-    for _ in 0..workers {
-      Exec.register_once("lopsided", exec.Script { is_main: true })
-    }
+  with_worker(
+    () => fake_workers.lopsided(began),
+    () => {
+      // With one worker the two take turns, and with more the small one has its own.
+      (workers, minutes) = each((1, 8), (2, 4), (5, 4))
+      for _ in 0..workers {
+        Exec.register_once("lopsided", exec.Script { is_main: true })
+      }
 
-    Exec.register("lopsided", exec.Script { runnable: false })
-    output = parse_output(run_command("crawl --worker lopsided --jobs 100 large small"))
-    expect output.size == 65
-    expect output.first_where(line => line.item == "small+++")?.result == minutes
-  })
+      Exec.register("lopsided", exec.Script { runnable: false })
+      output = parse_output(run_command("crawl --worker lopsided --jobs 100 large small").stdout)
+      expect output.size == 65
+      expect output.first_where(line => line.item == "small+++")?.result == minutes
+    },
+  )
 }
 
 test "one slow item doesn't leave the other worker idle" with scenarios {
   began = Clock.monotonic()
-  scenarios.run(main, autostart: false, other_programs: _ => fake_workers.chain(began), () => {
-    output = parse_output(run_command("crawl --worker chain -j2 r"))
-    seconds = Map.of(output, line => (copy line.item, line.result))
-    expect seconds.size == 23 and seconds["slow"] == 3601
-    for n in 0..=20 { expect seconds["q{n}"] == n + 2 }
-  })
+  with_worker(
+    () => fake_workers.chain(began),
+    () => {
+      output = parse_output(run_command("crawl --worker chain -j2 r").stdout)
+      seconds = Map.of(output, line => (copy line.item, line.result))
+      expect seconds.size == 23 and seconds["slow"] == 3601
+      for n in 0..=20 { expect seconds["q{n}"] == n + 2 }
+    },
+  )
 }
 
 test "an item that takes too long fails, and the rest are still visited" with scenarios {
@@ -455,20 +466,14 @@ test "an item that takes too long fails, and the rest are still visited" with sc
   })
 }
 
-data OutputLine is json.Json { item: Text, chain: List<Text>, result: Int?, error: Text? }
-
-fn parse_output(run: CommandResult) -> List<OutputLine> {
-  run.stdout.lines().map(line => json.decode<OutputLine>(line))
-}
-
 test "killing workers changes nothing, unless one item loses two of them" with scenarios {
   with_numbers(() => {
     command = "crawl --worker numbers --jobs 2 --depth 2 1 3"
-    undisturbed = parse_output(run_command(command))
+    undisturbed = parse_output(run_command(command).stdout)
     run = simulate(only: [:process_crash], () => run_command(command))
     if run.exit_code == 137 { return }  // The crawl itself was killed, which nothing can survive.
 
-    output = parse_output(run)
+    output = parse_output(run.stdout)
     lost = output.filter(line => line.error is not none).map(line => copy line.item)
     for item in lost { expect run.stderr.contains("trying {item} again") }
     expect run.exit_code == if lost.is_empty() { 0 } else { 1 }
@@ -489,45 +494,46 @@ test "killing workers changes nothing, unless one item loses two of them" with s
   })
 }
 
-type Jobs = Int where 1 <= it <= 5
-
 test "failed starts change nothing, unless no worker is left" (
   plans: [Plan; 7],
   jobs: Jobs,
   can_start: List<Bool>,
   can_start_later: Bool,
 ) with scenarios, Tallies = Tally {} {
-  scenarios.run(main, autostart: false, other_programs: _ => fake_workers.planned(plans), () => {
-    enough = run_command("crawl --worker unlimited --jobs {jobs} --depth 1 1 2 3")
-    expected_tries = Tallies.take_all().tries
-    for runnable in can_start {
-      Exec.register_once("limited", exec.Script { runnable, is_main: true })
-    }
+  with_worker(
+    () => fake_workers.planned(plans),
+    () => {
+      enough = run_command("crawl --worker unlimited --jobs {jobs} --depth 1 1 2 3")
+      expected_tries = Tallies.take_all().tries
+      for runnable in can_start {
+        Exec.register_once("limited", exec.Script { runnable, is_main: true })
+      }
 
-    Exec.register("limited", exec.Script { runnable: can_start_later, is_main: true })
-    run = run_command("crawl --worker limited --jobs {jobs} --depth 1 1 2 3")
-    tally = Tallies.take_all()
-    refusals = Exec.calls.count(call => call.has("limited")) - tally.started
-    warnings = run.stderr.count(carrying_on)
-    if run.exit_code == 2 {
-      // Every worker has died, and the last start failed.
-      expect tally.died == tally.started and warnings <= 1
-      expect not (can_start.get(tally.started + refusals - 1) else can_start_later)
-      expect parse_output(run).count(line => line.item is "1" | "2" | "3") == 3
-    } else {
-      expect run.stdout == enough.stdout and run.exit_code == enough.exit_code
-      expect tally.tries == expected_tries and warnings == min(refusals, 1)
-    }
-  })
+      Exec.register("limited", exec.Script { runnable: can_start_later, is_main: true })
+      run = run_command("crawl --worker limited --jobs {jobs} --depth 1 1 2 3")
+      tally = Tallies.take_all()
+      refusals = Exec.calls.count(call => call.has("limited")) - tally.started
+      warnings = run.stderr.count(carrying_on)
+      if run.exit_code == 2 {
+        // Every worker has died, and the last start failed.
+        expect tally.died == tally.started and warnings <= 1
+        expect not (can_start.get(tally.started + refusals - 1) else can_start_later)
+        expect parse_output(run.stdout).count(line => line.item is "1" | "2" | "3") == 3
+      } else {
+        expect run.stdout == enough.stdout and run.exit_code == enough.exit_code
+        expect tally.tries == expected_tries and warnings == min(refusals, 1)
+      }
+    },
+  )
 }
 
 test "a signal ends the run, and what was found is still printed" with scenarios {
   with_numbers(() => {
-    (signal, exit_code): (unix.SignalKind, Int) = each((:hup, 129), (:int, 130), (:term, 143))
+    stop: Stop = each(:hup, :int, :term)
     process = start_command("crawl --worker numbers --jobs 2 --depth 0 slow 1")
     scenarios.wait(10s)
-    process.signal(signal)
-    expect process.wait_for_exit(5s) == exit_code
+    process.signal(stop.signal)
+    expect process.wait_for_exit(5s) == stop.exit_code
     expect process.stdout().lines().first_items(2) == [
       `{"item":"1","status":"visited","depth":0,"chain":["1"],"result":1}`,
       `{"item":"slow","status":"unfinished","depth":0,"chain":["slow"]}`,
@@ -536,19 +542,13 @@ test "a signal ends the run, and what was found is still printed" with scenarios
   })
 }
 
-fn check_run(arguments: Str, exit_code: Int, message: Str, output: [Str]) {
-  run = run_command("crawl {arguments}")
-  expect run.stdout.lines() == output and run.exit_code == exit_code
-  expect run.stderr == "ripple: {message}\n"
-}
-
 test "a journal is taken up by runs with other limits and starting points" with scenarios {
   with_documents(() => {
     write_file("index.md", "# Home\n[a](a.md)\n")
     write_file("a.md", "# A\n[b](b.md)\n")
     write_file("b.md", "# B\n[c](c.md)\n")
     write_file("c.md", "# C\n[more](gone.md)\n")
-    check_run(
+    check_crawl(
       "--journal run.log --depth 1 index.md",
       0,
       "2 visited, 0 failed, 1 too deep, 0 unfinished, 0 from the journal",
@@ -561,7 +561,7 @@ test "a journal is taken up by runs with other limits and starting points" with 
 
     // A saved result is used even if its document has changed.
     write_file("a.md", "# Rewritten, with no links\n")
-    check_run(
+    check_crawl(
       "--journal run.log index.md",
       1,
       "4 visited, 1 failed, 0 too deep, 0 unfinished, 2 from the journal",
@@ -576,7 +576,7 @@ test "a journal is taken up by runs with other limits and starting points" with 
 
     // A failure isn't saved.
     write_file("gone.md", "# Back\n")
-    check_run(
+    check_crawl(
       "--journal run.log --root ./ --jobs 1 index.md",
       0,
       "5 visited, 0 failed, 0 too deep, 0 unfinished, 4 from the journal",
@@ -591,7 +591,7 @@ test "a journal is taken up by runs with other limits and starting points" with 
 
     // Saved items may be too deep.
     write_file("faq.md", "# FAQ\n[c](c.md)\n")
-    check_run(
+    check_crawl(
       "--journal run.log --depth 1 index.md faq.md",
       0,
       "4 visited, 0 failed, 2 too deep, 0 unfinished, 3 from the journal",
@@ -606,7 +606,7 @@ test "a journal is taken up by runs with other limits and starting points" with 
     )
 
     write_file("other/b.md", "# Another B\n")
-    check_run(
+    check_crawl(
       "--journal run.log --root other b.md",
       2,
       "can't use the journal: it was written for the built-in worker, with the root /here",
@@ -615,7 +615,7 @@ test "a journal is taken up by runs with other limits and starting points" with 
 
     // They're still saved, and those that aren't reached aren't printed.
     write_file("b.md", "# Rewritten too\n")
-    check_run(
+    check_crawl(
       "--journal run.log b.md",
       0,
       "3 visited, 0 failed, 0 too deep, 0 unfinished, 3 from the journal",
@@ -632,11 +632,11 @@ test "a file that isn't a journal is refused, unless it's empty" with scenarios 
   with_documents(() => {
     write_file("a.md", "[notes](notes.txt)\n")
     write_file("notes.txt", "buy more milk")
-    check_run("--journal notes.txt a.md", 2, "can't use the journal: it isn't a journal", [])
+    check_crawl("--journal notes.txt a.md", 2, "can't use the journal: it isn't a journal", [])
     expect read_file("notes.txt") == "buy more milk"
 
     write_file("empty.log", "")
-    check_run(
+    check_crawl(
       "--journal empty.log a.md",
       0,
       "2 visited, 0 failed, 0 too deep, 0 unfinished, 0 from the journal",
@@ -648,14 +648,6 @@ test "a file that isn't a journal is refused, unless it's empty" with scenarios 
   })
 }
 
-fn journal_bytes() -> List<u8> { read_file_bytes("run.log") else [] }
-
-fn check_refused(arguments: Str, why: Str) {
-  before = journal_bytes()
-  check_run("--journal run.log {arguments}", 2, "can't use the journal: {why}", [])
-  expect journal_bytes() == before
-}
-
 test "a journal is only for its own worker, as that was typed" with scenarios {
   with_numbers(() => {
     expect run_command("crawl --journal run.log --worker numbers --depth 1 1").exit_code == 0
@@ -663,7 +655,10 @@ test "a journal is only for its own worker, as that was typed" with scenarios {
     // Even an incomplete entry is left as it was.
     write_file("run.log", journal_bytes()[..journal_bytes().size - 1])
     started = Exec.calls.size
-    check_refused(each("--worker ./numbers 1", "1"), "it was written for the worker numbers")
+    check_journal_is_refused(
+      each("--worker ./numbers 1", "1"),
+      "it was written for the worker numbers",
+    )
     expect Exec.calls.size == started
   })
 }
@@ -683,7 +678,7 @@ test "a root is the same however it's spelled, until a link leads somewhere else
     })
 
     why = "it was written for the built-in worker, with the root /here/docs"
-    check_refused(each("--root link README.md", "--worker /here/docs README.md"), why)
+    check_journal_is_refused(each("--root link README.md", "--worker /here/docs README.md"), why)
   })
 }
 
@@ -719,40 +714,43 @@ test "whenever its root is switched, a run is just like one in which it isn't" (
   jobs: Jobs,
   has_journal: Bool,
 ) with scenarios {
-  scenarios.run(main, autostart: false, other_programs: _ => slow_main(), () => {
-    for folder in ["v1", "v1/docs", "v2", "v2/docs"] {
-      write_file("{folder}/index.md", "# {folder}\n[a](a.md) [b](b.md) [c](c.md) [gone](gone.md)")
-      for page in ["a", "b", "c"] { write_file("{folder}/{page}.md", "# {folder}") }
-    }
+  with_worker(
+    () => slow_main(),
+    () => {
+      for folder in ["v1", "v1/docs", "v2", "v2/docs"] {
+        write_file("{folder}/index.md", "# {folder}\n[a](a.md) [b](b.md) [c](c.md) [gone](gone.md)")
+        for page in ["a", "b", "c"] { write_file("{folder}/{page}.md", "# {folder}") }
+      }
 
-    main_host().run_function(() => file_details.make_symlink("v1", "current"))
-    command = "crawl --root {root.text} --jobs {jobs} index.md"
-    steady_run = run_command("{command} {if has_journal { "--journal steady.log" } else { "" }}")
-    expect steady_run.stdout.contains("{root.text.trim_suffix("/")}/gone.md: no such file")
+      main_host().run_function(() => file_details.make_symlink("v1", "current"))
+      command = "crawl --root {root.text} --jobs {jobs} index.md"
+      steady_run = run_command("{command} {if has_journal { "--journal steady.log" } else { "" }}")
+      expect steady_run.stdout.contains("{root.text.trim_suffix("/")}/gone.md: no such file")
 
-    process = start_command("{command} {if has_journal { "--journal run.log" } else { "" }}")
-    scenarios.wait((tenths + 1) * 100ms)
-    main_host().run_function(() => switch.apply())
-    expect process.wait_for_exit(1m) == steady_run.exit_code
-    expect process.stdout() == steady_run.stdout
+      process = start_command("{command} {if has_journal { "--journal run.log" } else { "" }}")
+      scenarios.wait((tenths + 1) * 100ms)
+      main_host().run_function(() => switch.apply())
+      expect process.wait_for_exit(1m) == steady_run.exit_code
+      expect process.stdout() == steady_run.stdout
 
-    // A worker that's starting as the folder itself is moved says so, and is replaced.
-    missed = "ripple worker: the folder that the run began with can't be opened\n"
-    is_moved = switch is :folder_moved | :folder_replaced
-    expect process.stderr().trim_prefix(if is_moved { missed } else { "" }) == steady_run.stderr
-    expect read_file("run.log")?.lines().sorted() == read_file("steady.log")?.lines().sorted()
-  })
+      // A worker that's starting as the folder itself is moved says so, and is replaced.
+      missed = "ripple worker: the folder that the run began with can't be opened\n"
+      is_moved = switch is :folder_moved | :folder_replaced
+      expect process.stderr().trim_prefix(if is_moved { missed } else { "" }) == steady_run.stderr
+      expect read_file("run.log")?.lines().sorted() == read_file("steady.log")?.lines().sorted()
+    },
+  )
 }
 
 test "a journal that's damaged, or can't be written, is refused" with scenarios {
   with_numbers(() => {
     expect run_command("crawl --journal run.log --worker numbers --depth 1 1").exit_code == 0
     main_host().run_function(() => file_details.chmod("run.log", 0o444))
-    check_refused("--worker numbers 1", "access is denied")
+    check_journal_is_refused("--worker numbers 1", "access is denied")
 
     main_host().run_function(() => file_details.chmod("run.log", 0o644))
     write_file("run.log", journal_bytes().replace(`"item":"1"`, `"item":"7"`))
-    check_refused("--worker numbers 1", "line 3 is unreadable")
+    check_journal_is_refused("--worker numbers 1", "line 3 is unreadable")
   })
 }
 
@@ -762,7 +760,7 @@ test "of several runs at once, one has the journal and the others are refused" w
     runs = List.filled_by(3, _ => start_command(command))
     scenarios.wait(10s)
     expect runs.count(run => run.exit_code() == 2 and run.stdout() == "") == 2
-    check_refused("--worker numbers 1", "another run is using it")
+    check_journal_is_refused("--worker numbers 1", "another run is using it")
 
     // A run that's killed doesn't block the next.
     for run in runs.filter(run => run.exit_code() is none) { run.signal(:kill) }
@@ -832,18 +830,21 @@ test "a later run asks again for just the items that failed, with both tries" (
   plans: [Plan; 7],
   jobs: Jobs,
 ) with scenarios, Tallies = Tally {} {
-  scenarios.run(main, autostart: false, other_programs: _ => fake_workers.planned(plans), () => {
-    command = "crawl --worker planned --jobs {jobs} --depth 1 1 2 3"
-    plain = run_command(command)
-    tries = Tallies.take_all().tries
-    expect run_command("{command} --journal run.log").stdout == plain.stdout
-    expect Tallies.take_all().tries == tries
+  with_worker(
+    () => fake_workers.planned(plans),
+    () => {
+      command = "crawl --worker planned --jobs {jobs} --depth 1 1 2 3"
+      plain = run_command(command)
+      tries = Tallies.take_all().tries
+      expect run_command("{command} --journal run.log").stdout == plain.stdout
+      expect Tallies.take_all().tries == tries
 
-    again = run_command("{command} --journal run.log")
-    expect again.stdout == plain.stdout and again.exit_code == plain.exit_code
-    failed = parse_output(plain).filter(line => line.error is not none)
-    expect Tallies.take_all().tries == Map.of(failed, line => (copy line.item, 2))
-  })
+      again = run_command("{command} --journal run.log")
+      expect again.stdout == plain.stdout and again.exit_code == plain.exit_code
+      failed = parse_output(plain.stdout).filter(line => line.error is not none)
+      expect Tallies.take_all().tries == Map.of(failed, line => (copy line.item, 2))
+    },
+  )
 }
 
 test "a failure's references aren't saved" with scenarios {
@@ -859,9 +860,7 @@ test "a failure's references aren't saved" with scenarios {
 const steady: [Plan; 7] = [Plan { deaths: 0, seconds: 1 }; 7]
 const steady_crawl = "crawl --worker planned --jobs 2 --depth 2 1"
 
-fn with_steady_worker(scene: fn()) {
-  scenarios.run(main, autostart: false, other_programs: _ => fake_workers.planned(steady), scene)
-}
+fn with_steady_worker(scene: fn()) { with_worker(() => fake_workers.planned(steady), scene) }
 
 // Finishes the run, which has to ask once for each item that wasn't saved. Returns how many were.
 fn check_takes_up(plain: CommandResult) -> Int {
@@ -895,25 +894,17 @@ test "a journal that's cut off at any byte is taken up, and added to"
   })
 }
 
-type Tenths = Int where 0 <= it <= 45
-type Ending = kill | int | term
-
 test "however often runs are stopped, each loses at most one visit for each worker" (
-  stops: [(Tenths, Ending); 3],
+  stops: [(Tenths, Stop); 3],
 ) with scenarios, Tallies = Tally {} {
   with_steady_worker(() => {
     plain = run_command(steady_crawl)
     _ = Tallies.take_all()
     var saved = Set<Text>()
-    for (tenths, ending) in stops {
+    for (tenths, stop) in stops {
       process = start_command("{steady_crawl} --journal run.log")
       scenarios.wait(tenths * 100ms)
-      process.signal(match ending {
-        :kill => :kill
-        :int => :int
-        :term => :term
-      })
-
+      process.signal(stop.signal)
       expect process.wait_for_exit(10s) is not none
       scenarios.wait(10s)
 
@@ -923,7 +914,7 @@ test "however often runs are stopped, each loses at most one visit for each work
       expect visited.count(item => not saved.has(item)) <= 2
 
       // Whatever was shown as visited has been saved.
-      for line in process.stdout().lines().map(text => json.decode<OutputLine>(text)) {
+      for line in parse_output(process.stdout()) {
         expect (line.result is not none) == saved.has(line.item)
       }
     }
@@ -932,10 +923,10 @@ test "however often runs are stopped, each loses at most one visit for each work
   })
 }
 
-type Stop = int | term | hup
+type CaughtStop = Stop where it is not :kill
 
 test "whenever a signal comes, and however slow the disk is then, the whole report is printed" (
-  stop: Stop,
+  stop: CaughtStop,
   until_stall: Tenths,
   until_signal: Tenths,
 ) with scenarios, Tallies = Tally {} {
@@ -948,20 +939,14 @@ test "whenever a signal comes, and however slow the disk is then, the whole repo
     scenarios.wait((until_signal + 1) * 100ms)
     if process.exit_code() is not none { return }
 
-    (signal, exit_code): (unix.SignalKind, Int) = match stop {
-      :hup => (:hup, 129)
-      :int => (:int, 130)
-      :term => (:term, 143)
-    }
-
-    process.signal(signal)
+    process.signal(stop.signal)
     scenarios.wait(1h)
     scenarios.set_disk_fault(:ok)
-    expect process.wait_for_exit(1m) == exit_code
+    expect process.wait_for_exit(1m) == stop.exit_code
 
     // Each saved item is shown with its result, and has led to two more.
     saved = entries.decode(journal_bytes(), :worker("planned")).saved
-    output = process.stdout().lines().map(text => json.decode<OutputLine>(text))
+    output = parse_output(process.stdout())
     expect output.size == 2 * saved.size + 1
     expect output.all(line => (line.result is not none) == saved.has(line.item))
     expect process.stderr().starts_with("ripple: {saved.size} visited, 0 failed, ")
@@ -976,7 +961,7 @@ fn cut_off_at_hole(arguments: Str) {
   if left.find(0) is some(hole)
       and (left[hole..left.size - 1].has('\n') or left[hole..].has(0x1e)) {
     line = left[..hole].count(byte => byte == '\n') + 1
-    check_refused(arguments, "line {line} is unreadable")
+    check_journal_is_refused(arguments, "line {line} is unreadable")
     write_file("run.log", left[..hole])
   }
 }
@@ -1046,7 +1031,7 @@ test "a mended document is visited again, and later runs have its new result" wi
     write_file("guide.md", "# Guide\n[setup](setpu.md)\n")
     write_file("faq.md", "# FAQ\n")
     write_file("setup.md", "# Setup\n")
-    check_run(
+    check_crawl(
       "--journal run.log index.md",
       1,
       "3 visited, 1 failed, 0 too deep, 0 unfinished, 0 from the journal",
@@ -1067,7 +1052,7 @@ test "a mended document is visited again, and later runs have its new result" wi
       `{"item":"guide.md","status":"visited","depth":1,"chain":["index.md","guide.md"],"result":{"title":"The guide","bytes":30}}`,
       `{"item":"setup.md","status":"visited","depth":2,"chain":["index.md","guide.md","setup.md"],"result":{"title":"Setup","bytes":8}}`,
     ]
-    check_run(
+    check_crawl(
       "--journal run.log --again guide.md index.md",
       0,
       "4 visited, 0 failed, 0 too deep, 0 unfinished, 2 from the journal",
@@ -1077,7 +1062,7 @@ test "a mended document is visited again, and later runs have its new result" wi
     // The new result is saved.
     write_file("guide.md", "# User's guide\n[tuning](tuning.md)\n")
     write_file("tuning.md", "# Tuning\n")
-    check_run(
+    check_crawl(
       "--journal run.log index.md",
       0,
       "4 visited, 0 failed, 0 too deep, 0 unfinished, 4 from the journal",
@@ -1085,7 +1070,7 @@ test "a mended document is visited again, and later runs have its new result" wi
     )
 
     // A slip in typing changes nothing.
-    check_run(
+    check_crawl(
       "--journal run.log --again gide.md index.md",
       0,
       "ignoring --again gide.md, as it has no saved result\n"
@@ -1102,7 +1087,7 @@ test "a mended document is visited again, and later runs have its new result" wi
       `{"item":"setup.md","status":"visited","depth":2,"chain":["index.md","faq.md","setup.md"],"result":{"title":"Setup","bytes":8}}`,
       `{"item":"tuning.md","status":"visited","depth":2,"chain":["index.md","guide.md","tuning.md"],"result":{"title":"Tuning","bytes":9}}`,
     ]
-    check_run(
+    check_crawl(
       "--journal run.log --again ./faq.md --again guide.md --again guide.md index.md",
       0,
       "5 visited, 0 failed, 0 too deep, 0 unfinished, 2 from the journal",
@@ -1110,7 +1095,7 @@ test "a mended document is visited again, and later runs have its new result" wi
     )
 
     // An item's latest result counts.
-    check_run(
+    check_crawl(
       "--journal run.log index.md",
       0,
       "5 visited, 0 failed, 0 too deep, 0 unfinished, 5 from the journal",
@@ -1173,7 +1158,7 @@ test "a named item keeps its saved result if the run gets no new one" with scena
     expect run.stderr.contains("ripple: {counts} unfinished") and journal_bytes() == before
 
     // Its old references weren't followed.
-    expect not parse_output(run).any(line => line.item is "4" | "5")
+    expect not parse_output(run.stdout).any(line => line.item is "4" | "5")
 
     started = Exec.calls.size
     expect run_command("{command} --depth 2 1").stdout == first.stdout
@@ -1181,9 +1166,7 @@ test "a named item keeps its saved result if the run gets no new one" with scena
   })
 }
 
-fn with_scripted_worker(scene: fn()) {
-  scenarios.run(main, autostart: false, other_programs: _ => fake_workers.scripted(), scene)
-}
+fn with_scripted_worker(scene: fn()) { with_worker(() => fake_workers.scripted(), scene) }
 
 // With no result, it's a failure.
 fn set_reply(item: Str, result: Int?, next: [Text]) {
@@ -1221,11 +1204,11 @@ test "each run is like a plain one that gets the latest saved reply for each unn
       expect Tallies.take_all().tries == expected_tries
 
       unknown = Set.of(named).keys().filter(item => not saved.has(item))
-      taken = parse_output(plain).count(line => line.result is some(from) and from < now)
+      taken = parse_output(plain.stdout).count(line => line.result is some(from) and from < now)
       notes = unknown.map(item => "ripple: ignoring --again {item}, as it has no saved result\n")
       expect run.stderr == notes.join("") + "{plain.stderr.trim()}, {taken} from the journal\n"
 
-      for line in parse_output(plain) {
+      for line in parse_output(plain.stdout) {
         if line.result is some(from) { saved[line.item] = from }
       }
     }

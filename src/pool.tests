@@ -183,7 +183,7 @@ test "a worker that can't be started is reported, for a first try or a second" {
   expect outcomes_of(["a"]) fails CannotStart { .. }
 }
 
-const carrying_on = "ripple: carrying on with fewer workers, as one can't be started: "
+pub const carrying_on = "ripple: carrying on with fewer workers, as one can't be started: "
 
 test "after a failed start the items wait for a worker, and no more starts are tried" {
   Exec.register_once("helper", Script {
