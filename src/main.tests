@@ -1,74 +1,17 @@
 // These tests run the real main on a simulated machine.
 import exec
 import file_details
+import io
 import tasks
 import server/scenarios {
-  CommandResult, main_host, read_file, read_file_bytes, run_command, start_command, write_file,
+  CommandResult, main_host, read_file, run_command, start_command, write_file,
 }
+import ./entries
+import ./pool { carrying_on }
 import ./end_to_end/fake_workers { Plan, Seconds, Tallies, Tally }
 import ./end_to_end/helpers {
   Jobs, Stop, Tenths, check_crawl, check_journal_is_refused, journal_bytes, parse_output,
-  with_documents, with_files, with_numbers, with_worker,
-}
-import ./pool { carrying_on }
-
-// Returns the built-in worker's reply to one request.
-fn reply_to(item: Str) -> Text {
-  run = run_command("worker --root docs", input: "\{\"item\":\"{item}\"}\n")
-  expect run.exit_code == 0 and run.stderr == ""
-  copy run.stdout.trim()
-}
-
-test "the worker replies with a summary, and each local reference once" with scenarios {
-  with_documents(() => {
-    expect reply_to("README.md")
-      == `{"item":"README.md","result":{"title":"Home","bytes":69},"next":["guide/a.md"]}`
-    expect reply_to("logo.png") == `{"item":"logo.png","result":{"bytes":16},"next":[]}`
-    expect reply_to(".") == `{"item":".","result":{},"next":["README.md"]}`
-    expect reply_to("guide") == `{"item":"guide","result":{},"next":[]}`
-  })
-}
-
-test "a link to a folder leads on to each of its index files" with scenarios {
-  with_documents(() => {
-    for name in ["README.md", "index.html", "index.md", "other.md"] {
-      write_file("docs/all/{name}", "")
-    }
-
-    expect reply_to("all")
-      == `{"item":"all","result":{},"next":["all/index.html","all/index.md","all/README.md"]}`
-  })
-}
-
-test "the worker reads nothing outside its root" with scenarios {
-  with_documents(() => {
-    item = each("../secret.md", "guide/../../secret.md", "/here/secret.md")
-    expect reply_to(item).contains(`"error":`)
-  })
-}
-
-test "the worker stops if it has no root, or gets something other than a request" with scenarios {
-  with_documents(() => {
-    expect run_command("worker --root x")
-      == CommandResult { exit_code: 2, stderr: "ripple worker: \"x\": no such file or folder\n" }
-    expect run_command("worker", input: "README.md\n").exit_code == 2
-  })
-}
-
-test "a crawl follows the documents' references, with any number of workers" with scenarios {
-  with_documents(() => {
-    run = run_command("crawl --root docs --jobs {each(1, 2, 8)} ./README.md README.md")
-    expect run.stdout.lines() == [
-      `{"item":"README.md","status":"visited","depth":0,"chain":["README.md"],"result":{"title":"Home","bytes":69}}`,
-      `{"item":"guide/a.md","status":"visited","depth":1,"chain":["README.md","guide/a.md"],"result":{"bytes":67}}`,
-      `{"item":".","status":"visited","depth":2,"chain":["README.md","guide/a.md","."],"result":{}}`,
-      `{"item":"../secret.md","status":"failed","depth":2,"chain":["README.md","guide/a.md","../secret.md"],"error":"it's outside the root"}`,
-      `{"item":"guide/gone.md","status":"failed","depth":2,"chain":["README.md","guide/a.md","guide/gone.md"],"error":"docs/guide/gone.md: no such file or folder"}`,
-      `{"item":"logo.png","status":"visited","depth":2,"chain":["README.md","guide/a.md","logo.png"],"result":{"bytes":16}}`,
-    ]
-    expect run.stderr == "ripple: 4 visited, 2 failed, 0 too deep, 0 unfinished\n"
-    expect run.exit_code == 1
-  })
+  with_documents, with_numbers, with_worker,
 }
 
 // At the limit on processes, the built-in worker may be run and then be refused a thread.
@@ -101,252 +44,6 @@ test "however the other built-in workers fail to start, one is enough" (launches
     run = run_command(command)
     expect run.stdout == enough.stdout and run.exit_code == enough.exit_code
     expect not run.stderr.contains("again") and run.stderr.count(carrying_on) <= 1
-  })
-}
-
-test "items beyond the depth limit aren't visited, and aren't a failure" with scenarios {
-  with_documents(() => {
-    run = run_command("crawl --root docs --depth 1 README.md")
-    expect run.stderr == "ripple: 2 visited, 0 failed, 4 too deep, 0 unfinished\n"
-    expect run.exit_code == 0
-  })
-}
-
-test "a page's links are relative to its base" with scenarios {
-  files: [(Str, [u8])] = [
-    ("guide/a.html", "<base href=\"../\"><title>Guide</title><a href=\"faq.html\">FAQ</a>\n"),
-    ("faq.html", "<title>FAQ</title>\n"),
-  ]
-  with_files(files, () => {
-    check_crawl("guide/a.html", 0, "2 visited, 0 failed, 0 too deep, 0 unfinished", [
-      `{"item":"guide/a.html","status":"visited","depth":0,"chain":["guide/a.html"],"result":{"title":"Guide","bytes":64}}`,
-      `{"item":"faq.html","status":"visited","depth":1,"chain":["guide/a.html","faq.html"],"result":{"title":"FAQ","bytes":19}}`,
-    ])
-  })
-}
-
-test "the first base with an href counts for all of a page's links, and for no other page's"
-    with scenarios {
-  files: [(Str, [u8])] = [
-    (
-      "index.html",
-      "<link href=\"s.css\"><base target=\"_top\"><base href=\"v2/\"><base href=\"v1/\">\n<a href=\"a.html\">A</a> <a href=\"/top.html\">Top</a>\n",
-    ),
-    ("v2/s.css", "p \{}\n"),
-    ("v2/a.html", "<title>Two</title>\n"),
-    ("v1/a.html", "<title>One</title>\n"),
-    ("top.html", "<a href=\"a.html\">A</a>\n"),
-    ("a.html", "<title>Plain</title>\n"),
-  ]
-  with_files(files, () => {
-    check_crawl("index.html", 0, "5 visited, 0 failed, 0 too deep, 0 unfinished", [
-      `{"item":"index.html","status":"visited","depth":0,"chain":["index.html"],"result":{"bytes":125}}`,
-      `{"item":"top.html","status":"visited","depth":1,"chain":["index.html","top.html"],"result":{"bytes":23}}`,
-      `{"item":"v2/a.html","status":"visited","depth":1,"chain":["index.html","v2/a.html"],"result":{"title":"Two","bytes":19}}`,
-      `{"item":"v2/s.css","status":"visited","depth":1,"chain":["index.html","v2/s.css"],"result":{"bytes":5}}`,
-      `{"item":"a.html","status":"visited","depth":2,"chain":["index.html","top.html","a.html"],"result":{"title":"Plain","bytes":21}}`,
-    ])
-  })
-}
-
-test "a base is read from the page's own place" with scenarios {
-  files: [(Str, [u8])] = [
-    ("doc/old/p.html", "<base href=\"..\"><a href=\"q.html\">Q</a> <a href=\"#top\">Top</a>\n"),
-    (
-      "doc/q.html",
-      "<base href=\"/v2/start.html?x=a/b\"><img src=\"i.png\"><a href=\"?page=2\">More</a>\n",
-    ),
-    ("v2/i.png", "png"),
-    ("v2/start.html", "<title>Start</title>\n"),
-  ]
-  with_files(files, () => {
-    check_crawl("doc/old/p.html", 0, "3 visited, 0 failed, 0 too deep, 0 unfinished", [
-      `{"item":"doc/old/p.html","status":"visited","depth":0,"chain":["doc/old/p.html"],"result":{"bytes":62}}`,
-      `{"item":"doc/q.html","status":"visited","depth":1,"chain":["doc/old/p.html","doc/q.html"],"result":{"bytes":78}}`,
-      `{"item":"v2/i.png","status":"visited","depth":2,"chain":["doc/old/p.html","doc/q.html","v2/i.png"],"result":{"bytes":3}}`,
-    ])
-  })
-}
-
-test "no link is followed if the base is on another site" with scenarios {
-  files: [(Str, [u8])] = [
-    (
-      "index.html",
-      "<base href=\"https://example.com/docs/\"><a href=\"a.html\">A</a> <a href=\"/b.html\">B</a>\n",
-    ),
-    ("a.html", "<title>A</title>\n"),
-  ]
-  with_files(files, () => {
-    check_crawl("index.html", 0, "1 visited, 0 failed, 0 too deep, 0 unfinished", [
-      `{"item":"index.html","status":"visited","depth":0,"chain":["index.html"],"result":{"bytes":86}}`,
-    ])
-  })
-}
-
-test "a base doesn't lead a link out of the root" with scenarios {
-  files: [(Str, [u8])] = [
-    ("site/index.html", "<base href=\"../\"><a href=\"a.html\">A</a>\n"),
-    ("site/a.html", "in\n"),
-    ("a.html", "out\n"),
-  ]
-  with_files(files, () => {
-    check_crawl("--root site index.html", 1, "1 visited, 1 failed, 0 too deep, 0 unfinished", [
-      `{"item":"index.html","status":"visited","depth":0,"chain":["index.html"],"result":{"bytes":40}}`,
-      `{"item":"../a.html","status":"failed","depth":1,"chain":["index.html","../a.html"],"error":"it's outside the root"}`,
-    ])
-  })
-}
-
-test "an HTML link may have backslashes, tabs and line breaks" with scenarios {
-  files: [(Str, [u8])] = [
-    (
-      "index.html",
-      "<a href=\"guide\\a.html\">A</a> <a href=\"fa\r\n\tq.html\">FAQ</a> <a href=\"odd%5Cname.txt\">Odd</a> <a href=\"\\\\example.com\\x.html\">Away</a>\n",
-    ),
-    ("guide/a.html", "<title>A</title>\n"),
-    ("faq.html", "<title>FAQ</title>\n"),
-    (`odd\name.txt`, "odd\n"),
-  ]
-  with_files(files, () => {
-    check_crawl("index.html", 0, "4 visited, 0 failed, 0 too deep, 0 unfinished", [
-      `{"item":"index.html","status":"visited","depth":0,"chain":["index.html"],"result":{"bytes":132}}`,
-      `{"item":"faq.html","status":"visited","depth":1,"chain":["index.html","faq.html"],"result":{"title":"FAQ","bytes":19}}`,
-      `{"item":"guide/a.html","status":"visited","depth":1,"chain":["index.html","guide/a.html"],"result":{"title":"A","bytes":17}}`,
-      `{"item":"odd\\name.txt","status":"visited","depth":1,"chain":["index.html","odd\\name.txt"],"result":{"bytes":4}}`,
-    ])
-  })
-}
-
-test "Markdown has no base, and keeps its backslashes" with scenarios {
-  files: [(Str, [u8])] = [
-    ("a.md", "<base href=\"v2/\">\n\nSee [this](odd\\name.txt).\n"),
-    (`odd\name.txt`, "odd\n"),
-  ]
-  with_files(files, () => {
-    check_crawl("a.md", 0, "2 visited, 0 failed, 0 too deep, 0 unfinished", [
-      `{"item":"a.md","status":"visited","depth":0,"chain":["a.md"],"result":{"bytes":45}}`,
-      `{"item":"odd\\name.txt","status":"visited","depth":1,"chain":["a.md","odd\\name.txt"],"result":{"bytes":4}}`,
-    ])
-  })
-}
-
-test "a fence that's commented out hides no link" with scenarios {
-  files: [(Str, [u8])] = [
-    (
-      "a.md",
-      "# Guide\n\n<!-- ```sh\nmake old\n``` -->\n\nSee [setup](missing.md).\n\n```\n[x](sample.md)\n```\n",
-    ),
-  ]
-  with_files(files, () => {
-    check_crawl("a.md", 1, "1 visited, 1 failed, 0 too deep, 0 unfinished", [
-      `{"item":"a.md","status":"visited","depth":0,"chain":["a.md"],"result":{"title":"Guide","bytes":87}}`,
-      `{"item":"missing.md","status":"failed","depth":1,"chain":["a.md","missing.md"],"error":"missing.md: no such file or folder"}`,
-    ])
-  })
-}
-
-test "tildes and backticks in HTML hide no link" with scenarios {
-  files: [(Str, [u8])] = [
-    ("a.md", "<pre>\n~~~~~~^~~\n</pre>\n\nSee [setup](m1.md).\n"),
-    ("b.md", "<!-- don`t edit -->\nSee [setup](m2.md) and run `make`.\n"),
-    ("c.md", "<!-- [old](m3.md) -->\n"),
-  ]
-  with_files(files, () => {
-    check_crawl("a.md b.md c.md", 1, "3 visited, 3 failed, 0 too deep, 0 unfinished", [
-      `{"item":"a.md","status":"visited","depth":0,"chain":["a.md"],"result":{"bytes":44}}`,
-      `{"item":"b.md","status":"visited","depth":0,"chain":["b.md"],"result":{"bytes":55}}`,
-      `{"item":"c.md","status":"visited","depth":0,"chain":["c.md"],"result":{"bytes":22}}`,
-      `{"item":"m1.md","status":"failed","depth":1,"chain":["a.md","m1.md"],"error":"m1.md: no such file or folder"}`,
-      `{"item":"m2.md","status":"failed","depth":1,"chain":["b.md","m2.md"],"error":"m2.md: no such file or folder"}`,
-      `{"item":"m3.md","status":"failed","depth":1,"chain":["c.md","m3.md"],"error":"m3.md: no such file or folder"}`,
-    ])
-  })
-}
-
-test "a span of code doesn't cross a table's cells" with scenarios {
-  files: [(Str, [u8])] = [
-    ("a.md", "| Key | Page | Command |\n|-|-|-|\n| ` | [console](m1.md) | `toggle` |\n"),
-    ("b.md", "| Key | Page | Command |\n|-|-|-|\n| <kbd>`</kbd> | [console](m2.md) | `toggle` |\n"),
-    ("c.md", "Key | Page\n--|--\n` | [console](m3.md)\n`F1` | help\n"),
-  ]
-  with_files(files, () => {
-    check_crawl("a.md b.md c.md", 1, "3 visited, 3 failed, 0 too deep, 0 unfinished", [
-      `{"item":"a.md","status":"visited","depth":0,"chain":["a.md"],"result":{"bytes":69}}`,
-      `{"item":"b.md","status":"visited","depth":0,"chain":["b.md"],"result":{"bytes":80}}`,
-      `{"item":"c.md","status":"visited","depth":0,"chain":["c.md"],"result":{"bytes":50}}`,
-      `{"item":"m1.md","status":"failed","depth":1,"chain":["a.md","m1.md"],"error":"m1.md: no such file or folder"}`,
-      `{"item":"m2.md","status":"failed","depth":1,"chain":["b.md","m2.md"],"error":"m2.md: no such file or folder"}`,
-      `{"item":"m3.md","status":"failed","depth":1,"chain":["c.md","m3.md"],"error":"m3.md: no such file or folder"}`,
-    ])
-  })
-}
-
-test "a span of code may be wrapped before a bar or a number" with scenarios {
-  files: [(Str, [u8])] = [
-    ("a.md", "Run `ls\n| wc` as [setup](m1.md) says, then `make`.\n"),
-    ("b.md", "Run `(make || exit\n2) &` as [setup](m2.md) says, then `wait`.\n"),
-  ]
-  with_files(files, () => {
-    check_crawl("a.md b.md", 1, "2 visited, 2 failed, 0 too deep, 0 unfinished", [
-      `{"item":"a.md","status":"visited","depth":0,"chain":["a.md"],"result":{"bytes":51}}`,
-      `{"item":"b.md","status":"visited","depth":0,"chain":["b.md"],"result":{"bytes":62}}`,
-      `{"item":"m1.md","status":"failed","depth":1,"chain":["a.md","m1.md"],"error":"m1.md: no such file or folder"}`,
-      `{"item":"m2.md","status":"failed","depth":1,"chain":["b.md","m2.md"],"error":"m2.md: no such file or folder"}`,
-    ])
-  })
-}
-
-test "code beside HTML or in a table still hides its links" with scenarios {
-  files: [(Str, [u8])] = [
-    ("a.md", "<!-- a note -->\n```\n[x](sample.md)\n```\n"),
-    ("b.md", "<details>\n\n```\n[x](sample.md)\n```\n\n</details>\n"),
-    ("c.md", "| Form | Use |\n|-|-|\n| `a \\| [x](sample.md)` | either |\n"),
-    ("d.md", "Write `a | [x](sample.md)` in a row.\n"),
-  ]
-  with_files(files, () => {
-    check_crawl("a.md b.md c.md d.md", 0, "4 visited, 0 failed, 0 too deep, 0 unfinished", [
-      `{"item":"a.md","status":"visited","depth":0,"chain":["a.md"],"result":{"bytes":39}}`,
-      `{"item":"b.md","status":"visited","depth":0,"chain":["b.md"],"result":{"bytes":46}}`,
-      `{"item":"c.md","status":"visited","depth":0,"chain":["c.md"],"result":{"bytes":56}}`,
-      `{"item":"d.md","status":"visited","depth":0,"chain":["d.md"],"result":{"bytes":37}}`,
-    ])
-  })
-}
-
-test "a Markdown title may have closing signs, or be underlined" with scenarios {
-  files: [(Str, [u8])] = [
-    ("a.md", "# Guide #\n"),
-    ("b.md", "# Using C#\n"),
-    ("c.md", "Guide\n=====\n\n# Appendix\n"),
-    ("d.md", "The user's\nguide\n=\n"),
-    ("e.md", "Preface\n-------\n\n> Quoted\n> ======\n\n# Real\n"),
-  ]
-  with_files(files, () => {
-    check_crawl("a.md b.md c.md d.md e.md", 0, "5 visited, 0 failed, 0 too deep, 0 unfinished", [
-      `{"item":"a.md","status":"visited","depth":0,"chain":["a.md"],"result":{"title":"Guide","bytes":10}}`,
-      `{"item":"b.md","status":"visited","depth":0,"chain":["b.md"],"result":{"title":"Using C#","bytes":11}}`,
-      `{"item":"c.md","status":"visited","depth":0,"chain":["c.md"],"result":{"title":"Guide","bytes":24}}`,
-      `{"item":"d.md","status":"visited","depth":0,"chain":["d.md"],"result":{"title":"The user's guide","bytes":19}}`,
-      `{"item":"e.md","status":"visited","depth":0,"chain":["e.md"],"result":{"title":"Real","bytes":43}}`,
-    ])
-  })
-}
-
-test "a Markdown title isn't taken from front matter or a comment" with scenarios {
-  files: [(Str, [u8])] = [
-    ("a.md", "---\n# Copyright 2026\nsee: \"[x](missing.md)\"\n---\n# Real\n"),
-    ("b.md", "<!--\n\n# Old\n\n-->\n# Real\n"),
-    ("c.md", "---\n# Real\n"),
-    ("d.md", "---\nlayout: page\n---\nReal\n====\n"),
-  ]
-  with_files(files, () => {
-    check_crawl("a.md b.md c.md d.md", 1, "4 visited, 1 failed, 0 too deep, 0 unfinished", [
-      `{"item":"a.md","status":"visited","depth":0,"chain":["a.md"],"result":{"title":"Real","bytes":55}}`,
-      `{"item":"b.md","status":"visited","depth":0,"chain":["b.md"],"result":{"title":"Real","bytes":24}}`,
-      `{"item":"c.md","status":"visited","depth":0,"chain":["c.md"],"result":{"title":"Real","bytes":11}}`,
-      `{"item":"d.md","status":"visited","depth":0,"chain":["d.md"],"result":{"title":"Real","bytes":31}}`,
-      `{"item":"missing.md","status":"failed","depth":1,"chain":["a.md","missing.md"],"error":"missing.md: no such file or folder"}`,
-    ])
   })
 }
 
