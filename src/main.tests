@@ -2,49 +2,14 @@
 import exec
 import file_details
 import io
-import tasks
 import server/scenarios {
   CommandResult, main_host, read_file, run_command, start_command, write_file,
 }
 import ./entries
-import ./pool { carrying_on }
-import ./end_to_end/fake_workers { Plan, Seconds, Tallies, Tally }
+import ./end_to_end/fake_workers { Plan, Tallies, Tally }
 import ./end_to_end/helpers {
   Jobs, Stop, Tenths, check_crawl, check_journal_is_refused, journal_bytes, parse_output,
-  with_documents, with_numbers, with_worker,
-}
-
-// At the limit on processes, the built-in worker may be run and then be refused a thread.
-test "a built-in worker that exits before it's ready has failed to start" with scenarios {
-  with_documents(() => {
-    command = "crawl --root docs --jobs 8 README.md"
-    enough = run_command(command)
-    Exec.register_once("/proc/self/exe", exec.Script { is_main: true })
-    Exec.register("/proc/self/exe", exec.Script { code: 102 })
-    expect run_command(command)
-      == CommandResult { ..enough, stderr: "{carrying_on}it exited with code 102\n{enough.stderr}" }
-  })
-}
-
-type Launch = works | is_refused | exits_after(Seconds)
-
-test "however the other built-in workers fail to start, one is enough" (launches: List<Launch>)
-    with scenarios {
-  with_documents(() => {
-    command = "crawl --root docs --jobs 8 README.md guide/a.md logo.png"
-    enough = run_command(command)
-    for launch in [Launch.works] + launches {
-      Exec.register_once("/proc/self/exe", match launch {
-        :works => exec.Script { is_main: true }
-        :is_refused => exec.Script { runnable: false }
-        :exits_after(seconds) => exec.Script { steps: [:sleep(seconds * 1s)], code: 102 }
-      })
-    }
-
-    run = run_command(command)
-    expect run.stdout == enough.stdout and run.exit_code == enough.exit_code
-    expect not run.stderr.contains("again") and run.stderr.count(carrying_on) <= 1
-  })
+  steady_crawl, with_documents, with_numbers, with_steady_worker, with_worker,
 }
 
 test "a wrong command line is refused before any work" with scenarios {
@@ -64,18 +29,6 @@ test "a wrong command line is refused before any work" with scenarios {
   })
 }
 
-test "the run waits for the last reply, whose shorter route brings more work" with scenarios {
-  with_numbers(() => {
-    run = run_command("crawl --worker numbers --jobs {each(1, 2, 5)} --depth 3 slow 1")
-
-    // 1 to 15 are within reach of 1. Through "slow", so are 16, 17 and 32 to 35.
-    expect run.stderr == "ripple: 22 visited, 0 failed, 22 too deep, 0 unfinished\n"
-    expect run.exit_code == 0
-    expect run.stdout.lines()
-      .has(`{"item":"35","status":"visited","depth":3,"chain":["slow","8","17","35"],"result":2}`)
-  })
-}
-
 test "by default there's a worker for each CPU, and no time limit" with scenarios {
   with_worker(
     () => fake_workers.patient(),
@@ -89,154 +42,6 @@ test "by default there's a worker for each CPU, and no time limit" with scenario
       expect 21h <= Clock.monotonic() - began < 22h
     },
   )
-}
-
-test "the run ends if no worker can be started, and doesn't say that it's carrying on"
-    with scenarios {
-  with_numbers(() => {
-    Exec.only_scripts = true
-    a = `{"item":"a","status":"unfinished","depth":0,"chain":["a"]}` + "\n"
-    b = `{"item":"b","status":"unfinished","depth":0,"chain":["b"]}` + "\n"
-    (arguments, stdout, count) =
-      each(("--worker nothing a", a, 1), ("--jobs 4 --worker ./nowhere a b", a + b, 2))
-    expect run_command("crawl {arguments}") == CommandResult {
-      exit_code: 2,
-      stdout,
-      stderr: "ripple: can't start a worker: no such file or folder\n"
-        + "ripple: 0 visited, 0 failed, 0 too deep, {count} unfinished\n",
-    }
-  })
-}
-
-test "the run carries on with the workers that it could start" with scenarios {
-  with_numbers(() => {
-    command = "crawl --worker numbers --jobs 8 --depth 3 slow 1"
-    enough = run_command(command)
-    for _ in 0..each(1, 2, 5) { Exec.register_once("numbers", exec.Script { is_main: true }) }
-    Exec.register("numbers", exec.Script { runnable: false })
-    expect run_command(command)
-      == CommandResult { ..enough, stderr: "{carrying_on}it isn't a program\n{enough.stderr}" }
-  })
-}
-
-test "a starting point doesn't wait for another's backlog, however few workers start"
-    with scenarios {
-  began = Clock.monotonic()
-  with_worker(
-    () => fake_workers.lopsided(began),
-    () => {
-      // With one worker the two take turns, and with more the small one has its own.
-      (workers, minutes) = each((1, 8), (2, 4), (5, 4))
-      for _ in 0..workers {
-        Exec.register_once("lopsided", exec.Script { is_main: true })
-      }
-
-      Exec.register("lopsided", exec.Script { runnable: false })
-      output = parse_output(run_command("crawl --worker lopsided --jobs 100 large small").stdout)
-      expect output.size == 65
-      expect output.first_where(line => line.item == "small+++")?.result == minutes
-    },
-  )
-}
-
-test "one slow item doesn't leave the other worker idle" with scenarios {
-  began = Clock.monotonic()
-  with_worker(
-    () => fake_workers.chain(began),
-    () => {
-      output = parse_output(run_command("crawl --worker chain -j2 r").stdout)
-      seconds = Map.of(output, line => (copy line.item, line.result))
-      expect seconds.size == 23 and seconds["slow"] == 3601
-      for n in 0..=20 { expect seconds["q{n}"] == n + 2 }
-    },
-  )
-}
-
-test "an item that takes too long fails, and the rest are still visited" with scenarios {
-  with_numbers(() => {
-    run = run_command("crawl --worker numbers --jobs 1 --depth 3 --timeout 2s slow 1")
-    expect run.exit_code == 1
-    expect run.stderr.lines() == [
-      "ripple: trying slow again, as its worker took too long",
-      "ripple: 15 visited, 1 failed, 16 too deep, 0 unfinished",
-    ]
-  })
-}
-
-test "killing workers changes nothing, unless one item loses two of them" with scenarios {
-  with_numbers(() => {
-    command = "crawl --worker numbers --jobs 2 --depth 2 1 3"
-    undisturbed = parse_output(run_command(command).stdout)
-    run = simulate(only: [:process_crash], () => run_command(command))
-    if run.exit_code == 137 { return }  // The crawl itself was killed, which nothing can survive.
-
-    output = parse_output(run.stdout)
-    lost = output.filter(line => line.error is not none).map(line => copy line.item)
-    for item in lost { expect run.stderr.contains("trying {item} again") }
-    expect run.exit_code == if lost.is_empty() { 0 } else { 1 }
-
-    // Each item has only one shortest chain, so what's behind a lost item is never discovered.
-    var expected = undisturbed.filter(line => {
-      not line.chain.any(step => step != line.item and lost.has(step))
-    })
-
-    for edit line in expected {
-      if lost.has(line.item) {
-        line.result = none
-        line.error = "the worker was killed by signal 9"
-      }
-    }
-
-    expect output == expected
-  })
-}
-
-test "failed starts change nothing, unless no worker is left" (
-  plans: [Plan; 7],
-  jobs: Jobs,
-  can_start: List<Bool>,
-  can_start_later: Bool,
-) with scenarios, Tallies = Tally {} {
-  with_worker(
-    () => fake_workers.planned(plans),
-    () => {
-      enough = run_command("crawl --worker unlimited --jobs {jobs} --depth 1 1 2 3")
-      expected_tries = Tallies.take_all().tries
-      for runnable in can_start {
-        Exec.register_once("limited", exec.Script { runnable, is_main: true })
-      }
-
-      Exec.register("limited", exec.Script { runnable: can_start_later, is_main: true })
-      run = run_command("crawl --worker limited --jobs {jobs} --depth 1 1 2 3")
-      tally = Tallies.take_all()
-      refusals = Exec.calls.count(call => call.has("limited")) - tally.started
-      warnings = run.stderr.count(carrying_on)
-      if run.exit_code == 2 {
-        // Every worker has died, and the last start failed.
-        expect tally.died == tally.started and warnings <= 1
-        expect not (can_start.get(tally.started + refusals - 1) else can_start_later)
-        expect parse_output(run.stdout).count(line => line.item is "1" | "2" | "3") == 3
-      } else {
-        expect run.stdout == enough.stdout and run.exit_code == enough.exit_code
-        expect tally.tries == expected_tries and warnings == min(refusals, 1)
-      }
-    },
-  )
-}
-
-test "a signal ends the run, and what was found is still printed" with scenarios {
-  with_numbers(() => {
-    stop: Stop = each(:hup, :int, :term)
-    process = start_command("crawl --worker numbers --jobs 2 --depth 0 slow 1")
-    scenarios.wait(10s)
-    process.signal(stop.signal)
-    expect process.wait_for_exit(5s) == stop.exit_code
-    expect process.stdout().lines().first_items(2) == [
-      `{"item":"1","status":"visited","depth":0,"chain":["1"],"result":1}`,
-      `{"item":"slow","status":"unfinished","depth":0,"chain":["slow"]}`,
-    ]
-    expect process.stderr() == "ripple: 1 visited, 0 failed, 2 too deep, 1 unfinished\n"
-  })
 }
 
 test "a journal is taken up by runs with other limits and starting points" with scenarios {
@@ -360,85 +165,6 @@ test "a journal is only for its own worker, as that was typed" with scenarios {
   })
 }
 
-test "a root is the same however it's spelled, until a link leads somewhere else" with scenarios {
-  with_documents(() => {
-    main_host().run_function(() => file_details.make_symlink("docs", "link"))
-    expect run_command("crawl --journal run.log --root link README.md").exit_code == 1
-    root = each("docs", "./docs/", "docs/guide/..", "/here/docs")
-    again = run_command("crawl --journal run.log --root {root} README.md")
-    expect again.stdout == run_command("crawl --root {root} README.md").stdout
-    expect again.stderr.ends_with(", 4 from the journal\n")
-
-    main_host().run_function(() => {
-      io.remove("link")
-      file_details.make_symlink("docs/guide", "link")
-    })
-
-    why = "it was written for the built-in worker, with the root /here/docs"
-    check_journal_is_refused(each("--root link README.md", "--worker /here/docs README.md"), why)
-  })
-}
-
-// A way to make the root lead somewhere else, or nowhere.
-type Switch = link_changed | link_removed | folder_moved | folder_replaced
-
-fn Switch.apply(self) {
-  match self {
-    :link_changed | :link_removed => io.remove("current")
-    :folder_moved | :folder_replaced => io.rename("v1", "moved")
-  }
-
-  if self is :link_changed { file_details.make_symlink("v2", "current") }
-  if self is :folder_replaced { io.rename("v2", "v1") }
-}
-
-table Spelling | text: Str {
-  link         | "current"
-  below        | "./current/docs/"
-  absolute     | "/here/current/docs"
-}
-
-// A worker takes a second to start, so the switch can come before or after any of them.
-fn slow_main() -> u8 {
-  _ = tasks.sleep(1s)
-  main()
-}
-
-test "whenever its root is switched, a run is just like one in which it isn't" (
-  switch: Switch,
-  root: Spelling,
-  tenths: Tenths,
-  jobs: Jobs,
-  has_journal: Bool,
-) with scenarios {
-  with_worker(
-    () => slow_main(),
-    () => {
-      for folder in ["v1", "v1/docs", "v2", "v2/docs"] {
-        write_file("{folder}/index.md", "# {folder}\n[a](a.md) [b](b.md) [c](c.md) [gone](gone.md)")
-        for page in ["a", "b", "c"] { write_file("{folder}/{page}.md", "# {folder}") }
-      }
-
-      main_host().run_function(() => file_details.make_symlink("v1", "current"))
-      command = "crawl --root {root.text} --jobs {jobs} index.md"
-      steady_run = run_command("{command} {if has_journal { "--journal steady.log" } else { "" }}")
-      expect steady_run.stdout.contains("{root.text.trim_suffix("/")}/gone.md: no such file")
-
-      process = start_command("{command} {if has_journal { "--journal run.log" } else { "" }}")
-      scenarios.wait((tenths + 1) * 100ms)
-      main_host().run_function(() => switch.apply())
-      expect process.wait_for_exit(1m) == steady_run.exit_code
-      expect process.stdout() == steady_run.stdout
-
-      // A worker that's starting as the folder itself is moved says so, and is replaced.
-      missed = "ripple worker: the folder that the run began with can't be opened\n"
-      is_moved = switch is :folder_moved | :folder_replaced
-      expect process.stderr().trim_prefix(if is_moved { missed } else { "" }) == steady_run.stderr
-      expect read_file("run.log")?.lines().sorted() == read_file("steady.log")?.lines().sorted()
-    },
-  )
-}
-
 test "a journal that's damaged, or can't be written, is refused" with scenarios {
   with_numbers(() => {
     expect run_command("crawl --journal run.log --worker numbers --depth 1 1").exit_code == 0
@@ -482,22 +208,6 @@ test "saved results need no worker, and don't grow the journal" with scenarios {
       "ripple: 7 visited, 0 failed, 0 too deep, 9 unfinished, 7 from the journal",
     ]
     expect journal_bytes() == before
-  })
-}
-
-test "Ctrl-C costs no line, however long the journal takes to read" with scenarios {
-  with_numbers(() => {
-    command = "crawl --journal run.log --worker numbers --depth 1 1"
-    first = run_command(command)
-    scenarios.set_disk_fault(:stalled("run.log"))
-    process = start_command(command)
-    scenarios.wait(500ms)
-    process.signal(:int)
-    scenarios.wait(1h)
-    scenarios.set_disk_fault(:ok)
-    expect process.wait_for_exit(1m) == 130 and process.stdout() == first.stdout
-    expect process.stderr()
-      == "ripple: 3 visited, 0 failed, 4 too deep, 0 unfinished, 3 from the journal\n"
   })
 }
 
@@ -552,12 +262,6 @@ test "a failure's references aren't saved" with scenarios {
     expect run_command(command).exit_code == 1 and journal_bytes().is_empty()
   })
 }
-
-// The seven items 1 to 7, each of which takes a second and kills no worker.
-const steady: [Plan; 7] = [Plan { deaths: 0, seconds: 1 }; 7]
-const steady_crawl = "crawl --worker planned --jobs 2 --depth 2 1"
-
-fn with_steady_worker(scene: fn()) { with_worker(() => fake_workers.planned(steady), scene) }
 
 // Finishes the run, which has to ask once for each item that wasn't saved. Returns how many were.
 fn check_takes_up(plain: CommandResult) -> Int {
@@ -617,37 +321,6 @@ test "however often runs are stopped, each loses at most one visit for each work
     }
 
     expect check_takes_up(plain) == saved.size
-  })
-}
-
-type CaughtStop = Stop where it is not :kill
-
-test "whenever a signal comes, and however slow the disk is then, the whole report is printed" (
-  stop: CaughtStop,
-  until_stall: Tenths,
-  until_signal: Tenths,
-) with scenarios, Tallies = Tally {} {
-  with_steady_worker(() => {
-    expect run_command("crawl --worker planned --depth 0 --journal run.log 1").exit_code == 0
-    if until_stall == 0 { scenarios.set_disk_fault(:stalled("run.log")) }
-    process = start_command("{steady_crawl} --journal run.log")
-    scenarios.wait(until_stall * 100ms)
-    scenarios.set_disk_fault(:stalled("run.log"))
-    scenarios.wait((until_signal + 1) * 100ms)
-    if process.exit_code() is not none { return }
-
-    process.signal(stop.signal)
-    scenarios.wait(1h)
-    scenarios.set_disk_fault(:ok)
-    expect process.wait_for_exit(1m) == stop.exit_code
-
-    // Each saved item is shown with its result, and has led to two more.
-    saved = entries.decode(journal_bytes(), :worker("planned")).saved
-    output = parse_output(process.stdout())
-    expect output.size == 2 * saved.size + 1
-    expect output.all(line => (line.result is not none) == saved.has(line.item))
-    expect process.stderr().starts_with("ripple: {saved.size} visited, 0 failed, ")
-    expect process.stderr().ends_with(" unfinished, 1 from the journal\n")
   })
 }
 

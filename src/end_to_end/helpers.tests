@@ -4,7 +4,7 @@ import json
 import unix
 import server/scenarios { read_file_bytes, run_command }
 import ../main
-import ./fake_workers
+import ./fake_workers { Plan }
 
 // Runs the scene on a machine that has these files, and the built-in worker.
 pub fn with_files(files: [(Str, [u8])], scene: fn()) {
@@ -27,6 +27,12 @@ pub fn with_documents(scene: fn()) {
 }
 
 pub fn with_numbers(scene: fn()) { with_worker(() => fake_workers.numbers(), scene) }
+
+// The seven items 1 to 7, each of which takes a second and kills no worker.
+const steady: [Plan; 7] = [Plan { deaths: 0, seconds: 1 }; 7]
+pub const steady_crawl = "crawl --worker planned --jobs 2 --depth 2 1"
+
+pub fn with_steady_worker(scene: fn()) { with_worker(() => fake_workers.planned(steady), scene) }
 
 // The message is all that it says on standard error.
 pub fn check_crawl(arguments: Str, exit_code: Int, message: Str, output: [Str]) {
