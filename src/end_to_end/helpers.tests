@@ -2,7 +2,7 @@
 // This is what they share, along with the workers in fake_workers.tests.
 import json
 import unix
-import server/scenarios { read_file_bytes, run_command }
+import server/scenarios { read_file_bytes, run_command, write_file }
 import ../main
 import ./fake_workers { Plan }
 
@@ -55,6 +55,18 @@ pub fn check_journal_is_refused(arguments: Str, why: Str) {
   before = journal_bytes()
   check_crawl("--journal run.log {arguments}", 2, "can't use the journal: {why}", [])
   expect journal_bytes() == before
+}
+
+// A power cut may leave zeros among the entries that weren't synced. If that isn't in the last, the
+// journal is refused until it's cut off there.
+pub fn cut_off_at_hole(arguments: Str) {
+  left = journal_bytes()
+  if left.find(0) is some(hole)
+      and (left[hole..left.size - 1].has('\n') or left[hole..].has(0x1e)) {
+    line = left[..hole].count(byte => byte == '\n') + 1
+    check_journal_is_refused(arguments, "line {line} is unreadable")
+    write_file("run.log", left[..hole])
+  }
 }
 
 pub type Jobs = Int where 1 <= it <= 5
