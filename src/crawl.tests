@@ -1,4 +1,4 @@
-fn visit_to(name: Str, next: [Text]) -> Visit {
+pub fn visit_to(name: Str, next: [Text]) -> Visit {
   Visit { outcome: :result(json.encode_raw("about {name}")), next: copy next }
 }
 
@@ -61,9 +61,9 @@ test "a limit of 0 visits only the starting points" {
 
 test "with nowhere to start, it's finished at once" { expect Crawl.new([], none).is_finished() }
 
-type Page = a | b | c | d | e | f | g | h
-type Limit = Int where 0 <= it <= 4
-type Workers = Int where 1 <= it <= 5
+pub type Page = a | b | c | d | e | f | g | h
+pub type Limit = Int where 0 <= it <= 4
+pub type Workers = Int where 1 <= it <= 5
 
 // The model, from the spec's words. It lists the chains of each length in turn, and keeps the first
 // that reaches each page. It only follows references from pages within the limit.

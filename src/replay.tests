@@ -1,13 +1,4 @@
-import json
-import ./crawl { Visit }
-
-type Page = a | b | c | d | e | f | g | h
-type Limit = Int where 0 <= it <= 4
-type Workers = Int where 1 <= it <= 5
-
-fn visit_to(name: Str, next: [Text]) -> Visit {
-  Visit { outcome: :result(json.encode_raw("about {name}")), next: copy next }
-}
+import ./crawl { Limit, Page, Workers, visit_to }
 
 fn start_with(starts: [Text], limit: Limit?, saved: Saved) -> Crawl {
   var state = Crawl.new(starts, limit)
