@@ -20,6 +20,15 @@ test "a wrong command line is refused before any work" with scenarios {
   })
 }
 
+test "a starting point for the built-in worker can't be an absolute path" with scenarios {
+  with_documents(() => {
+    write_file("a.md", "# A\n")
+    run = run_command("crawl /a.md")
+    expect run.exit_code == 2 and run.stdout == ""
+    expect run.stderr.contains("START has to be a path from the root folder")
+  })
+}
+
 test "by default there's a worker for each CPU, and no time limit" with scenarios {
   with_worker(
     () => fake_workers.patient(),

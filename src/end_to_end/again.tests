@@ -3,8 +3,8 @@ import exec
 import server/scenarios { run_command, write_file }
 import ./fake_workers { Tallies, Tally }
 import ./helpers {
-  Jobs, check_crawl, cut_off_at_hole, journal_bytes, parse_output, with_documents, with_numbers,
-  with_worker,
+  Jobs, check_crawl, cut_off_at_hole, journal_bytes, parse_output, with_documents, with_files,
+  with_numbers, with_worker,
 }
 
 fn with_scripted_worker(scene: fn()) { with_worker(() => fake_workers.scripted(), scene) }
@@ -154,6 +154,43 @@ test "a named item keeps its saved result if the run gets no new one" with scena
     started = Exec.calls.size
     expect run_command("{command} --depth 2 1").stdout == first.stdout
     expect Exec.calls.size == started
+  })
+}
+
+test "a named item that's too deep keeps its old result, though its document has changed"
+    with scenarios {
+  files: [(Str, [u8])] = [("index.md", "# Home\n[a](a.md)\n"), ("a.md", "# Old\n")]
+  with_files(files, () => {
+    check_crawl(
+      "--journal run.log index.md",
+      0,
+      "2 visited, 0 failed, 0 too deep, 0 unfinished, 0 from the journal",
+      [
+        `{"item":"index.md","status":"visited","depth":0,"chain":["index.md"],"result":{"title":"Home","bytes":17}}`,
+        `{"item":"a.md","status":"visited","depth":1,"chain":["index.md","a.md"],"result":{"title":"Old","bytes":6}}`,
+      ],
+    )
+
+    write_file("a.md", "# Rewritten\n")
+    check_crawl(
+      "--journal run.log --again a.md --depth 0 index.md",
+      0,
+      "1 visited, 0 failed, 1 too deep, 0 unfinished, 1 from the journal",
+      [
+        `{"item":"index.md","status":"visited","depth":0,"chain":["index.md"],"result":{"title":"Home","bytes":17}}`,
+        `{"item":"a.md","status":"too_deep","depth":1,"chain":["index.md","a.md"]}`,
+      ],
+    )
+
+    check_crawl(
+      "--journal run.log index.md",
+      0,
+      "2 visited, 0 failed, 0 too deep, 0 unfinished, 2 from the journal",
+      [
+        `{"item":"index.md","status":"visited","depth":0,"chain":["index.md"],"result":{"title":"Home","bytes":17}}`,
+        `{"item":"a.md","status":"visited","depth":1,"chain":["index.md","a.md"],"result":{"title":"Old","bytes":6}}`,
+      ],
+    )
   })
 }
 

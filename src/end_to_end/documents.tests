@@ -1,6 +1,6 @@
 // The built-in worker, alone and in a crawl.
 import server/scenarios { CommandResult, run_command, write_file }
-import ./helpers { with_documents }
+import ./helpers { check_crawl, with_documents, with_files }
 
 // Returns the built-in worker's reply to one request.
 fn reply_to(item: Str) -> Text {
@@ -66,5 +66,46 @@ test "items beyond the depth limit aren't visited, and aren't a failure" with sc
     run = run_command("crawl --root docs --depth 1 README.md")
     expect run.stderr == "ripple: 2 visited, 0 failed, 4 too deep, 0 unfinished\n"
     expect run.exit_code == 0
+  })
+}
+
+test "a crawl goes through a folder and an escaped name, and never out of the root" with scenarios {
+  files: [(Str, [u8])] = [
+    (
+      "docs/index.md",
+      "# Home\n[guide](guide/) [notes](my%20notes.txt?v=2#top) [up](../secret.md) [web](https://example.com/a.md) [top](#top)\n",
+    ),
+    ("docs/guide/index.html", "<title>The\n guide</title>\n"),
+    ("docs/guide/README.md", "# Read me\n"),
+    ("docs/guide/other.md", "# Other\n"),
+    ("docs/my notes.txt", "[no](no.md)\n"),
+    ("secret.md", "# Secret\n"),
+  ]
+  with_files(files, () => {
+    check_crawl("--root docs ./index.md", 1, "5 visited, 1 failed, 0 too deep, 0 unfinished", [
+      `{"item":"index.md","status":"visited","depth":0,"chain":["index.md"],"result":{"title":"Home","bytes":118}}`,
+      `{"item":"../secret.md","status":"failed","depth":1,"chain":["index.md","../secret.md"],"error":"it's outside the root"}`,
+      `{"item":"guide","status":"visited","depth":1,"chain":["index.md","guide"],"result":{}}`,
+      `{"item":"my notes.txt","status":"visited","depth":1,"chain":["index.md","my notes.txt"],"result":{"bytes":12}}`,
+      `{"item":"guide/README.md","status":"visited","depth":2,"chain":["index.md","guide","guide/README.md"],"result":{"title":"Read me","bytes":10}}`,
+      `{"item":"guide/index.html","status":"visited","depth":2,"chain":["index.md","guide","guide/index.html"],"result":{"title":"The guide","bytes":26}}`,
+    ])
+  })
+}
+
+test "starting points are kept once, and a tie goes to the first name in byte order"
+    with scenarios {
+  files: [(Str, [u8])] = [
+    ("a.md", "[c](c.md)\n"),
+    ("Z.md", "[c](c.md) [a](a.md)\n"),
+    ("c.md", "[d](d.md) [back](Z.md)\n"),
+  ]
+  with_files(files, () => {
+    check_crawl("--depth 1 a.md Z.md ./a.md", 0, "3 visited, 0 failed, 1 too deep, 0 unfinished", [
+      `{"item":"Z.md","status":"visited","depth":0,"chain":["Z.md"],"result":{"bytes":20}}`,
+      `{"item":"a.md","status":"visited","depth":0,"chain":["a.md"],"result":{"bytes":10}}`,
+      `{"item":"c.md","status":"visited","depth":1,"chain":["Z.md","c.md"],"result":{"bytes":23}}`,
+      `{"item":"d.md","status":"too_deep","depth":2,"chain":["Z.md","c.md","d.md"]}`,
+    ])
   })
 }

@@ -98,6 +98,27 @@ test "code beside HTML or in a table still hides its links" with scenarios {
   })
 }
 
+test "unused definitions, indented links and links after an open front matter are followed"
+    with scenarios {
+  files: [(Str, [u8])] = [
+    (
+      "a.md",
+      "[unused]: m1.md\n\n    [indented](m2.md)\n\n<a href=\"tag.md\">tag</a> ![picture](m3.png)\n",
+    ),
+    ("b.md", "---\nsample: |\n ```\n---\n[after](m4.md)\n"),
+  ]
+  with_files(files, () => {
+    check_crawl("a.md b.md", 1, "2 visited, 4 failed, 0 too deep, 0 unfinished", [
+      `{"item":"a.md","status":"visited","depth":0,"chain":["a.md"],"result":{"bytes":84}}`,
+      `{"item":"b.md","status":"visited","depth":0,"chain":["b.md"],"result":{"bytes":38}}`,
+      `{"item":"m1.md","status":"failed","depth":1,"chain":["a.md","m1.md"],"error":"m1.md: no such file or folder"}`,
+      `{"item":"m2.md","status":"failed","depth":1,"chain":["a.md","m2.md"],"error":"m2.md: no such file or folder"}`,
+      `{"item":"m3.png","status":"failed","depth":1,"chain":["a.md","m3.png"],"error":"m3.png: no such file or folder"}`,
+      `{"item":"m4.md","status":"failed","depth":1,"chain":["b.md","m4.md"],"error":"m4.md: no such file or folder"}`,
+    ])
+  })
+}
+
 test "a Markdown title may have closing signs, or be underlined" with scenarios {
   files: [(Str, [u8])] = [
     ("a.md", "# Guide #\n"),
@@ -131,6 +152,24 @@ test "a Markdown title isn't taken from front matter or a comment" with scenario
       `{"item":"c.md","status":"visited","depth":0,"chain":["c.md"],"result":{"title":"Real","bytes":11}}`,
       `{"item":"d.md","status":"visited","depth":0,"chain":["d.md"],"result":{"title":"Real","bytes":31}}`,
       `{"item":"missing.md","status":"failed","depth":1,"chain":["a.md","missing.md"],"error":"missing.md: no such file or folder"}`,
+    ])
+  })
+}
+
+test "a heading isn't the title if it's inside HTML, is empty or has a tab after its sign"
+    with scenarios {
+  files: [(Str, [u8])] = [
+    ("a.md", "<div>\n# Logo\n</div>\n\n# Real\n"),
+    ("b.md", "<div>\n\n# Centered\n\n</div>\n"),
+    ("c.md", "#\n#\tTabbed\n# *Real* one\n"),
+    ("d.MARKDOWN", "# Old Mac\rtext\r"),
+  ]
+  with_files(files, () => {
+    check_crawl("a.md b.md c.md d.MARKDOWN", 0, "4 visited, 0 failed, 0 too deep, 0 unfinished", [
+      `{"item":"a.md","status":"visited","depth":0,"chain":["a.md"],"result":{"title":"Real","bytes":28}}`,
+      `{"item":"b.md","status":"visited","depth":0,"chain":["b.md"],"result":{"title":"Centered","bytes":26}}`,
+      `{"item":"c.md","status":"visited","depth":0,"chain":["c.md"],"result":{"title":"*Real* one","bytes":24}}`,
+      `{"item":"d.MARKDOWN","status":"visited","depth":0,"chain":["d.MARKDOWN"],"result":{"title":"Old Mac","bytes":15}}`,
     ])
   })
 }
