@@ -1,9 +1,9 @@
 // Finds the title and the links of a Markdown or an HTML document.
 import html
-import ./blocks
-import ./code_spans
-import ./links
-import ./titles
+import ./markdown/blocks
+import ./markdown/code_spans
+import ./markdown/links
+import ./markdown/titles
 
 // The base and each link are URLs, whose escapes haven't been decoded.
 pub data Document { title: Text? = none, base: Text? = none, links: List<Text> = [] }
