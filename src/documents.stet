@@ -1,9 +1,6 @@
-// Finds the title and the links of a Markdown or an HTML document.
+// Finds the title and the links of a document. HTML is read here, and Markdown in markdown/.
 import html
-import ./markdown/blocks
-import ./markdown/code_spans
-import ./markdown/links
-import ./markdown/titles
+import ./markdown/markdown
 
 // The base and each link are URLs, whose escapes haven't been decoded.
 pub data Document { title: Text? = none, base: Text? = none, links: List<Text> = [] }
@@ -22,7 +19,10 @@ pub fn format_of(name: Str) -> Format? {
 
 pub fn parse(format: Format, text: Str) -> Document {
   match format {
-    :markdown => parse_markdown(text.trim_prefix("\u{feff}"))
+    :markdown => {
+      markdown.Contents { title, links } = markdown.parse(text)
+      Document { title, links }
+    }
     :html => parse_html(text)
   }
 }
@@ -55,30 +55,3 @@ fn url_in(attribute: Str) -> Text {
 }
 
 const tabs_and_breaks = ascii_set("\t\n\r")
-
-fn parse_markdown(text: Str) -> Document {
-  parts = blocks.split(text)
-  Document { title: titles.find(parts), links: find_links(parts) }
-}
-
-fn find_links(parts: [blocks.Block]) -> List<Text> {
-  // CommonMark sees no definitions in indented code, so those mustn't count outside it.
-  var real_labels = links.Labels.new(), all_labels = links.Labels.new()
-  for block in parts {
-    if block.kind is not :paragraph | :underlined(_) { continue }
-    all_labels.add_from(block.text)
-    if block.place is not :indented_code { real_labels.add_from(block.text) }
-  }
-
-  var targets = List<Text>()
-  for block in parts {
-    if block.kind is :html {
-      for text in blocks.paragraphs_in_html(block.text) { targets.append(links.find(text, [])) }
-    } else {
-      labels = if block.place is :indented_code { all_labels } else { real_labels }
-      targets.append(links.find(block.text, code_spans.find(block, labels)))
-    }
-  }
-
-  targets
-}

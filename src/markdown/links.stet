@@ -7,9 +7,9 @@ data Link { target: Text, end: Size }
 
 pub data Span { start: Size, end: Size }
 
-// Finds each definition and each `[text](target)` that's outside the spans of code, which are in
-// order.
-pub fn find(text: Str, code: [Span]) -> List<Text> {
+// Returns the target of each definition and each `[text](target)` that's outside the spans of code,
+// which are in order.
+pub fn targets_in(text: Str, code: [Span]) -> List<Text> {
   var targets = List<Text>(), at = 0, passed = 0
   while at < text.size {
     if code.get(passed) is some(span) and at >= span.start {
