@@ -46,7 +46,7 @@ pub fn resolve(folder: Str, link: Str) -> Text? {
 fn local_path(link: Str) -> Str? {
   (address, _) = link.cut('#')
   (path, _) = address.cut('?')
-  if path.starts_with("//") or has_scheme(path) { none } else { path }
+  if path.starts_with("//") or scheme_of(path) is not none { none } else { path }
 }
 
 fn follow(folder: Str, encoded: Str) -> Text {
@@ -61,6 +61,9 @@ fn decode(encoded: Str) -> Text {
 
 const scheme_bytes = ascii_set_where(c => c.is_letter() or c.is_digit() or c is '+' | '-' | '.')
 
-fn has_scheme(link: Str) -> Bool {
-  link.get(0) is some(first) and first.is_letter() and link.get(link.skip(0, scheme_bytes)) == ':'
+// Returns the scheme that a URL begins with, such as "https", without its colon.
+pub fn scheme_of(link: Str) -> Str? {
+  if not (try link.get(0)).is_letter() { return none }
+  end = link.skip(0, scheme_bytes)
+  if link.get(end) == ':' { link[..end] } else { none }
 }

@@ -1,8 +1,9 @@
 // Finds a block's spans of code, as CommonMark does. It reads from left to right, and a backtick
 // opens nothing if it's in a definition, in HTML, in an autolink or after a link's text.
 import ./blocks { Block }
-import ./links { Labels, Span }
+import ./links { Labels }
 import ./raw_html
+import ./syntax { Span }
 import ./tables
 
 pub fn find(block: Block, labels: Labels) -> List<Span> {

@@ -1,11 +1,10 @@
 // Reads Markdown's links and definitions.
 import html
 import unicode
+import ./syntax { Span, space }
 
 // A link's target, and where the text that was read for it ends.
 data Link { target: Text, end: Size }
-
-pub data Span { start: Size, end: Size }
 
 // Returns the target of each definition and each `[text](target)` that's outside the spans of code,
 // which are in order.
@@ -110,7 +109,6 @@ fn is_label(text: Str) -> Bool { not text.is_blank() and text.char_count() <= ma
 
 fn ends_line(text: Str, at: Size) -> Bool { text.get(at) is none | some('\n') }
 
-const space = ascii_set(" \t\n")
 const brackets = ascii_set("[]")
 const brackets_and_escapes = ascii_set("[]\\")
 const special_in_target = ascii_set(" \t\n()<>\\")

@@ -8,7 +8,7 @@
 // 4. `titles` picks the title from among the blocks.
 //
 // The first two rely on `raw_html` and `tables` to recognize HTML and tables, and on `links` to
-// know where a link or a definition ends.
+// know where a link or a definition ends. `syntax` has the few things that several of them share.
 import ./blocks { Block }
 import ./code_spans
 import ./links { Labels }

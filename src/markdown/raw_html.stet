@@ -1,4 +1,6 @@
 // Recognizes HTML and autolinks in Markdown, by CommonMark's rules. Nothing in them is code.
+import ../names
+import ./syntax { space }
 
 // The line that a block of HTML ends at.
 pub type Ending = blank_line | raw_end_tag | line_with(Text)
@@ -64,7 +66,6 @@ fn closer_of(text: Str) -> Text? {
   }
 }
 
-const space = ascii_set(" \t\n")
 const tag_name = ascii_set_where(c => c.is_letter() or c.is_digit() or c == '-')
 const attribute_start = ascii_set_where(c => c.is_letter() or c is '_' | ':')
 const attribute_name = ascii_set_where(c => tag_name.has(c) or c is '_' | ':' | '.')
@@ -97,7 +98,6 @@ fn end_of_attribute(text: Str, from: Size) -> Size? {
   if unquoted_end.has(first) { none } else { value + try text[value..].find_in(unquoted_end) }
 }
 
-const scheme = ascii_set_where(c => tag_name.has(c) or c is '+' | '.')
 const autolink_end = ascii_set_where(c => c <= ' ' or c is '<' | '>' | 0x7f)
 const mailbox = ascii_set_where(c => tag_name.has(c) or ".!#$%&'*+/=?^_`\{|}~".has(c))
 
@@ -109,8 +109,7 @@ fn end_of_autolink(text: Str, start: Size) -> Size? {
 }
 
 fn is_uri(address: Str) -> Bool {
-  colon = address.skip(0, scheme)
-  2 <= colon <= 32 and address[0].is_letter() and address.get(colon) == ':'
+  names.scheme_of(address) is some(scheme) and 2 <= scheme.size <= 32
 }
 
 fn is_email(address: Str) -> Bool {

@@ -1,5 +1,5 @@
 // Reads the rows of GitHub's tables. A row has no blanks at either end.
-import ./links { Span }
+import ./syntax { Span }
 
 // A bar ends a cell even between backticks, unless it follows a backslash. The outer bars may be
 // left out.
