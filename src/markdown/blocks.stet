@@ -11,6 +11,7 @@ pub data Block { kind: Kind, place: Place, text: Text }
 // definitions.
 pub type Kind = paragraph | heading | underlined(sign: u8) | html | row
 
+// Only a block at the top can be the title. Those of the front matter are kept for their links.
 pub type Place = top | front_matter | nested | indented_code
 
 // What a line can be inside. Indented code is split like any other text, since some dialects keep
@@ -32,6 +33,7 @@ const code_indent = 4
 const blank = ascii_set(" \t")
 
 type Splitter {
+  outermost: Place,  // the place of a block that's in no container
   blocks: List<Block> = [],
   containers: List<Container> = [],  // outermost first
   quotes: List<Size> = [],           // which of those are quotes
@@ -43,21 +45,22 @@ pub fn split(text: Str) -> List<Block> {
   if text.has('\r') { lines = lines.flat_map(line => line.split('\r').list()) }
   body = end_of_front_matter(lines) else 0
 
-  var splitter = Splitter {}
-  splitter.add_lines(lines[..body])
-
-  // CommonMark knows no front matter, so a fence or HTML that's open there runs on into the body.
-  // The body is then read both ways, and a link that either finds is followed.
-  if splitter.leaf is not :nothing {
-    splitter.add_lines(lines[body..])
-    splitter.begin_leaf(:nothing, 0)
-  }
-
-  for edit block in splitter.blocks {
-    if block.place is :top { block.place = :front_matter }
+  var splitter = Splitter {
+    outermost: :top,
+    blocks: split_front_matter(lines[..body], lines[body..]),
   }
 
   splitter.add_lines(lines[body..])
+  take splitter.blocks
+}
+
+// CommonMark knows no front matter, so a fence or HTML that's left open there runs on into the
+// body. Then this also returns the body's blocks as CommonMark sees them, so that a link which
+// either reading finds is followed.
+fn split_front_matter(matter: [Str], body: [Str]) -> List<Block> {
+  var splitter = Splitter { outermost: :front_matter }
+  splitter.add_lines(matter)
+  if splitter.leaf is not :nothing { splitter.add_lines(body) }
   take splitter.blocks
 }
 
@@ -196,7 +199,7 @@ fn Splitter.add_block(edit self, kind: Kind, text: Str) {
   place: Place = if @containers.has(:indented_code) {
     :indented_code
   } else if @containers.is_empty() {
-    :top
+    @outermost
   } else {
     :nested
   }
