@@ -76,35 +76,19 @@ fn Splitter.add_lines(edit self, lines: [Str]) {
   }
 }
 
+// A line has the markers of the containers that it continues, then those of any that it opens, and
+// then its content.
 fn Splitter.add_line(edit self, line: Str) {
-  (kept, unmarked) = @match_containers(line)
-  var depth = kept, rest = unmarked
-  if depth == @containers.size and @add_to_leaf(rest) { return }
-  match @leaf {
-    :paragraph(min_depth) => if depth < min_depth { @leaf = :nothing }
-    :empty_item => {
-      if rest.is_empty() { depth = min(depth, @containers.size - 1) }
-      @leaf = :nothing
-    }
-    :rows => if depth < @containers.size { @leaf = :nothing }
-    :nothing | :fence(_) | :html(_) => @leaf = :nothing
-  }
+  (matched, unmarked) = @match_containers(line)
+  if matched == @containers.size and @add_to_leaf(unmarked) { return }
 
-  room = room_for_rule(rest)
-  while open_container(rest, room) is some((opened, inner)) {
-    if @leaf is :paragraph(_) and not ends_paragraph(opened, rest, depth == @containers.size) {
-      break
-    }
+  // A blank line ends an item that has nothing in it yet.
+  ends_item = @leaf is :empty_item and unmarked.is_empty()
+  continued = if ends_item { min(matched, @containers.size - 1) } else { matched }
+  if not @may_continue_leaf(continued) { @leaf = :nothing }
 
-    @close_containers(depth)
-    if opened is :quote { @quotes.push(depth) }
-    @containers.push(opened)
-    @leaf = if opened is :item(_) and inner.is_empty() { :empty_item } else { :nothing }
-    rest = inner
-    depth += 1
-  }
-
-  if @leaf is not :empty_item { @add_content(rest, depth) }
+  (depth, content) = @open_containers(unmarked, continued)
+  if @leaf is not :empty_item { @add_content(content, depth) }
 }
 
 // Returns how many containers the line is inside, and the part of it that's inside them.
@@ -122,6 +106,39 @@ fn Splitter.match_containers(self, line: Str) -> (Size, Str) {
   }
 
   (@containers.size, rest)
+}
+
+// Whether a line that's inside this many containers, and that `add_to_leaf` didn't take, may still
+// belong to the leaf.
+fn Splitter.may_continue_leaf(self, depth: Size) -> Bool {
+  match @leaf {
+    :paragraph(min_depth) => depth >= min_depth
+    :rows => depth == @containers.size
+    :nothing | :empty_item | :fence(_) | :html(_) => false
+  }
+}
+
+// Opens the containers that begin on this line, inside the first `continued`. Returns how many the
+// line is then inside, and the part of it that's inside them.
+fn Splitter.open_containers(edit self, line: Str, continued: Size) -> (Size, Str) {
+  from line
+
+  room = room_for_rule(line)
+  var depth = continued, rest = line
+  while read_marker(rest, room) is some((opened, inner)) {
+    if @leaf is :paragraph(_) and not ends_paragraph(opened, rest, depth == @containers.size) {
+      break
+    }
+
+    @close_containers(depth)
+    if opened is :quote { @quotes.push(depth) }
+    @containers.push(opened)
+    @leaf = if opened is :item(_) and inner.is_empty() { :empty_item } else { :nothing }
+    rest = inner
+    depth += 1
+  }
+
+  (depth, rest)
 }
 
 fn Splitter.close_containers(edit self, depth: Size) {
@@ -221,7 +238,7 @@ pub fn paragraphs_in_html(text: Str) -> List<Text> {
 fn without_markers(line: Str) -> Str {
   room = room_for_rule(line)
   var rest = line
-  while open_container(rest, room) is some((_, inner)) { rest = inner }
+  while read_marker(rest, room) is some((_, inner)) { rest = inner }
 
   rest.trim_start_chars(blank)
 }
@@ -247,7 +264,7 @@ fn strip_indent(line: Str, width: Size) -> Str? {
 }
 
 // Returns the container that begins on this line, and the part of the line that's inside it.
-fn open_container(line: Str, room_for_rule: Size) -> (Container, Str)? {
+fn read_marker(line: Str, room_for_rule: Size) -> (Container, Str)? {
   if inside(:indented_code, line) is some(inner) { return (:indented_code, inner) }
   if inside(:quote, line) is some(inner) { return (:quote, inner) }
   if is_rule(line, room_for_rule) { return none }
