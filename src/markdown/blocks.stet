@@ -123,9 +123,9 @@ fn Splitter.may_continue_leaf(self, depth: Size) -> Bool {
 fn Splitter.open_containers(edit self, line: Str, continued: Size) -> (Size, Str) {
   from line
 
-  room = room_for_rule(line)
+  rule_tail = measure_rule_tail(line)
   var depth = continued, rest = line
-  while read_marker(rest, room) is some((opened, inner)) {
+  while read_marker(rest, rule_tail) is some((opened, inner)) {
     if @leaf is :paragraph(_) and not ends_paragraph(opened, rest, depth == @containers.size) {
       break
     }
@@ -170,9 +170,9 @@ fn Splitter.add_to_leaf(edit self, line: Str) -> Bool {
 // Adds what's left of a line once all of its markers have been read.
 fn Splitter.add_content(edit self, line: Str, depth: Size) {
   content = line.trim_start_chars(blank)
-  if indent_of(line) == code_indent {
+  if is_indented_as_code(line) {
     @extend_block(content)  // Anywhere but in a paragraph, this would have opened a container.
-  } else if content.is_empty() or is_rule(content, room_for_rule(content)) {
+  } else if content.is_empty() or is_rule(content, measure_rule_tail(content)) {
     @begin_leaf(:nothing, depth)
   } else if fence_of(content) is some(opener) {
     @begin_leaf(:fence(opener), depth)
@@ -236,24 +236,25 @@ pub fn paragraphs_in_html(text: Str) -> List<Text> {
 }
 
 fn without_markers(line: Str) -> Str {
-  room = room_for_rule(line)
+  rule_tail = measure_rule_tail(line)
   var rest = line
-  while read_marker(rest, room) is some((_, inner)) { rest = inner }
+  while read_marker(rest, rule_tail) is some((_, inner)) { rest = inner }
 
   rest.trim_start_chars(blank)
 }
 
-// It counts no further than `code_indent`.
-fn indent_of(line: Str) -> Size { line.first_bytes(code_indent).skip(0, " ") }
+fn is_indented_as_code(line: Str) -> Bool { strip_indent(line, code_indent) is not none }
+
+// Returns the line without its indentation, or none if that's enough to make it code.
+fn strip_short_indent(line: Str) -> Str? {
+  indent = line.first_bytes(code_indent).skip(0, " ")
+  if indent < code_indent { line[indent..] } else { none }
+}
 
 // Returns the part of the line that's inside the container, or none if the line ends it.
 fn inside(container: Container, line: Str) -> Str? {
   match container {
-    :quote => if indent_of(line) < code_indent {
-      (try line[indent_of(line)..].strip_prefix(">")).trim_prefix(" ")
-    } else {
-      none
-    }
+    :quote => (try strip_short_indent(line)?.strip_prefix(">")).trim_prefix(" ")
     :item(width) => strip_indent(line, width)
     :indented_code => strip_indent(line, code_indent)
   }
@@ -264,10 +265,10 @@ fn strip_indent(line: Str, width: Size) -> Str? {
 }
 
 // Returns the container that begins on this line, and the part of the line that's inside it.
-fn read_marker(line: Str, room_for_rule: Size) -> (Container, Str)? {
+fn read_marker(line: Str, rule_tail: Size) -> (Container, Str)? {
   if inside(:indented_code, line) is some(inner) { return (:indented_code, inner) }
   if inside(:quote, line) is some(inner) { return (:quote, inner) }
-  if is_rule(line, room_for_rule) { return none }
+  if is_rule(line, rule_tail) { return none }
   marker_end = try end_of_list_marker(line)
   text_start = line.skip(marker_end, " ")
   if text_start == line.size { return (:item(marker_end + 1), "") }
@@ -285,7 +286,8 @@ fn ends_paragraph(opened: Container, line: Str, is_in_own_container: Bool) -> Bo
     :quote => true
     :indented_code => false
     :item(width) => {
-      number = line[indent_of(line)..line.skip(indent_of(line), digits)]
+      start = line.skip(0, " ")
+      number = line[start..line.skip(start, digits)]
       not is_in_own_container or (width < line.size and (number.is_empty() or number.to_int() == 1))
     }
   }
@@ -295,7 +297,7 @@ const digits = ascii_set_where(c => c.is_digit())
 const max_digits = 9  // This limit is CommonMark's.
 
 fn end_of_list_marker(line: Str) -> Size? {
-  start = indent_of(line)
+  start = line.skip(0, " ")
   end = line.skip(start, digits)
   sign = try line.get(end)
   is_marker = if end == start { sign is '-' | '+' | '*' } else { sign is '.' | ')' }
@@ -310,18 +312,18 @@ pub fn fence_of(line: Str) -> Str? {
 }
 
 fn closes_fence(line: Str, opener: Str) -> Bool {
-  content = line[indent_of(line)..]
-  indent_of(line) < code_indent and fence_of(content) == content and content.starts_with(opener)
+  content = strip_short_indent(line) else return false
+  fence_of(content) == content and content.starts_with(opener)
 }
 
-// A line such as `* * *`.
-fn is_rule(line: Str, room: Size) -> Bool {
-  line.size <= room and line.bytes.count(byte => not blank.has(byte)) >= 3
+// A line such as `* * *`. `rule_tail` is measured on this line, or on any that ends with it.
+fn is_rule(line: Str, rule_tail: Size) -> Bool {
+  line.size <= rule_tail and line.bytes.count(byte => not blank.has(byte)) >= 3
 }
 
 // How much of the line's end is one of a rule's signs, and blanks. It's found once for a line, so
 // that each marker of many doesn't read all the rest.
-fn room_for_rule(line: Str) -> Size {
+fn measure_rule_tail(line: Str) -> Size {
   sign = line.bytes.last() else return 0
   if sign is not '-' | '*' | '_' { return 0 }
   other = line.bytes.find_last_where(byte => byte != sign and not blank.has(byte))
@@ -335,8 +337,7 @@ fn is_heading(line: Str) -> Bool {
 
 // Returns the sign of a line that's all `=` or all `-`.
 fn underline_of(line: Str) -> u8? {
-  if indent_of(line) == code_indent { return none }
-  content = line[indent_of(line)..]
+  content = try strip_short_indent(line)
   sign = try content.get(0)
   if sign is '=' | '-' and content.bytes.all(byte => byte == sign) { sign } else { none }
 }
