@@ -324,6 +324,11 @@ test "the title is the first top heading that a reader sees, whatever comes befo
   expect document.links.has("first.md") == matter.contains("first.md")
 }
 
+test "only a real comment that a block of HTML leaves open hides a later heading" {
+  expect parse("<div><!-- a --><{each("?", "!")}b\n\n# A").title == "A"
+  expect parse("<div><!-- a --\n\n# A").title is none
+}
+
 test "front matter needs a first line and a later one of just three dashes" {
   text = each("---\n# A", "\n---\n# A\n---", "----\n# A\n---", "---\n# A\n--- x\n ---\n----")
   expect parse(text).title == "A"

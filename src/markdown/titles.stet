@@ -40,9 +40,15 @@ fn ends_in_comment(block: Block, begins_in_comment: Bool) -> Bool {
     return false
   }
 
-  // Only an open comment would swallow this last tag.
+  leaves_comment_open(rest)
+}
+
+// The tokenizer doesn't say whether a comment was closed, so this adds a tag, which an open comment
+// would swallow. It also counts `<?a` and `<!a` as comments, and those end at any `>`. So the added
+// `>` closes them first, and the space keeps it from completing a `-->`.
+fn leaves_comment_open(text: Str) -> Bool {
   var is_open = false
-  probed = "{rest} ><br>"
+  probed = "{text} ><br>"
   for token in html.tokenizer(probed) { is_open = token is :comment(_) }
 
   is_open
