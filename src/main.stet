@@ -6,10 +6,10 @@ import sockets
 import tasks
 import unix
 import ./crawl { Crawl }
-import ./entries
 import ./journal { Journal }
 import ./names
-import ./pool { Pool, Program }
+import ./pool { Pool }
+import ./programs { Program }
 import ./replay
 import ./report
 import ./roots { Root }
@@ -73,12 +73,7 @@ fn open_journal(program: Program, options: CrawlOptions) -> Journal {
   }
 
   file = options.journal else return Journal.new()
-  source: entries.Source = match program {
-    :given(_) => :worker((options.worker else panic("it was given by --worker")).text())
-    :built_in(root) => :root(root.real_path())
-  }
-
-  var kept = Journal.open(file.path(), source)
+  var kept = Journal.open(file.path(), program.source())
   kept.set_aside(options.again)
   kept
 }
@@ -120,7 +115,6 @@ fn run_crawl(starts: [Text], program: Program, options: CrawlOptions) -> u8 {
     program,
     max_workers: options.jobs else Process.cpu_count(),
     time_limit: options.timeout else forever,
-    probe: if options.worker is none { worker.probe } else { none },
   }
 
   // A signal stops the workers, and nothing else. Only a second Ctrl-C cuts the rest short.
@@ -213,7 +207,7 @@ fn main() -> u8 {
   command = cli.read<Ripple>("ripple") catch e { return cli.report(e) }
   match command {
     :crawl(starts, options) => if options.worker is some(program) {
-      run_crawl(starts, :given("{program.setting()}"), options)
+      run_crawl(starts, :given(program.setting()), options)
     } else {
       crawl_documents(starts, options)
     }

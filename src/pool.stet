@@ -7,8 +7,8 @@ import streams
 import system
 import tasks
 import ./crawl { Visit }
+import ./programs { Program }
 import ./protocol
-import ./roots { Root }
 import ./routes { Id }
 
 // How long a worker has to exit, once its input is closed or it's sent SIGTERM.
@@ -18,17 +18,7 @@ const unasked: Fault = :misbehaved("replied without being asked")
 
 pub type WorkerCount = Int where it >= 1
 
-// A worker of the user's, or the built-in one.
-pub type Program = given(exec.Command) | built_in(read Root)
-
-pub data Options {
-  program: Program,
-  max_workers: WorkerCount,
-  time_limit: Duration,
-  probe: Text? = none,  // an item that a new worker has to answer before it counts as started
-}
-
-pub data CannotStart { reason: LogLine }
+pub data Options { program: Program, max_workers: WorkerCount, time_limit: Duration }
 
 // An item that was assigned, and what came of it.
 pub data Answer { id: Id, item: Text, visit: Visit }
@@ -274,16 +264,17 @@ fn Pool.idle_worker(self) -> Int? {
 // Returns none if the pool has to make do with the workers that it has. Fails if it has none.
 fn Pool.start_worker(edit self) -> Int? {
   claim @has_given_up(old self, none) and @retries == old @retries
-  claim fails == (launch failed _ and (old @workers).is_empty())
+  claim fails == (Program.start failed _ and (old @workers).is_empty())
   claim if succeeds and result is some(key) {
     @workers.get(key) is some(worker) and worker.job is none and worker.fault is none
   } else {
     identical(@workers, old @workers)
-      and (@workers.size == @options.max_workers or (launch failed _ and (fails or @is_short)))
+      and (@workers.size == @options.max_workers
+        or (Program.start failed _ and (fails or @is_short)))
   }
 
   if @workers.size == @options.max_workers { return none }
-  started = launch(@options) catch e {
+  started = @options.program.start() catch e {
     if @workers.is_empty() { fail e }
 
     // Canceling the task also makes a start fail, which isn't worth reporting.
@@ -304,65 +295,6 @@ fn Pool.start_worker(edit self) -> Int? {
   @workers[@last_key] = Worker { lines: streams.LineReader.new(system.no_limit) }
   @is_short = false
   @last_key
-}
-
-fn launch(options: Options) -> exec.StartResult {
-  match options.program {
-    :given(command) => start_process(command, options.probe)
-    :built_in(root) => loop {
-      // If the folder is moved just then, the worker misses it, and another is told where it went.
-      place = root.place()
-      return start_process(root.worker_command(place), options.probe) catch e {
-        if root.place() == place { fail e }
-        continue
-      }
-    }
-  }
-}
-
-fn start_process(command: exec.Command, probe: Text?) -> exec.StartResult {
-  start = exec.Start {
-    input: :pipe,
-    output: :pipe,
-    error: :inherit,
-    // Whatever a worker starts ends with it, and so can't hold its pipes open.
-    group: :tree(0s),
-    input_permit: exec.any_input(),
-  }
-
-  started = exec.start(command, start)
-  match started {
-    :started(child) => if probe is some(item) { check_is_ready(child, item) }
-    :not_runnable => fail CannotStart { reason: "it isn't a program" }
-    :failed(cause) => fail CannotStart { reason: "{cause}" }
-  }
-
-  started
-}
-
-// Waits for a new worker to answer one request, and drops the reply.
-fn check_is_ready(child: exec.Child, item: Str) {
-  input = Exec.stream(child, :input) else panic("its input is a pipe")
-  output = Exec.stream(child, :output) else panic("its output is a pipe")
-  var lines = streams.LineReader.new(system.no_limit)
-  has_replied = {
-    input.add(protocol.encode_request(item))
-    output.next_line(edit lines)
-  } catch _ {
-    false
-  }
-
-  if has_replied { return }
-
-  // It has most likely exited, and otherwise this asks it to.
-  Net.close(input)
-  fail CannotStart {
-    reason: match exec.wait_for_end(child) {
-      :exited(code) => "it exited with code {code}"
-      :killed(signal) => "it was killed by signal {signal}"
-      :gone | :timed_out => "it didn't reply"
-    },
-  }
 }
 
 fn Pool.send(edit self, key: Int, take job: Job) {
@@ -441,7 +373,7 @@ fn Pool.handle_exit(edit self, key: Int, status: exec.ExitStatus) -> Answer? {
   claim if (old @workers).get(key) is some(worker) and worker.job is none { result is none }
 
   // Whatever it held is free now, so there may be room for another.
-  claim not @is_short or launch failed _
+  claim not @is_short or Program.start failed _
 
   worker = @workers.swap_remove(key) else panic("a worker exits once")
   @is_short = false

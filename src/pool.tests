@@ -1,6 +1,7 @@
 // These tests give the pool fake workers that play a script, in simulated time.
 import exec { FakeExec, FakeStreams, Script, ScriptStep, Scripts }
 import system { FakeLog }
+import ./programs { CannotStart }
 
 with Exec, Scripts = FakeExec.new(), Net = FakeStreams.new(), Log = FakeLog.new()
 

@@ -12,8 +12,7 @@ data Summary is Json { title: Text? = none, bytes: Int? = none }
 // A link to a folder leads on to these files in it.
 const index_names: List<Text> = ["index.html", "index.md", "README.md"]
 
-// At the limit on processes, this worker can be run and then be refused a thread. So it's first
-// asked for this item, which it answers without reading a file.
+// An item that it answers without reading a file, to show that it's ready.
 pub const probe = ".."
 
 // Answers requests until standard input ends. Documents choose the names that are asked for, and a
