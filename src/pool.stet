@@ -24,7 +24,10 @@ pub data Options { program: Program, max_workers: WorkerCount, time_limit: Durat
 pub data Answer { id: Id, item: Text, visit: Visit }
 
 type Try = first | second | second_on_used_worker
-type Job { id: Id, item: Text, attempt: Try = :first }
+type Job { id: Id, item: Text, attempt: Try }
+
+// An item that's waiting for its second try. It becomes a job again when a worker is found for it.
+type Retry { id: Id, item: Text }
 
 // A late worker's reply still counts. Nothing is used that a worker says after it has misbehaved.
 type Fault = late | misbehaved(Text)
@@ -42,9 +45,9 @@ pub type Pool {
   processes: children.Children<Int>,
   workers: Map<Int, Worker> = Map(),
   last_key: Int = 0,
-  retries: List<Job> = [],   // second tries that are waiting for a worker, oldest first
-  is_short: Bool = false,    // the last start failed, and no worker has exited since
-  has_warned: Bool = false,  // about a failed start
+  retries: List<Retry> = [],  // oldest first
+  is_short: Bool = false,     // the last start failed, and no worker has exited since
+  has_warned: Bool = false,   // about a failed start
 }
   claim every key, _ in @workers { key <= @last_key }
   claim @workers.size <= @options.max_workers
@@ -58,7 +61,7 @@ pub spec fn Pool.holders(self, id: Id, item: Str) -> Int {
   claim result >= 0
 
   @workers.count((_, worker) => is_for(worker.job, id, item))
-    + @retries.count(job => job.id == id and job.item == item)
+    + @retries.count(retry => retry.id == id and retry.item == item)
 }
 
 spec fn is_for(job: Job?, id: Id, item: Str) -> Bool {
@@ -150,11 +153,9 @@ pub fn Pool.send_retries(edit self) {
     // A worker may be failing before it gets an item. A new one has no such history.
     started = @start_worker()
     key = started else @idle_worker() else return
-    job = @retries.remove(0)
-    @send(key, Job {
-      ..job,
-      attempt: if started is none { :second_on_used_worker } else { :second },
-    })
+    Retry { id, item } = @retries.remove(0)
+    attempt: Try = if started is none { :second_on_used_worker } else { :second }
+    @send(key, Job { id, item, attempt })
   }
 }
 
@@ -178,7 +179,7 @@ pub fn Pool.assign(edit self, id: Id, item: Str) {
   claim @has_taken(old self, id, item) and not @has_retries()
 
   key = @idle_worker() else panic("room was made")
-  @send(key, Job { id, item })
+  @send(key, Job { id, item, attempt: :first })
 }
 
 // Begins to stop the workers that are out of time. Then waits for news from any worker, or until
@@ -377,45 +378,59 @@ fn Pool.handle_exit(edit self, key: Int, status: exec.ExitStatus) -> Answer? {
 
   worker = @workers.swap_remove(key) else panic("a worker exits once")
   @is_short = false
-  fault: Text = match worker.fault {
-    some(:late) => "took too long"
-    some(:misbehaved(how)) => how
-    none => describe(status)
-  }
-
+  fault = describe_end(worker.fault, status)
   job = worker.job else {
     Log.line("ripple: an idle worker {system.unquoted_line(fault)}")
     return none
   }
 
-  // A used worker that exits cleanly may have been about to, so the item keeps its try. In case the
-  // item was the cause, that never puts the last worker at risk.
-  if job.attempt is :second_on_used_worker and status is :exited(0) {
-    if @workers.size > 1 {
-      @retries.push(job)
-      return none
-    }
-
-    if (@start_worker() catch _ { none }) is some(replacement) {
-      @send(replacement, Job { ..job, attempt: :second })
-      return none
-    }
+  if job.attempt is :first {
+    Log.line("ripple: trying {job.item} again, as its worker {system.unquoted_line(fault)}")
+    @queue_retry(job)
+    return none
   }
 
-  if job.attempt is not :first {
-    return Answer {
-      id: job.id,
-      item: job.item,
-      visit: Visit { outcome: :error("the worker {fault}") },
-    }
-  }
-
-  Log.line("ripple: trying {job.item} again, as its worker {system.unquoted_line(fault)}")
-  @retries.push(job)
-  none
+  if may_keep_its_try(job, status) and @repeat_second_try(job) { return none }
+  Answer { id: job.id, item: job.item, visit: Visit { outcome: :error("the worker {fault}") } }
 }
 
-fn describe(status: exec.ExitStatus) -> Text {
+// A used worker that exits cleanly may have been about to, whatever item it was given.
+fn may_keep_its_try(job: Job, status: exec.ExitStatus) -> Bool {
+  job.attempt is :second_on_used_worker and status is :exited(0)
+}
+
+// In case the item was the cause after all, this never puts the last worker at risk. So it returns
+// false unless two workers are left, or a new one can be started.
+fn Pool.repeat_second_try(edit self, job: Job) -> Bool {
+  claim if result { @has_taken(old self, job.id, job.item) } else { @has_given_up(old self, none) }
+
+  if @workers.size > 1 {
+    @queue_retry(job)
+    return true
+  }
+
+  replacement = (@start_worker() catch _ { none }) else return false
+  @send(replacement, Job { ..job, attempt: :second })
+  true
+}
+
+fn Pool.queue_retry(edit self, job: Job) {
+  claim @has_taken(old self, job.id, job.item)
+
+  @retries.push(Retry { id: job.id, item: job.item })
+}
+
+// Why a worker ended, in words that follow "the worker". If the pool stopped it, the reason for
+// that says more than how it exited.
+fn describe_end(fault: Fault?, status: exec.ExitStatus) -> Text {
+  match fault {
+    some(:late) => "took too long"
+    some(:misbehaved(how)) => how
+    none => describe_status(status)
+  }
+}
+
+fn describe_status(status: exec.ExitStatus) -> Text {
   match status {
     :exited(code) => "exited with code {code}"
     :killed(signal) => "was killed by signal {signal}"
