@@ -1,5 +1,5 @@
 // ripple crawl [OPTIONS] START...
-// ripple worker [--root FOLDER]
+// ripple worker [--root FOLDER] [--id ID] [--fallback FOLDER]
 import cli
 import io
 import sockets
@@ -12,7 +12,7 @@ import ./pool { Pool }
 import ./programs { Program }
 import ./replay
 import ./report
-import ./roots { Root }
+import ./roots { Root, WorkerRoot }
 import ./runner
 import ./worker
 
@@ -59,10 +59,6 @@ WorkerOptions is cli.Cli {
 }
 
 const closed_pipe: u8 = 141  // what a shell shows for SIGPIPE
-
-fn root_path(root: cli.File?) -> Path {
-  if root is some(folder) { folder.path() } else { "." }
-}
 
 fn open_journal(program: Program, options: CrawlOptions) -> Journal {
   // The run takes up all that the journal holds, apart from the items that are named.
@@ -177,21 +173,17 @@ fn crawl_documents(starts: [Text], options: CrawlOptions) -> u8 {
     return cli.report(cli.invalid("ripple", "--again takes a path from the root folder"))
   }
 
-  root = Root.open(root_path(options.root)) catch e { return io.report(2, "ripple: {e}") }
+  root = Root.open(options.root?.path()) catch e { return io.report(2, "ripple: {e}") }
 
   again = options.again.map(item => names.normalize(item))
   items = starts.map(start => names.normalize(start))
   run_crawl(items, :built_in(root), CrawlOptions { ..options, again })
 }
 
-fn open_root(options: WorkerOptions) -> io.Folder {
-  path = root_path(options.root)
-  id = options.id else return io.Folder.open_to_read(path)
-  roots.find(id, if options.fallback is some(other) { [path, other.path()] } else { [path] })
-}
-
 fn run_worker(options: WorkerOptions) -> u8 {
-  worker.serve(open_root(options), root_path(options.root).display()) catch e {
+  worker.serve(
+    WorkerRoot.find(options.root?.path(), options.id, options.fallback?.path())
+  ) catch e {
     return io.report(2, "ripple worker: {e}")
   }
 

@@ -16,7 +16,7 @@ pub data CannotStart { reason: LogLine }
 pub fn Program.source(self) -> entries.Source {
   match self {
     :given(name) => :worker(copy Str(name))
-    :built_in(root) => :root(root.real_path())
+    :built_in(root) => :root(root.full_path())
   }
 }
 
@@ -25,14 +25,7 @@ pub fn Program.source(self) -> entries.Source {
 pub fn Program.start(self) -> exec.StartResult {
   match self {
     :given(name) => start_process("{name}")
-    :built_in(root) => loop {
-      // If the folder is moved just then, the worker misses it, and another is told where it went.
-      place = root.place()
-      return start_built_in(root.worker_command(place)) catch e {
-        if root.place() == place { fail e }
-        continue
-      }
-    }
+    :built_in(root) => root.start_worker(command => start_built_in(command))
   }
 }
 

@@ -5,6 +5,7 @@ import ./crawl { Visit }
 import ./documents
 import ./names
 import ./protocol
+import ./roots { WorkerRoot }
 
 // The result for a document.
 data Summary is Json { title: Text? = none, bytes: Int? = none }
@@ -16,23 +17,14 @@ const index_names: List<Text> = ["index.html", "index.md", "README.md"]
 pub const probe = ".."
 
 // Answers requests until standard input ends. Documents choose the names that are asked for, and a
-// Folder keeps those from reaching anything outside it. Errors call the root `root_name`, whichever
-// path it was opened by.
-pub fn serve(root: io.Folder, root_name: Str) {
+// Folder keeps those from reaching anything outside it.
+pub fn serve(root: WorkerRoot) {
   io.each_stdin_line(line => {
     name = protocol.decode_request(line)
-    visit = visit_path(root, name) catch e {
-      Visit { outcome: :error(describe(e, root, root_name)) }
-    }
+    visit = visit_path(root.folder, name) catch e { Visit { outcome: :error(root.describe(e)) } }
 
     io.write_stdout(protocol.encode_reply(name, visit))
   })
-}
-
-fn describe(failure: io.Error, root: io.Folder, root_name: Str) -> Text {
-  if root.name == root_name { return failure.unquoted() }
-  below = failure.path.trim_prefix(root.name.trim_suffix("/"))
-  io.Error { ..failure, path: root_name.trim_suffix("/") + below }.unquoted()
 }
 
 fn visit_path(root: io.Folder, name: Str) -> Visit {
