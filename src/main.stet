@@ -58,29 +58,18 @@ WorkerOptions is cli.Cli {
   root as "--root FOLDER", id as "--id ID", fallback as "--fallback FOLDER"
 }
 
-const closed_pipe: u8 = 141  // what a shell shows for SIGPIPE
-
-fn open_journal(program: Program, options: CrawlOptions) -> Journal {
-  // The run takes up all that the journal holds, apart from the items that are named.
-  claim if succeeds and options.journal is not none {
-    any Journal.open(_, _) returned whole {
-      journal.is_all_but(result.saved, whole.saved, options.again)
-    }
-  }
-
-  file = options.journal else return Journal.new()
-  var kept = Journal.open(file.path(), program.source())
-  kept.set_aside(options.again)
-  kept
-}
+// How a crawl asks the program to end.
+type Ending = exit(code: u8) | closed_pipe
 
 fn run_crawl(starts: [Text], program: Program, options: CrawlOptions) -> u8 {
-  // Unless the journal is refused, the report is printed once and the exit code is the report's.
-  // Nothing else is printed.
+  // Unless the journal is refused, the report is printed once and the exit code is the report's,
+  // or 141 after a closed pipe. Nothing else is printed.
   claim if open_journal failed _ {
     result == 2 and print_report never called and runner.run never called
   } else {
-    print_report.calls.size == 1 and print_report returned result
+    print_report.calls.size == 1
+      and (print_report returned :exit(result)
+        or (print_report returned :closed_pipe and result == 141))
   }
 
   claim never uses Stdout except [print_report]
@@ -107,51 +96,67 @@ fn run_crawl(starts: [Text], program: Program, options: CrawlOptions) -> u8 {
       or options.journal is none
   }
 
-  pool_options = pool.Options {
+  // A signal cancels the crawl. Only a second Ctrl-C ends the program before that returns.
+  (ending, received) = sockets.until_signal([:int, :term, :hup], forever, () => {
+    crawl_and_report(starts, program, options)
+  })
+
+  end_program(ending, received)
+}
+
+// Canceling this stops the workers, and nothing else.
+fn crawl_and_report(starts: [Text], program: Program, options: CrawlOptions) -> Ending {
+  var kept = tasks.uncanceled(forever, () => open_journal(program, options)) catch e {
+    return :exit(io.report(2, "ripple: can't use the journal: {e}"))
+  }
+
+  var state = Crawl.new(starts, options.depth)
+  runner.run(edit state, pool_options(program, options), edit kept) catch e {
+    Log.line("ripple: can't start a worker: {e.reason}")
+  }
+
+  tasks.uncanceled(forever, () => kept.sync())
+  tasks.uncanceled(forever, () => print_report(state, kept))
+}
+
+fn open_journal(program: Program, options: CrawlOptions) -> Journal {
+  // The run takes up all that the journal holds, apart from the items that are named.
+  claim if succeeds and options.journal is not none {
+    any Journal.open(_, _) returned whole {
+      journal.is_all_but(result.saved, whole.saved, options.again)
+    }
+  }
+
+  file = options.journal else return Journal.new()
+  var kept = Journal.open(file.path(), program.source())
+  kept.set_aside(options.again)
+  kept
+}
+
+fn pool_options(program: Program, options: CrawlOptions) -> pool.Options {
+  pool.Options {
     program,
     max_workers: options.jobs else Process.cpu_count(),
     time_limit: options.timeout else forever,
   }
-
-  // A signal stops the workers, and nothing else. Only a second Ctrl-C cuts the rest short.
-  (exit_code, received) = sockets.until_signal([:int, :term, :hup], forever, () => {
-    var kept = tasks.uncanceled(forever, () => open_journal(program, options)) catch e {
-      return io.report(2, "ripple: can't use the journal: {e}")
-    }
-
-    var state = Crawl.new(starts, options.depth)
-    runner.run(edit state, pool_options, edit kept) catch e {
-      Log.line("ripple: can't start a worker: {e.reason}")
-    }
-
-    tasks.uncanceled(forever, () => {
-      kept.sync()
-      print_report(state, kept)
-    })
-  })
-
-  // While signals are being caught, a closed pipe doesn't end the program by itself.
-  ending: unix.SignalKind? = if exit_code == closed_pipe { :pipe } else { received }
-  if ending is some(signal) { Signals.exit_with_signal(signal) }
-  exit_code
 }
 
-fn print_report(state: Crawl, kept: Journal) -> u8 {
-  claim if result is 0 | 1 { state.is_finished() }
+fn print_report(state: Crawl, kept: Journal) -> Ending {
+  claim if result is :exit(0 | 1) { state.is_finished() }
   claim result
     == if report.print failed io.Error { reason: :closed, .. } {
-      closed_pipe
+      Ending.closed_pipe
     } else if report.print failed _ or kept.has_failed {
-      3
+      :exit(3)
     } else {
-      report.exit_code(state)
+      :exit(report.exit_code(state))
     }
 
   claim if report.print returned _ { io.printed() == report.listing(state) }
 
   report.print(state) catch e {
-    if e.reason is :closed { return closed_pipe }
-    return io.report(3, "ripple: the output is incomplete: {e}")
+    if e.reason is :closed { return :closed_pipe }
+    return :exit(io.report(3, "ripple: the output is incomplete: {e}"))
   }
 
   taken: LogLine = if kept.is_kept() {
@@ -161,7 +166,22 @@ fn print_report(state: Crawl, kept: Journal) -> u8 {
   }
 
   Log.line("ripple: {report.summary(state)}{taken}")
-  if kept.has_failed { 3 } else { report.exit_code(state) }
+  :exit(if kept.has_failed { 3 } else { report.exit_code(state) })
+}
+
+// Returns the exit code. If there's a signal to end by, that takes its place once main returns.
+fn end_program(ending: Ending, received: unix.SignalKind?) -> u8 {
+  match ending {
+    :exit(code) => {
+      if received is some(signal) { Signals.exit_with_signal(signal) }
+      code
+    }
+    // While signals are being caught, a closed pipe doesn't end the program by itself.
+    :closed_pipe => {
+      Signals.exit_with_signal(:pipe)
+      unix.SignalKind.pipe.exit_code()
+    }
+  }
 }
 
 fn crawl_documents(starts: [Text], options: CrawlOptions) -> u8 {
@@ -193,7 +213,7 @@ fn run_worker(options: WorkerOptions) -> u8 {
 fn main() -> u8 {
   // Apart from --help and the worker, only a crawl's report can make the exit code 0.
   claim if result == 0 {
-    print_report returned 0 or run_worker called or cli.report returned 0
+    print_report returned :exit(0) or run_worker called or cli.report returned 0
   }
 
   command = cli.read<Ripple>("ripple") catch e { return cli.report(e) }
