@@ -201,9 +201,10 @@ fn crawl_documents(starts: [Text], options: CrawlOptions) -> u8 {
 }
 
 fn run_worker(options: WorkerOptions) -> u8 {
-  worker.serve(
-    WorkerRoot.find(options.root?.path(), options.id, options.fallback?.path())
-  ) catch e {
+  {
+    root = WorkerRoot.find(options.root?.path(), options.id, options.fallback?.path())
+    worker.serve(root)
+  } catch e {
     return io.report(2, "ripple worker: {e}")
   }
 
