@@ -1,11 +1,23 @@
 #!/usr/bin/env python3
 """Runs the built program on the examples in demo/."""
 import os
+import re
 import sys
+import textwrap
 
 from helpers import Ripple, run_tests
 
-DEMO_WORKER = os.path.join(os.path.dirname(os.path.abspath(__file__)), "../demo/imports.py")
+PROJECT = os.path.dirname(os.path.dirname(os.path.abspath(__file__)))
+DEMO_WORKER = f"{PROJECT}/demo/imports.py"
+
+
+def test_the_readmes_first_example_prints_what_it_shows():
+    with open(f"{PROJECT}/README.md") as file:
+        commands, shown = re.findall(r"(?m)(?:^    .*\n)+", file.read())[:2]
+    program, *arguments = commands.splitlines()[-1].split()
+    assert program == "out/ripple"
+    run = Ripple(*arguments, cwd=PROJECT).finish()
+    assert (run.output + run.errors).decode() == textwrap.dedent(shown)
 
 
 def test_the_demo_worker_follows_the_imports_of_os():

@@ -15,9 +15,9 @@ ANY_CODE = object()
 
 
 class Ripple(subprocess.Popen):
-    """Starts the program. Its output and errors go to pipes, unless `streams` says otherwise."""
+    """Starts the program. Its output and errors go to pipes, unless `options` say otherwise."""
 
-    def __init__(self, *arguments, ignoring=None, max_files=None, max_file_size=None, **streams):
+    def __init__(self, *arguments, ignoring=None, max_files=None, max_file_size=None, **options):
         def prepare():
             # Under nohup, or in a shell's background job, it would inherit ignored signals.
             for each in STOP_SIGNALS:
@@ -29,8 +29,8 @@ class Ripple(subprocess.Popen):
             if max_file_size:
                 resource.setrlimit(resource.RLIMIT_FSIZE, (max_file_size, max_file_size))
 
-        streams = dict(stdout=subprocess.PIPE, stderr=subprocess.PIPE) | streams
-        super().__init__([os.environ["PROGRAM"], *arguments], preexec_fn=prepare, **streams)
+        options = dict(stdout=subprocess.PIPE, stderr=subprocess.PIPE) | options
+        super().__init__([os.environ["PROGRAM"], *arguments], preexec_fn=prepare, **options)
 
     def finish(self, code=0, input=None, timeout=120):
         """Waits for it to end with this code, which is negative for a signal.
